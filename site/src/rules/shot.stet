@@ -1,0 +1,57 @@
+// What a player chooses. The settings are whole numbers, so there are only so many shots, and any
+// that the page finds is one that a person can dial in.
+import ./ball { Ball }
+import ./vector { Vector, at }
+
+pub const lowest_angle = -30
+pub const highest_angle = 110
+pub const least_strength = 1
+pub const most_strength = 100
+pub const most_spin = 10
+
+// Degrees above level, on the side where the hoop is.
+pub type Angle = Int where lowest_angle <= it <= highest_angle
+pub type Strength = Int where least_strength <= it <= most_strength
+
+// Topspin is positive, and backspin is negative.
+pub type Spin = Int where -most_spin <= it <= most_spin
+
+pub data Shot { angle: Angle, strength: Strength, spin: Spin }
+
+// The nearest shot to these settings that the controls allow.
+pub fn Shot.nearest(angle: Int, strength: Int, spin: Int) -> Shot {
+  Shot {
+    angle: angle.clamp(lowest_angle, highest_angle),
+    strength: strength.clamp(least_strength, most_strength),
+    spin: spin.clamp(-most_spin, most_spin),
+  }
+}
+
+pub fn Shot.nudged(self, angle: Int = 0, strength: Int = 0, spin: Int = 0) -> Shot {
+  Shot.nearest(@angle + angle, @strength + strength, @spin + spin)
+}
+
+// Each player has the ledge on one side of the hoop. `facing` is the way to the hoop along x.
+pub table Side | facing: F64 {
+  left         | 1.0
+  right        | -1.0
+}
+
+pub fn Side.other(self) -> Side {
+  claim result != self
+
+  if self == :left { :right } else { :left }
+}
+
+pub fn Shot.direction(self, side: Side) -> Vector {
+  radians = F64(@angle).to_radians()
+  at(radians.cos() * side.facing, -radians.sin())
+}
+
+pub fn Shot.launch(self, side: Side, hands: Vector) -> Ball {
+  Ball {
+    position: hands,
+    velocity: @direction(side) * (150.0 + 6.5 * F64(@strength)),
+    spin: 70.0 * F64(@spin) * side.facing,
+  }
+}
