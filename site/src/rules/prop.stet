@@ -54,6 +54,16 @@ pub fn Prop.surfaces(self) -> List<Surface> {
   }
 }
 
+pub fn Prop.outline(self) -> List<Vector> {
+  match self {
+    :building(building) => building.outline()
+    :tank(tank) => tank.outline()
+    :sign(sign) => sign.outline()
+    :awning(awning) => awning.outline()
+    :chimney(chimney) => chimney.outline()
+  }
+}
+
 fn Building.roof(self) -> Surface { Surface { name: "{@name} roof", edges: along(@roofline) } }
 
 fn Building.walls(self) -> Surface {

@@ -1,0 +1,85 @@
+// One shot, from the hands to its ending. The referee, the search and the picture all fly their
+// shots here, so they can't disagree about what a shot does.
+import ./ball { Ball, ticks_a_second }
+import ./places { Place }
+import ./route { Ending, Outcome }
+import ./shot { Shot, Side }
+import ./skyline { Skyline, Touch, hoop_radius }
+import ./vector { Vector }
+
+// A ball is dead once it has touched more surfaces than this.
+pub const longest_route = 7
+const most_ticks = 9 * ticks_a_second
+
+// A ball that meets the same thing again this soon is rolling on it, which is all one touch.
+const rolling_ticks = ticks_a_second / 10
+
+// It's also dead once it has been this slow for half a second.
+const resting_speed = 70.0
+const resting_ticks = ticks_a_second / 2
+
+// `kick` is the sideways speed that the grip added.
+pub data Bounce { touch: Touch, tick: Int, point: Vector, normal: Vector, impact: F64, kick: F64 }
+
+pub type Flight {
+  pub readonly ball: Ball,
+  pub readonly tick: Int = 0,
+  pub readonly bounces: List<Bounce> = [],
+  pub readonly ending: Ending? = none,
+  surfaces_touched: Int = 0,
+  last_contact_tick: Int = 0,
+  last_fast_tick: Int = 0,
+}
+
+pub fn Flight.new(skyline: Skyline, side: Side, shot: Shot) -> Flight {
+  Flight { ball: shot.launch(side, skyline.hands(side)) }
+}
+
+pub fn Flight.advance(edit self, skyline: Skyline) {
+  height_before = @ball.position.y
+  @tick += 1
+  @ball.fall()
+  @collide(skyline)
+  if @ball.velocity.dot(@ball.velocity) > resting_speed * resting_speed { @last_fast_tick = @tick }
+  @ending = @find_ending(skyline.hoop.center, height_before)
+}
+
+fn Flight.collide(edit self, skyline: Skyline) {
+  contact = skyline.contact_at(@ball.position) else return
+  (touch, normal) = (contact.touch, contact.normal)
+  @ball.position += normal * contact.depth
+  before = @ball.velocity
+  impact = @ball.bounce(normal, contact.springiness)
+
+  is_rolling = @bounces.last()?.touch == touch and @tick - @last_contact_tick <= rolling_ticks
+  @last_contact_tick = @tick
+  if is_rolling { return }
+
+  point = @ball.position - normal * ball.radius
+  kick = (@ball.velocity - before).dot(normal.quarter_turn())
+  @bounces.push(Bounce { touch, tick: @tick, point, normal, impact, kick })
+  if touch != :rim { @surfaces_touched += 1 }
+}
+
+fn Flight.find_ending(self, hoop: Vector, height_before: F64) -> Ending? {
+  (x, y) = (@ball.position.x, @ball.position.y)
+  if @surfaces_touched > longest_route { return :dead_ball }
+  if (x - hoop.x).abs() < hoop_radius {
+    if height_before < hoop.y <= y { return :basket }
+    if y < hoop.y <= height_before { return :up_through_hoop }
+  }
+
+  if x < -ball.radius or x > skyline.width + ball.radius { return :out_of_bounds }
+  if @tick >= most_ticks or @tick - @last_fast_tick >= resting_ticks { return :dead_ball }
+  none
+}
+
+pub fn outcome_of(place: Place, side: Side, shot: Shot) -> Outcome {
+  skyline = place.skyline()
+  var flight = Flight(skyline, side, shot)
+  loop {
+    flight.advance(skyline)
+    ending = flight.ending else continue
+    return Outcome { touches: flight.bounces.map(bounce => bounce.touch), ending }
+  }
+}

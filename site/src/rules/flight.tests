@@ -1,0 +1,80 @@
+import ./prop { Building }
+import ./skyline { Hoop }
+import ./vector { at }
+
+fn flown(skyline: Skyline, side: Side, shot: Shot) -> Flight {
+  var flight = Flight(skyline, side, shot)
+  while flight.ending is none { flight.advance(skyline) }
+  flight
+}
+
+// A bare street. The left player's hands are at (116, 540), and the hoop is wherever it's wanted.
+fn street_with_hoop(x: F64, y: F64) -> Skyline {
+  Skyline([], Hoop { center: at(x, y), board_side: :right }, at(100.0, 600.0), at(900.0, 600.0))
+}
+
+// This leaves at 670 units a second, so it's back at its starting height 670² sin(120°) / 900 = 432
+// units away, and its peak is (670 sin(60°))² / 1800 = 187 units up.
+const lob = Shot { angle: 60, strength: 80, spin: 0 }
+
+test "a lob drops cleanly through a hoop that's where the textbook says it lands" {
+  flight = flown(street_with_hoop(548.0, 540.0), :left, lob)
+  expect flight.ending == :basket and flight.bounces.is_empty()
+  expect flight.ball.position.x.is_near(548.0, 2.0)
+}
+
+test "a longer lob comes off the backboard" {
+  flight = flown(street_with_hoop(495.0, 540.0), :left, lob)
+  expect flight.bounces[0].touch == :surface(1)
+}
+
+test "a ball that comes up through the hoop isn't a basket" {
+  flight = flown(street_with_hoop(116.0, 450.0), :left, Shot { ..lob, angle: 90 })
+  expect flight.ending == :up_through_hoop
+}
+
+test "topspin kicks toward the hoop and backspin away, from either side" (side: Side) {
+  for spin in [-6, 6] {
+    skyline = street_with_hoop(500.0, 100.0)
+    flight = flown(skyline, side, Shot { angle: 90, strength: 10, spin })
+    drift = flight.ball.position.x - flight.bounces[0].point.x
+    expect (drift * side.facing).sign() == F64(spin).sign()
+  }
+}
+
+test "each bounce on the same surface is listed, and one too many is a dead ball" {
+  flight = flown(street_with_hoop(500.0, 100.0), :left, Shot { angle: 90, strength: 30, spin: 0 })
+  expect flight.ending == :dead_ball
+  expect flight.bounces.map(bounce => bounce.touch) == List.filled(8, Touch.surface(0))
+}
+
+test "rolling down a roof is one touch" {
+  // The roof is just under the ball, which starts along it.
+  slope = Building { name: "Ramp", roofline: [at(100.0, 544.4), at(300.0, 659.9)], color: "gray" }
+  hoop = Hoop { center: at(500.0, 100.0), board_side: :right }
+  skyline = Skyline([:building(slope)], hoop, at(100.0, 600.0), at(900.0, 600.0))
+  var flight = Flight(skyline, :left, Shot { angle: -30, strength: 1, spin: 2 })
+  while flight.ball.position.x < 290.0 { flight.advance(skyline) }
+  expect flight.bounces.map(bounce => bounce.touch) == [:surface(2)]
+}
+
+fn is_inside(point: Vector, corners: [Vector]) -> Bool {
+  crossings = prop.around(corners).count(edge => {
+    (from, to) = (edge.from, edge.to)
+    (from.y > point.y) != (to.y > point.y)
+      and point.x < from.x + (point.y - from.y) / (to.y - from.y) * (to.x - from.x)
+  })
+
+  crossings % 2 == 1
+}
+
+test "the ball never passes into anything" (place: Place, side: Side, shot: Shot) {
+  skyline = place.skyline()
+  solids = skyline.props.map(each => each.outline()) + [skyline.hoop.backboard()]
+  var flight = Flight(skyline, side, shot)
+  while flight.ending is none {
+    flight.advance(skyline)
+    expect flight.ball.position.y < prop.street_level
+    expect not solids.any(solid => is_inside(flight.ball.position, solid))
+  }
+}
