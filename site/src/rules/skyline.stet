@@ -92,6 +92,8 @@ fn within_square(obstacles: [Obstacle], column: Int, row: Int) -> List<u8> {
   found
 }
 
+pub fn Skyline.names(self, route: [Int]) -> List<Text> { route.map(id => @surfaces[id].name) }
+
 // Where the player on that side stands.
 pub fn Skyline.ledge(self, side: Side) -> Vector {
   if side == :left { @left_ledge } else { @right_ledge }
