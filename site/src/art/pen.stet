@@ -42,7 +42,7 @@ pub fn Pen.line(self, points: [Vector], color: Str, width: F64) {
   @stroke(color, width)
 }
 
-pub fn Pen.stroke(self, color: Str, width: F64) {
+fn Pen.stroke(self, color: Str, width: F64) {
   @context.stroke_style = color
   @context.line_width = width
   @context.stroke()
@@ -63,8 +63,12 @@ pub fn Pen.disc(self, center: Vector, radius: F64, color: Str) {
 }
 
 pub fn Pen.ring(self, center: Vector, radius: F64, color: Str, width: F64) {
+  @arc(center, radius, 0.0, tau, color, width)
+}
+
+pub fn Pen.arc(self, center: Vector, radius: F64, from: F64, to: F64, color: Str, width: F64) {
   @context.begin_path()
-  @context.arc(center.x, center.y, radius, 0, tau)
+  @context.arc(center.x, center.y, radius, from, to)
   @stroke(color, width)
 }
 
@@ -125,4 +129,12 @@ pub fn Pen.placed(self, origin: Vector, radians: F64, draw: fn()) {
   @context.rotate(radians)
   draw()
   @context.restore()
+}
+
+// Flips what's drawn about `origin` if `facing` is -1.
+pub fn Pen.mirrored(self, origin: Vector, facing: F64, draw: fn()) {
+  @placed(origin, 0.0, () => {
+    @context.scale(facing, 1)
+    draw()
+  })
 }

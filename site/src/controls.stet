@@ -1,0 +1,69 @@
+// The dials for angle, strength and spin, and the button that shoots.
+import icons { Icon }
+import ./rules/shot { Shot, highest_angle, least_strength, lowest_angle, most_spin, most_strength }
+import ./rules/words
+import ./session
+
+pub view Controls() {
+  aim = session.aim
+
+  <section class="controls" aria-label="Your shot">
+    <fieldset disabled={not session.can_shoot}>
+      <Dial
+        label="Angle"
+        reading="{aim.angle}°"
+        setting={aim.angle}
+        low={lowest_angle}
+        high={highest_angle}
+        on.turn={session.set_aim(Shot.nearest(value, aim.strength, aim.spin))}
+      />
+      <Dial
+        label="Strength"
+        reading="{aim.strength}"
+        setting={aim.strength}
+        low={least_strength}
+        high={most_strength}
+        on.turn={session.set_aim(Shot.nearest(aim.angle, value, aim.spin))}
+      />
+      <Dial
+        label="Spin"
+        reading={words.spin(aim.spin)}
+        setting={aim.spin}
+        low={-most_spin}
+        high={most_spin}
+        on.turn={session.set_aim(Shot.nearest(aim.angle, aim.strength, value))}
+      />
+    </fieldset>
+    // This isn't really disabled, so that it keeps the focus from one shot to the next.
+    <button
+      id="shoot"
+      class="primary"
+      aria-disabled={not session.can_shoot}
+      on.click={session.shoot()}
+    >
+      "Shoot"
+    </button>
+  </section>
+}
+
+view Dial(label: Str, reading: Str, setting: Int, low: Int, high: Int, on.turn: Int) {
+  <div class="dial">
+    <span class="label">{label}</span>
+    <span class="reading">{reading}</span>
+    <button class="icon" aria-label="Less {label.lower_ascii()}" on.click={on.turn(setting - 1)}>
+      <Icon name={icons.minus}/>
+    </button>
+    <input
+      type="range"
+      aria-label={label}
+      aria-valuetext={reading}
+      min={low}
+      max={high}
+      value={setting}
+      on.input={on.turn(value)}
+    />
+    <button class="icon" aria-label="More {label.lower_ascii()}" on.click={on.turn(setting + 1)}>
+      <Icon name={icons.plus}/>
+    </button>
+  </div>
+}

@@ -1,0 +1,21 @@
+// Steps that the page tests share.
+import test_tabs { BrowserTab, becomes_true, css, open_blank_tab }
+import ./rules/shot { Shot }
+
+// Every frame has to be drawn, so a low rate keeps the tests quick.
+pub fn open_page(address: Str = "/") -> BrowserTab {
+  tab = open_blank_tab()
+  tab.set_frame_rate(4)
+  tab.visit(address)
+  tab
+}
+
+pub fn readings(tab: BrowserTab) -> List<Text> { tab.texts(css(".reading")) }
+
+pub fn dial_in(tab: BrowserTab, shot: Shot) {
+  tab.type(css("[aria-label=Angle]"), "{shot.angle}")
+  tab.type(css("[aria-label=Strength]"), "{shot.strength}")
+  tab.type(css("[aria-label=Spin]"), "{shot.spin}")
+}
+
+pub fn wait_for_turn(tab: BrowserTab) { expect becomes_true(2m, () => tab.is_enabled("Shoot")) }

@@ -1,0 +1,50 @@
+// What the page knows about the game that's being played, and all that can happen to it.
+import ./rules/ball { ticks_a_second }
+import ./rules/places { Place }
+import ./rules/recording { Recording }
+import ./rules/shot { Shot, Side }
+
+// Shots are shown a little slower than life, so that the eye can follow each kick.
+const ticks_a_millisecond = 0.85 * F64(ticks_a_second) / 1000.0
+
+// After a shot ends, there's a moment for the ball to drop through the net or fade away.
+const lingering_ticks = ticks_a_second * 3 / 4
+
+pub const place = Place.bakery_row
+pub const shooter = Side.left
+
+pub var aim = Shot { angle: 44, strength: 55, spin: 3 }
+
+// The shot that's being shown, and how far it has got.
+pub var flight: Recording? = none
+pub var tick = 0
+
+pub live guide = Recording(place, shooter, @aim)
+pub live can_shoot = @flight is none
+
+pub fn set_aim(shot: Shot) {
+  if @can_shoot { @aim = shot }
+}
+
+pub action shoot() {
+  skip if running
+
+  await show(Recording(place, shooter, @aim))
+}
+
+fn show(take recording: Recording) {
+  last_tick = recording.last_tick() + lingering_ticks
+  @flight = recording
+  @tick = 0
+  var played = 0.0, last_frame = await Window.next_frame()
+  while @tick < last_tick {
+    now = await Window.next_frame()
+
+    // A hidden tab gets no frames, so a long gap counts as a short one.
+    played += min(now - last_frame, 250.0) * ticks_a_millisecond
+    last_frame = now
+    @tick = played.to_int_clamped(0, last_tick)
+  }
+
+  @flight = none
+}
