@@ -1,5 +1,6 @@
-import test_tabs { css }
-import ./helpers { dial_in, open_page, readings, wait_for_turn }
+import test_tabs { css, open_blank_tab }
+import ./helpers { dial_in, open_page, picture, pixels_a_unit, point_at, readings, wait_for_turn }
+import ./rules/samples
 
 with test_tabs
 
@@ -19,4 +20,76 @@ test "the dials are locked while the ball is in the air" {
   expect tab.is_disabled("Shoot") and tab.is_disabled("More angle")
   wait_for_turn(tab)
   expect tab.is_enabled("More angle")
+}
+
+const level = Shot { angle: 0, strength: 10, spin: 0 }
+
+test "the keys work each dial, and Space shoots even after a button was clicked" {
+  tab = open_page()
+  dial_in(tab, level)
+  tab.click(css(picture))
+  for key in ["up", "up", "up", "down", "right", "right", "left", "a", "a", "d"] { tab.press(key) }
+  expect readings(tab) == ["2°", "11", "backspin 1"]
+
+  tab.click("More angle")
+  tab.press("space")
+  expect readings(tab)[0] == "3°" and tab.is_disabled("Shoot")
+}
+
+test "a slider or a button that has the focus keeps its own keys" {
+  tab = open_page()
+  dial_in(tab, level)
+  tab.press_in(css("[aria-label=Spin]"), "right")
+  tab.press_in("More angle", "space")
+  expect readings(tab) == ["1°", "10", "topspin 1"] and tab.is_enabled("Shoot")
+}
+
+test "holding Space takes one shot" {
+  tab = open_page()
+  dial_in(tab, samples.wild)
+  tab.focus("Shoot")
+  tab.key_down("space")
+  wait_for_turn(tab)
+  tab.key_repeat("space")
+  tab.key_up("space")
+  expect tab.is_enabled("Shoot")
+}
+
+test "dragging on the picture aims, until the pointer is let go" {
+  tab = open_page()
+  dial_in(tab, level)
+  point_at(tab, 400.0, 400.0)
+  tab.pointer_down()
+  point_at(tab, 400.0, 240.0)
+  expect readings(tab) == ["53°", "37", "none"]
+  tab.pointer_up()
+  point_at(tab, 700.0, 100.0)
+  expect readings(tab) == ["53°", "37", "none"] and tab.is_enabled("Shoot")
+}
+
+test "a drag that's held through a shot doesn't move the next aim" {
+  tab = open_page()
+  dial_in(tab, samples.wild)
+  point_at(tab, 400.0, 400.0)
+  tab.pointer_down()
+  tab.press("space")
+  wait_for_turn(tab)
+  point_at(tab, 700.0, 600.0)
+  expect readings(tab) == ["110°", "100", "none"]
+}
+
+test "a second finger is ignored, and a touch that's canceled doesn't block the next" {
+  tab = open_blank_tab()
+  tab.add_touch_screen()
+  tab.visit("/")
+  dial_in(tab, level)
+  tab.finger_down(css(picture), 300.0, 300.0)
+  tab.finger_down(css(picture), 500.0, 500.0, finger: 2)
+  tab.finger_move(css(picture), 600.0, 100.0, finger: 2)
+  expect readings(tab) == ["0°", "10", "none"]
+
+  tab.cancel_touch()
+  tab.finger_down(css(picture), 300.0, 300.0)
+  tab.finger_move(css(picture), 300.0 + 60.0 * pixels_a_unit(tab), 300.0)
+  expect readings(tab) == ["0°", "30", "none"]
 }

@@ -19,3 +19,12 @@ pub fn dial_in(tab: BrowserTab, shot: Shot) {
 }
 
 pub fn wait_for_turn(tab: BrowserTab) { expect becomes_true(2m, () => tab.is_enabled("Shoot")) }
+
+pub const picture = "canvas.action"
+
+pub fn pixels_a_unit(tab: BrowserTab) -> F64 { tab.bounding_box(css(picture)).width / 1000.0 }
+
+// Moves the pointer to a point that's given in the skyline's units.
+pub fn point_at(tab: BrowserTab, x: F64, y: F64) {
+  tab.point_at(css(picture), x * pixels_a_unit(tab), y * pixels_a_unit(tab))
+}

@@ -14,3 +14,12 @@ canvas {
   width: 100%;
   height: 100%;
 }
+
+.aimable {
+  cursor: grab;
+  touch-action: none;
+}
+
+.aimable:active {
+  cursor: grabbing;
+}

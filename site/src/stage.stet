@@ -5,12 +5,45 @@ import ./art/figures { Stance, draw_hoop, draw_player }
 import ./art/flying { draw_flight, net_stretch }
 import ./art/pen { Pen, sharpness }
 import ./art/scenery { draw_scenery }
-import ./rules/shot { Side }
+import ./rules/shot { Shot, Side }
 import ./rules/skyline
+import ./rules/vector { Vector, at }
 import ./session
 
 const canvas_width = (skyline.width * sharpness).to_int_clamped()
 const canvas_height = (skyline.height * sharpness).to_int_clamped()
+
+// `aim` is what the aim was when the pointer went down.
+data Drag { pointer: Int, from: Vector, aim: Shot }
+
+var drag: Drag? = none
+
+fn position_of(event: PointerEvent) -> Vector {
+  at(event.x, event.y) * (skyline.width / event.width)
+}
+
+fn start_drag(event: PointerEvent) {
+  if event.button != 0 or not session.can_shoot or @drag is not none { return }
+  @drag = Drag { pointer: event.id, from: position_of(event), aim: session.aim }
+}
+
+fn follow_drag(event: PointerEvent) {
+  held = @drag else return
+  if event.id != held.pointer { return }
+  aim = held.aim.dragged(session.shooter, position_of(event) - held.from)
+  session.set_aim(Shot { ..aim, spin: session.aim.spin })
+}
+
+fn end_drag(event: PointerEvent) {
+  if @drag?.pointer == event.id { @drag = none }
+}
+
+// A drag that's still held after the shot mustn't move the next player's aim.
+task drop_drag {
+  restart on session.can_shoot
+
+  @drag = none
+}
 
 pub view Stage() {
   place = session.place
@@ -30,7 +63,12 @@ pub view Stage() {
       height={canvas_height}
       role="img"
       aria-label="The rooftops of {place.title}"
+      class.aimable={session.can_shoot}
       on.mount={await animate(element)}
+      on.pointerdown={start_drag(event)}
+      on.pointermove={follow_drag(event)}
+      on.pointerup={end_drag(event)}
+      on.pointercancel={end_drag(event)}
     ></canvas>
   </div>
 }

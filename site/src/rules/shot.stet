@@ -55,3 +55,18 @@ pub fn Shot.launch(self, side: Side, hands: Vector) -> Ball {
     spin: 70.0 * F64(@spin) * side.facing,
   }
 }
+
+// A drag moves the tip of an imagined arrow, whose length is the strength. The arrow is long even
+// for a soft shot, so that a small move of the hand is a small change of angle.
+const arrow_stub = 90.0
+const arrow_per_strength = 3.0
+
+pub fn Shot.dragged(self, side: Side, by: Vector) -> Shot {
+  tip = @direction(side) * (arrow_stub + arrow_per_strength * F64(@strength)) + by
+  degrees = (-tip.y).atan2(tip.x * side.facing).to_degrees()
+
+  // A tip that's behind the player and below them is nearer to the highest angle than the lowest.
+  angle = if degrees < -140.0 { degrees + 360.0 } else { degrees }
+  strength = (tip.length() - arrow_stub) / arrow_per_strength
+  Shot.nearest(angle.round().to_int_clamped(), strength.round().to_int_clamped(), @spin)
+}
