@@ -12,40 +12,38 @@
   --ball: #ff8a45;
   --good: #7df0a5;
   --bad: #ff8f8f;
-
-  /* These match the jerseys in art/figures.stet. */
-  --left: #ffd23f;
-  --right: #4fd8ff;
-  --player: var(--left);
+  --rounding: 14px;
 }
 
+/* These match the jerseys in art/figures.stet. */
+.side-left { --player: #ffd23f }
+.side-right { --player: #4fd8ff }
+
+html,
 body {
   background: #130e24;
 }
 
-/* The picture takes all the height that it can, with the panel beside it. */
+/* The picture is as large as the window allows, with the panel beside it. */
 main {
-  --stage-rounding: 14px;
+  --ticker-height: 4.2rem;
+  --panel-width: 21rem;
+  --stage-width: min(100vw - var(--panel-width) - 3rem, (100dvh - var(--ticker-height) - 2rem) / 0.72);
+  --muted-foreground: #b3a8cf;
 
   display: grid;
   grid-template:
-    "stage header" auto
-    "stage panel" minmax(0, 1fr)
-    / minmax(0, calc((100dvh - 2rem) * 1000 / 720)) 21rem;
-  gap: 0.6rem 1rem;
+    "stage  panel" auto
+    "ticker panel" auto
+    / var(--stage-width) var(--panel-width);
+  gap: 0 1rem;
   place-content: center;
-  height: 100dvh;
-  padding: 1rem;
+  min-height: 100dvh;
+  background: none;
   color: var(--chalk);
 }
 
-.stage {
-  grid-area: stage;
-  align-self: center;
-}
-
-main > header {
-  grid-area: header;
+.masthead {
   display: flex;
   align-items: center;
   justify-content: space-between;
@@ -72,11 +70,13 @@ h1 em {
   display: flex;
   flex-direction: column;
   gap: 0.6rem;
+  height: 0;
+  min-height: 100%;
   overflow-y: auto;
 }
 
 .panel > section {
   padding: 0.85rem 1rem;
-  border-radius: 14px;
+  border-radius: var(--rounding);
   background: var(--panel);
 }

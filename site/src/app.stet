@@ -1,15 +1,26 @@
 import ./controls { Controls }
 import ./keys
+import ./session
 import ./stage { Stage }
+import ./ticker { Ticker }
+import ./turn { Turn }
 
 view Page() {
-  <main class="dark" on.keydown={keys.press(event)} on.mousedown={keys.keep_focus(event)}>
-    <header>
-      <h1>"Match My " <em>"Rooftop Shot"</em></h1>
-    </header>
+  side = session.game.winner() else session.game.shooter
+
+  <main
+    class="dark side-{side.name}"
+    on.keydown={keys.press(event)}
+    on.mousedown={keys.keep_focus(event)}
+  >
     <Stage/>
+    <Ticker/>
     <div class="panel">
-      <Controls/>
+      <header class="masthead">
+        <h1>"Match My " <em>"Rooftop Shot"</em></h1>
+      </header>
+      <Turn/>
+      if session.game.phase != :over { <Controls/> }
     </div>
   </main>
 }

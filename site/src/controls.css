@@ -1,3 +1,9 @@
+.controls {
+  --primary: var(--player);
+
+  margin-top: auto;
+}
+
 .controls,
 fieldset {
   display: grid;
@@ -34,7 +40,6 @@ fieldset {
 
 input {
   width: 100%;
-  accent-color: var(--player);
 }
 
 .dial button {

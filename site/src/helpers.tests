@@ -28,3 +28,21 @@ pub fn pixels_a_unit(tab: BrowserTab) -> F64 { tab.bounding_box(css(picture)).wi
 pub fn point_at(tab: BrowserTab, x: F64, y: F64) {
   tab.point_at(css(picture), x * pixels_a_unit(tab), y * pixels_a_unit(tab))
 }
+
+pub fn take_shot(tab: BrowserTab, shot: Shot) {
+  dial_in(tab, shot)
+  tab.click("Shoot")
+  expect becomes_true(2m, () => not tab.is_visible("Shoot") or tab.is_enabled("Shoot"))
+}
+
+pub fn heading(tab: BrowserTab) -> Text { tab.texts(css(".turn h2, .tries")).join(", ") }
+pub fn ruling(tab: BrowserTab) -> Text { tab.texts(css(".ruling")).join("") }
+pub fn written_route(tab: BrowserTab) -> List<Text> { tab.texts(css(".route li")) }
+
+// The letters of the player on the left, and of the one on the right.
+pub fn letters(tab: BrowserTab) -> (Text, Text) {
+  (
+    tab.texts(css(".score.side-left .earned")).join(""),
+    tab.texts(css(".score.side-right .earned")).join(""),
+  )
+}

@@ -1,50 +1,68 @@
 // What the page knows about the game that's being played, and all that can happen to it.
-import ./rules/ball { ticks_a_second }
-import ./rules/places { Place }
+import ./playback
+import ./rules/game { Game }
+import ./rules/lineup { Lineup, Player }
 import ./rules/recording { Recording }
-import ./rules/shot { Shot, Side }
+import ./rules/search { Search }
+import ./rules/shot { Shot }
+import ./rules/words { Report }
 
-// Shots are shown a little slower than life, so that the eye can follow each kick.
-const ticks_a_millisecond = 0.85 * F64(ticks_a_second) / 1000.0
+const flights_a_frame = 600
+const opening_aim = Shot { angle: 45, strength: 40, spin: 0 }
 
-// After a shot ends, there's a moment for the ball to drop through the net or fade away.
-const lingering_ticks = ticks_a_second * 3 / 4
+pub var game = Game(:bakery_row, :left)
+pub var lineup = Lineup { left: Player { name: "Sunny" }, right: Player { name: "Sky" } }
+pub var report: Report? = none
 
-pub const place = Place.bakery_row
-pub const shooter = Side.left
+// How far the search for a matching shot has got, from 0 to 1.
+pub var search_progress = 0.0
 
-pub var aim = Shot { angle: 44, strength: 55, spin: 3 }
+// Each player's dials stay as they left them.
+var aims = [opening_aim, opening_aim]
 
-// The shot that's being shown, and how far it has got.
-pub var flight: Recording? = none
-pub var tick = 0
-
-pub live guide = Recording(place, shooter, @aim)
-pub live can_shoot = @flight is none
+pub live aim = @aims[Int(@game.shooter)]
+pub live guide = Recording(@game.place, @game.shooter, @aim)
+pub live challenge = if @game.phase is :copying(standing) { standing } else { none }
+pub live can_shoot = playback.flight is none and @game.phase is :setting | :copying(_)
 
 pub fn set_aim(shot: Shot) {
-  if @can_shoot { @aim = shot }
+  if @can_shoot { @aims[Int(@game.shooter)] = shot }
 }
 
-pub action shoot() {
+pub fn shoot() {
+  if @can_shoot { take_shot(@aim) }
+}
+
+// The referee hears of a shot once it has been shown, so that the score doesn't give it away.
+action take_shot(shot: Shot) {
   skip if running
 
-  await show(Recording(place, shooter, @aim))
+  (shooter, wanted) = (@game.shooter, @challenge?.basket.route)
+  recording = Recording(@game.place, shooter, shot)
+  @report = none
+  await playback.show(recording)
+  verdict = @game.shoot(shot) else panic("a shot was taken out of turn")
+  (route, ending) = (recording.route(), recording.ending)
+  @report = Report { shooter, route, ending, wanted, ruling: :verdict(verdict) }
 }
 
-fn show(take recording: Recording) {
-  last_tick = recording.last_tick() + lingering_ticks
-  @flight = recording
-  @tick = 0
-  var played = 0.0, last_frame = await Window.next_frame()
-  while @tick < last_tick {
-    now = await Window.next_frame()
+task check_basket {
+  run while @game.phase is :checking(_)
 
-    // A hidden tab gets no frames, so a long gap counts as a short one.
-    played += min(now - last_frame, 250.0) * ticks_a_millisecond
-    last_frame = now
-    @tick = played.to_int_clamped(0, last_tick)
+  :checking(basket) = @game.phase else return
+  var search = Search(@game.place, basket.setter.other(), basket.route)
+  while not search.is_done() {
+    @search_progress = search.share_done()
+    _ = await Window.next_frame()
+    search.work(flights_a_frame)
   }
 
-  @flight = none
+  is_accepted = @game.settle(search.most_forgiving())
+  @report = Report {
+    shooter: basket.setter,
+    route: basket.route,
+    ending: :basket,
+    wanted: none,
+    ruling: if is_accepted { :accepted(search.matches.size) } else { :refused },
+  }
 }

@@ -1,10 +1,10 @@
 .stage {
+  grid-area: stage;
   position: relative;
   container-type: inline-size;
   aspect-ratio: 1000 / 720;
   overflow: hidden;
-  border-radius: var(--stage-rounding);
-  box-shadow: 0 0 0 1px #ffffff14, 0 20px 60px #0008;
+  border-radius: var(--rounding) var(--rounding) 0 0;
   user-select: none;
 }
 

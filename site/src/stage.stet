@@ -5,9 +5,11 @@ import ./art/figures { Stance, draw_hoop, draw_player }
 import ./art/flying { draw_flight, net_stretch }
 import ./art/pen { Pen, sharpness }
 import ./art/scenery { draw_scenery }
+import ./playback
 import ./rules/shot { Shot, Side }
 import ./rules/skyline
 import ./rules/vector { Vector, at }
+import ./scoreboard { Scoreboard }
 import ./session
 
 const canvas_width = (skyline.width * sharpness).to_int_clamped()
@@ -30,7 +32,7 @@ fn start_drag(event: PointerEvent) {
 fn follow_drag(event: PointerEvent) {
   held = @drag else return
   if event.id != held.pointer { return }
-  aim = held.aim.dragged(session.shooter, position_of(event) - held.from)
+  aim = held.aim.dragged(session.game.shooter, position_of(event) - held.from)
   session.set_aim(Shot { ..aim, spin: session.aim.spin })
 }
 
@@ -46,7 +48,7 @@ task drop_drag {
 }
 
 pub view Stage() {
-  place = session.place
+  place = session.game.place
 
   <div class="stage">
     <canvas
@@ -70,6 +72,7 @@ pub view Stage() {
       on.pointerup={end_drag(event)}
       on.pointercancel={end_drag(event)}
     ></canvas>
+    for side in Side.all { <Scoreboard side={side}/> }
   </div>
 }
 
@@ -82,22 +85,33 @@ fn animate(canvas: HTMLCanvasElement) {
 }
 
 fn draw_frame(pen: Pen, seconds: F64) {
-  town = session.place.skyline()
+  town = session.game.place.skyline()
   pen.clear()
   for side in Side.all { draw_player(pen, town, side, stance_of(side), seconds) }
-  if session.flight is some(flight) {
-    draw_flight(pen, town, flight, session.tick)
-    draw_hoop(pen, town.hoop, net_stretch(flight, session.tick))
-  } else {
-    draw_hoop(pen, town.hoop, 0.0)
+  if playback.flight is some(flight) {
+    draw_flight(pen, town, flight, playback.tick)
+    draw_hoop(pen, town.hoop, net_stretch(flight, playback.tick))
+    return
+  }
+
+  draw_hoop(pen, town.hoop, 0.0)
+  if session.can_shoot {
     draw_guide(pen, town, session.guide)
-    draw_held_ball(pen, town, session.shooter, session.aim, seconds)
+    draw_held_ball(pen, town, session.game.shooter, session.aim, seconds)
   }
 }
 
 fn stance_of(side: Side) -> Stance {
-  flight = session.flight else return if side == session.shooter { :holding } else { :waiting }
-  if side != flight.side { return :waiting }
-  is_in = flight.ending == :basket and session.tick >= flight.last_tick()
-  if is_in { :cheering } else { :following_through }
+  if playback.flight is some(flight) {
+    if side != flight.side { return :waiting }
+    return if playback.ending == :basket { :cheering } else { :following_through }
+  }
+
+  is_shooter = side == session.game.shooter
+  match session.game.phase {
+    :setting | :copying(_) if is_shooter => :holding
+    :checking(_) if is_shooter => :cheering
+    :over if not is_shooter => :cheering
+    else => :waiting
+  }
 }

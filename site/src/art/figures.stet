@@ -6,7 +6,7 @@ import ../rules/skyline { Hoop, Skyline, hoop_radius }
 import ../rules/vector { Vector, at }
 import ./pen { Pen, chalk, ink }
 
-// These match --left and --right in the style sheet.
+// These match the colors of .side-left and .side-right in the style sheet.
 pub table jersey(side: Side) -> Str {
   :left  => "#ffd23f"
   :right => "#4fd8ff"

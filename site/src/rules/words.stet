@@ -1,5 +1,72 @@
-// What the page says.
+// What the page says about a shot.
+import ./game { Challenge, Game, Verdict, tries_a_turn, word }
+import ./lineup { Lineup }
+import ./route { Ending, Route, matching_steps }
+import ./search { all_shots }
+import ./shot { Side }
+import ./skyline { Skyline }
+
+pub type Ruling = verdict(Verdict) | accepted(matches: Int) | refused
+
+// What became of the latest shot. `wanted` is the route that it had to take, if it was a copy.
+pub data Report { shooter: Side, route: Route, ending: Ending, wanted: Route?, ruling: Ruling }
 
 pub fn spin(amount: Int) -> Text {
   if amount == 0 { "none" } else if amount > 0 { "topspin {amount}" } else { "backspin {-amount}" }
+}
+
+pub table ending(how: Ending) -> Str {
+  :basket          => "In!"
+  :out_of_bounds   => "Out of bounds"
+  :dead_ball       => "Dead ball"
+  :up_through_hoop => "Up through the hoop"
+}
+
+pub fn route(town: Skyline, surfaces: [Int]) -> Text {
+  if surfaces.is_empty() { "Straight in" } else { town.names(surfaces).join(" → ") }
+}
+
+// `game` is the game just after the shot.
+pub fn Report.sentence(self, game: Game, lineup: Lineup) -> Text {
+  (town, player) = (game.place.skyline(), lineup.on(@shooter))
+  shots = "the {all_shots.with_commas()} shots from the other roof"
+  match @ruling {
+    :verdict(:missed) => "No basket."
+    :verdict(:turn_lost) => "That’s {tries_a_turn} misses, so the turn passes."
+    :verdict(:already_set) => "That route has been set already. It doesn’t cost a try."
+    :verdict(:made) => "Looking for a way to do that from the other roof…"
+    :verdict(:not_a_copy) => @fault(town)
+    :verdict(:earned_letter) => "{@fault(town)} {player.does("earn")} the letter {@letter(game)}."
+    :verdict(:copied) => "A perfect copy, so no letter."
+    :accepted(matches) => "Challenge on! {matches.with_commas()} of {shots} can match it."
+    :refused => "None of {shots} can match it, so it’s no challenge. It doesn’t cost a try."
+  }
+}
+
+fn Report.letter(self, game: Game) -> Text {
+  earned = game.letters(@shooter)
+  word[earned - 1..earned]
+}
+
+// The first way in which a shot wasn't a copy.
+fn Report.fault(self, town: Skyline) -> Text {
+  (taken, wanted) = (town.names(@route), town.names(@wanted else []))
+  step = matching_steps(@route, @wanted else [])
+  match (taken.get(step), wanted.get(step)) {
+    (some(hit), some(needed)) => "Bounce {step + 1} was {hit}, not {needed}."
+    (some(hit), none) => "Bounce {step + 1}, on {hit}, was one too many."
+    (none, some(needed)) => "Bounce {step + 1}, on {needed}, never came."
+    (none, none) => "The route was right, but the ball didn’t drop in."
+  }
+}
+
+// Each miss gives away one more setting of the shot that the page found, but never its angle.
+pub fn hint(challenge: Challenge, misses: Int) -> Text? {
+  solution = challenge.solution
+  its_spin = if solution.spin == 0 { "no spin" } else { spin(solution.spin) }
+  match misses {
+    0 => none
+    1 => "It can be done with {its_spin}."
+    else => "It can be done with {its_spin} and strength {solution.strength}."
+  }
 }

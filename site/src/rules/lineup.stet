@@ -1,0 +1,21 @@
+// Who is playing.
+import ./shot { Side }
+
+pub data Player { name: Text }
+
+// Someone who plays alone is called "You", which takes its own grammar.
+pub const you = "You"
+
+pub fn Player.does(self, verb: Str) -> Text {
+  if @name == you { "You {verb}" } else { "{@name} {verb}s" }
+}
+
+pub fn Player.possessive(self) -> Text {
+  if @name == you { "Your" } else { "{@name}’s" }
+}
+
+pub data Lineup { left: Player, right: Player }
+
+pub fn Lineup.on(self, side: Side) -> read Player {
+  if side == :left { @left } else { @right }
+}

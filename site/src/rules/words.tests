@@ -1,0 +1,12 @@
+fn fault_of(route: Route, wanted: Route) -> Text {
+  ruling = Ruling.verdict(:not_a_copy)
+  report = Report { shooter: :left, route, ending: :dead_ball, wanted, ruling }
+  report.fault(Game(:bakery_row, :left).place.skyline())
+}
+
+test "a failed copy is told where it first went wrong" {
+  expect fault_of([13, 0, 1], [13, 11]) == "Bounce 2 was Street, not Water tank."
+  expect fault_of([13, 11, 1], [13, 11]) == "Bounce 3, on Backboard, was one too many."
+  expect fault_of([], [13, 11]) == "Bounce 1, on Soda sign, never came."
+  expect fault_of([13, 11], [13, 11]) == "The route was right, but the ball didn’t drop in."
+}

@@ -1,0 +1,97 @@
+import test_tabs { BrowserTab, becomes_true, css }
+import ./helpers {
+  dial_in, heading, letters, open_page, readings, ruling, take_shot, written_route,
+}
+import ./rules/samples
+
+with test_tabs
+
+fn miss_every_try(tab: BrowserTab) {
+  for _ in 0..3 { take_shot(tab, samples.wild) }
+}
+
+test "a basket is written out, checked, and then copied from the other roof" {
+  tab = open_page()
+  expect heading(tab) == "Sunny’s shot to set, Try 1 of 3"
+  dial_in(tab, samples.left_soda_tank)
+  tab.click("Shoot")
+  expect becomes_true(10s, () => written_route(tab) == ["Soda sign"])
+  expect becomes_true(10s, () => heading(tab) == "Can it be matched?")
+  expect written_route(tab) == ["Soda sign", "Water tank", "In!"]
+  expect tab.is_disabled("Shoot") and tab.count(css(".target")) == 0
+
+  expect becomes_true(2m, () => heading(tab) == "Sky’s turn to match, Try 1 of 3")
+  expect ruling(tab) == "Challenge on! 323 of the 296,100 shots from the other roof can match it."
+  expect tab.texts(css(".target li")) == ["Soda sign", "Water tank"]
+
+  dial_in(tab, samples.right_soda_tank)
+  tab.click("Shoot")
+  expect becomes_true(10s, () => tab.texts(css(".target .done")) == ["Soda sign"])
+  expect becomes_true(10s, () => ruling(tab) == "A perfect copy, so no letter.")
+  expect heading(tab) == "Sky’s shot to set, Try 1 of 3" and letters(tab) == ("", "")
+}
+
+test "a shot that nothing can match is no challenge, and costs no try" {
+  tab = open_page()
+  take_shot(tab, samples.wild)
+  expect written_route(tab) == ["Out of bounds"] and ruling(tab) == "No basket."
+  take_shot(tab, samples.left_chimney)
+  expect written_route(tab) == ["Chimney", "In!"]
+  expect ruling(tab).starts_with("None of the 296,100 shots from the other roof can match it")
+  expect heading(tab) == "Sunny’s shot to set, Try 2 of 3"
+}
+
+test "a basket by the wrong route fails, and the hints lead to the shot that matches" {
+  tab = open_page()
+  take_shot(tab, samples.left_hotel)
+  expect ruling(tab).starts_with("Challenge on! 1 of the") and tab.count(css(".hint")) == 0
+
+  take_shot(tab, samples.right_bank)
+  expect ruling(tab) == "Bounce 1 was Backboard, not Hotel roof."
+  expect tab.texts(css(".route .wrong")) == ["Backboard"]
+  expect tab.texts(css(".hint")) == ["It can be done with topspin 4."]
+
+  take_shot(tab, samples.right_swish)
+  expect tab.texts(css(".hint")) == ["It can be done with topspin 4 and strength 100."]
+  expect heading(tab) == "Sky’s turn to match, Try 3 of 3"
+
+  // This one rattles the rim, which the shot that it copies didn't.
+  take_shot(tab, Shot { angle: 53, strength: 100, spin: 4 })
+  expect tab.texts(css(".route .right")) == ["Hotel roof"]
+  expect ruling(tab) == "A perfect copy, so no letter." and letters(tab) == ("", "")
+}
+
+test "each player's dials stay as they left them" {
+  tab = open_page()
+  miss_every_try(tab)
+  expect ruling(tab) == "That’s 3 misses, so the turn passes."
+  expect readings(tab) == ["45°", "40", "none"]
+  take_shot(tab, samples.right_swish)
+  expect tab.is_visible("Straight in, touching nothing but the rim.")
+  expect readings(tab) == ["110°", "100", "none"]
+}
+
+test "pressing Shoot again in mid-air takes no second shot" {
+  tab = open_page()
+  dial_in(tab, samples.wild)
+  tab.double_click("Shoot")
+  tab.press("space")
+  expect not becomes_true(20s, () => heading(tab) == "Sunny’s shot to set, Try 3 of 3")
+  expect heading(tab) == "Sunny’s shot to set, Try 2 of 3"
+}
+
+test "each failed challenge earns one letter, and four lose the game" {
+  set_time_limit(3m)
+  tab = open_page()
+  shots = [samples.left_bank, samples.left_swish, samples.left_pie, samples.left_street]
+  for i, shot in shots {
+    if i > 0 { miss_every_try(tab) }
+    take_shot(tab, shot)
+    miss_every_try(tab)
+    expect letters(tab) == ("", ["R", "RO", "ROO", "ROOF"][i])
+    expect ruling(tab).ends_with("Sky earns the letter {["R", "O", "O", "F"][i]}.")
+  }
+
+  expect heading(tab) == "Sunny wins!" and tab.is_visible("Sky spells ROOF after 4 challenges.")
+  expect not tab.is_visible("Shoot")
+}

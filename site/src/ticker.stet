@@ -1,0 +1,41 @@
+// The strip under the picture, which writes out a shot's route as it happens, and then the ruling.
+import ./playback
+import ./rules/route { Ending, matching_steps }
+import ./rules/words
+import ./session
+
+pub view Ticker() {
+  <section class="ticker" aria-label="Latest shot">
+    if playback.flight is not none {
+      <Steps
+        route={playback.route_so_far}
+        ending={playback.ending}
+        wanted={session.challenge?.basket.route}
+      />
+    } else if session.report is some(report) {
+      <Steps route={report.route} ending={report.ending} wanted={report.wanted}/>
+    } else {
+      <p class="muted">
+        "Drag on the picture or use the dials to aim. Spin kicks the ball at every bounce."
+      </p>
+    }
+    <p class="ruling" role="status">
+      if session.report is some(report) { {report.sentence(session.game, session.lineup)} }
+    </p>
+  </section>
+}
+
+view Steps(route: [Int], ending: Ending?, wanted: List<Int>?) {
+  right_steps = matching_steps(route, wanted else route)
+
+  <ol class="route">
+    for i, name in session.game.place.skyline().names(route) key i {
+      <li class.right={wanted is not none and i < right_steps} class.wrong={i >= right_steps}>
+        {name}
+      </li>
+    }
+    if ending is some(how) {
+      <li class="ending" class.basket={how == :basket}>{words.ending(how)}</li>
+    }
+  </ol>
+}

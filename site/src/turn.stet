@@ -1,0 +1,57 @@
+// The card that says whose turn it is, and what they have to do.
+import ./playback
+import ./rules/game { Challenge, tries_a_turn, word }
+import ./rules/route { matching_steps }
+import ./rules/words
+import ./session
+
+pub view Turn() {
+  game = session.game
+  player = session.lineup.on(game.shooter)
+
+  <section class="turn" aria-label="This turn">
+    match game.phase {
+      :setting => {
+        <Heading title="{player.possessive()} shot to set"/>
+        <p>"Sink it by any new route. Your rival has to copy every bounce, or take a letter."</p>
+      }
+      :checking(_) => {
+        <h2>"Can it be matched?"</h2>
+        <p>"Trying every angle, strength and spin from the other roof."</p>
+        <progress aria-label="Shots tried" max="1" value={session.search_progress}></progress>
+      }
+      :copying(challenge) => {
+        <Heading title="{player.possessive()} turn to match"/>
+        <Target challenge={challenge}/>
+        if words.hint(challenge, game.misses) is some(hint) { <p class="hint">{hint}</p> }
+      }
+      :over => {
+        <h2>"{session.lineup.on(game.shooter.other()).does("win")}!"</h2>
+        <p>"{player.does("spell")} {word} after {game.rounds.size} challenges."</p>
+      }
+    }
+  </section>
+}
+
+view Heading(title: Str) {
+  <header aria-live="polite">
+    <h2>{title}</h2>
+    <span class="tries">"Try {session.game.misses + 1} of {tries_a_turn}"</span>
+  </header>
+}
+
+// The surfaces are ticked off as the ball hits them.
+view Target(challenge: Challenge) {
+  route = challenge.basket.route
+  done = matching_steps(playback.route_so_far, route)
+
+  if route.is_empty() {
+    <p>"Straight in, touching nothing but the rim."</p>
+  } else {
+    <ol class="target">
+      for i, name in session.game.place.skyline().names(route) key i {
+        <li class.done={i < done}>{name}</li>
+      }
+    </ol>
+  }
+}
