@@ -14,6 +14,9 @@ pub var game = Game(:bakery_row, :left)
 pub var lineup = Lineup { left: Player { name: "Sunny" }, right: Player { name: "Sky" } }
 pub var report: Report? = none
 
+// The shooter's latest miss in this turn, which stays on the picture for them to correct.
+pub var last_miss: Recording? = none
+
 // How far the search for a matching shot has got, from 0 to 1.
 pub var search_progress = 0.0
 
@@ -23,6 +26,8 @@ var aims = [opening_aim, opening_aim]
 pub live aim = @aims[Int(@game.shooter)]
 pub live guide = Recording(@game.place, @game.shooter, @aim)
 pub live challenge = if @game.phase is :copying(standing) { standing } else { none }
+pub live wanted = @challenge?.basket.route
+pub live set_shot = @challenge.map(it => Recording(@game.place, it.basket.setter, it.basket.shot))
 pub live can_shoot = playback.flight is none and @game.phase is :setting | :copying(_)
 
 pub fn set_aim(shot: Shot) {
@@ -37,13 +42,14 @@ pub fn shoot() {
 action take_shot(shot: Shot) {
   skip if running
 
-  (shooter, wanted) = (@game.shooter, @challenge?.basket.route)
+  (shooter, target) = (@game.shooter, @wanted)
   recording = Recording(@game.place, shooter, shot)
   @report = none
   await playback.show(recording)
   verdict = @game.shoot(shot) else panic("a shot was taken out of turn")
   (route, ending) = (recording.route(), recording.ending)
-  @report = Report { shooter, route, ending, wanted, ruling: :verdict(verdict) }
+  @report = Report { shooter, route, ending, wanted: target, ruling: :verdict(verdict) }
+  @last_miss = if verdict is :missed | :not_a_copy { recording } else { none }
 }
 
 task check_basket {

@@ -1,11 +1,8 @@
 // The picture: one canvas for the scenery, and a clear one over it for all that moves.
 import browser
-import ./art/aiming { draw_guide, draw_held_ball }
-import ./art/figures { Stance, draw_hoop, draw_player }
-import ./art/flying { draw_flight, net_stretch }
 import ./art/pen { Pen, sharpness }
 import ./art/scenery { draw_scenery }
-import ./playback
+import ./frame { draw_frame }
 import ./rules/shot { Shot, Side }
 import ./rules/skyline
 import ./rules/vector { Vector, at }
@@ -80,38 +77,7 @@ fn animate(canvas: HTMLCanvasElement) {
   pen = Pen.on(canvas) else return
   loop {
     now = await Window.next_frame()
-    draw_frame(pen, now / 1000.0)
+    draw_frame(pen, now / 1000.0, is_calm: Window.matches_media("(prefers-reduced-motion: reduce)"))
   }
 }
 
-fn draw_frame(pen: Pen, seconds: F64) {
-  town = session.game.place.skyline()
-  pen.clear()
-  for side in Side.all { draw_player(pen, town, side, stance_of(side), seconds) }
-  if playback.flight is some(flight) {
-    draw_flight(pen, town, flight, playback.tick)
-    draw_hoop(pen, town.hoop, net_stretch(flight, playback.tick))
-    return
-  }
-
-  draw_hoop(pen, town.hoop, 0.0)
-  if session.can_shoot {
-    draw_guide(pen, town, session.guide)
-    draw_held_ball(pen, town, session.game.shooter, session.aim, seconds)
-  }
-}
-
-fn stance_of(side: Side) -> Stance {
-  if playback.flight is some(flight) {
-    if side != flight.side { return :waiting }
-    return if playback.ending == :basket { :cheering } else { :following_through }
-  }
-
-  is_shooter = side == session.game.shooter
-  match session.game.phase {
-    :setting | :copying(_) if is_shooter => :holding
-    :checking(_) if is_shooter => :cheering
-    :over if not is_shooter => :cheering
-    else => :waiting
-  }
-}

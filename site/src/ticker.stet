@@ -10,7 +10,7 @@ pub view Ticker() {
       <Steps
         route={playback.route_so_far}
         ending={playback.ending}
-        wanted={session.challenge?.basket.route}
+        wanted={session.wanted}
       />
     } else if session.report is some(report) {
       <Steps route={report.route} ending={report.ending} wanted={report.wanted}/>

@@ -2,7 +2,7 @@
 import browser
 import math { tau }
 import ../rules/skyline
-import ../rules/vector { Vector }
+import ../rules/vector { Vector, at }
 
 // The canvases have this many pixels to a unit, and the style sheet fits them to the screen.
 pub const sharpness = 2.0
@@ -98,6 +98,20 @@ pub fn Pen.write(self, words: Str, center: Vector, size: F64, color: Str) {
   @context.fill_text(words, center.x, center.y + size * 0.05)
 }
 
+// A few words on a pill, which sits beside `anchor` in `direction` but stays within the picture.
+pub fn Pen.tag(self, words: Str, anchor: Vector, direction: Vector, color: Str) {
+  size = 14.0
+  @set_size(size)
+  half = at(@context.measure_text(words).width / 2.0 + 9.0, size * 0.8)
+  center = at(
+    (anchor.x + direction.x * half.x).clamp(half.x, skyline.width - half.x),
+    (anchor.y + direction.y * half.y).clamp(half.y, skyline.height - half.y),
+  )
+  @box(center - half, half.x * 2.0, half.y * 2.0, "{ink}e6", rounding: half.y)
+  @stroke(color, 1.0)
+  @write(words, center, size, color)
+}
+
 // Each of these changes the pen only while `draw` runs.
 
 pub fn Pen.faded(self, opacity: F64, draw: fn()) {
@@ -111,6 +125,13 @@ pub fn Pen.glowing(self, color: Str, draw: fn()) {
   @context.save()
   @context.shadow_color = color
   @context.shadow_blur = 12.0 * sharpness
+  draw()
+  @context.restore()
+}
+
+pub fn Pen.dashed(self, draw: fn()) {
+  @context.save()
+  @context.set_line_dash([7.0, 8.0])
   draw()
   @context.restore()
 }

@@ -1,0 +1,46 @@
+import test_tabs { BrowserTab, css, wait }
+import ./helpers { dial_in, open_page, picture, pixels_a_unit, take_shot }
+import ./rules/samples
+import ./rules/shot { Shot }
+
+with test_tabs
+
+const yellow = (255, 210, 63)
+const blue = (79, 216, 255)
+const chalk = (255, 244, 224)
+
+// Whether the picture has that color at a point that's given in the skyline's units.
+fn shows(tab: BrowserTab, x: F64, y: F64, color: (Int, Int, Int)) -> Bool {
+  wait(500ms)
+  seen = tab.color_at(css(picture), x * pixels_a_unit(tab), y * pixels_a_unit(tab))
+  (seen.r - color.0).abs() + (seen.g - color.1).abs() + (seen.b - color.2).abs() < 30
+}
+
+test "the guide follows the arc of the shot that's dialed in" {
+  tab = open_page()
+
+  // From the hands at (138, 230), this goes 410 units a second, and so in 0.4 seconds it goes 164
+  // across and drops 72.
+  dial_in(tab, Shot { angle: 0, strength: 40, spin: 0 })
+  expect shows(tab, 302.0, 302.7, chalk)
+  tab.type(css("[aria-label=Strength]"), "60")
+  expect not shows(tab, 302.0, 302.7, chalk)
+}
+
+test "a challenge lights its own surfaces, until it's over" {
+  tab = open_page()
+  expect not shows(tab, 783.0, 420.0, yellow)
+  take_shot(tab, samples.left_soda_tank)
+
+  // These are on the side of the water tank, and on the hotel's wall.
+  expect shows(tab, 783.0, 420.0, yellow) and not shows(tab, 150.0, 400.0, yellow)
+  take_shot(tab, samples.right_soda_tank)
+  expect not shows(tab, 783.0, 420.0, yellow)
+}
+
+test "the arrow is in the hands of whoever is shooting" {
+  tab = open_page()
+  expect shows(tab, 163.0, 205.0, yellow) and not shows(tab, 837.0, 235.0, blue)
+  for _ in 0..3 { take_shot(tab, samples.wild) }
+  expect shows(tab, 837.0, 235.0, blue) and not shows(tab, 163.0, 205.0, yellow)
+}
