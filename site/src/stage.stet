@@ -80,4 +80,3 @@ fn animate(canvas: HTMLCanvasElement) {
     draw_frame(pen, now / 1000.0, is_calm: Window.matches_media("(prefers-reduced-motion: reduce)"))
   }
 }
-

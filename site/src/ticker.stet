@@ -7,11 +7,7 @@ import ./session
 pub view Ticker() {
   <section class="ticker" aria-label="Latest shot">
     if playback.flight is not none {
-      <Steps
-        route={playback.route_so_far}
-        ending={playback.ending}
-        wanted={session.wanted}
-      />
+      <Steps route={playback.route_so_far} ending={playback.ending} wanted={session.wanted}/>
     } else if session.report is some(report) {
       <Steps route={report.route} ending={report.ending} wanted={report.wanted}/>
     } else {

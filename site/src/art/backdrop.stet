@@ -29,6 +29,26 @@ fn sky_over(place: Place) -> Sky {
       near_color: "#7c4680",
       stars: 40,
     }
+    :neon_heights => Sky {
+      colors: ["#070a26", "#121a4d", "#2b2770", "#6a2f8a", "#b0408c"],
+      sun: at(660.0, 120.0),
+      sun_radius: 30.0,
+      sun_color: "#dfe8ff",
+      cloud_color: "#8f9bff",
+      far_color: "#34297a",
+      near_color: "#1f1a55",
+      stars: 160,
+    }
+    :cannery_docks => Sky {
+      colors: ["#1f4f8a", "#3a7fb0", "#79b4c2", "#f0cfa6", "#ffe2b0"],
+      sun: at(470.0, 450.0),
+      sun_radius: 44.0,
+      sun_color: "#fff6d8",
+      cloud_color: "#ffffff",
+      far_color: "#7aa3b8",
+      near_color: "#527c9c",
+      stars: 0,
+    }
   }
 }
 

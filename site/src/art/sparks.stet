@@ -14,7 +14,9 @@ const confetti_colors = ["#ffd23f", "#4fd8ff", "#ff7ab8", "#7df0a5", "#fff4e0"]
 pub fn draw_sparks(pen: Pen, town: Skyline, recording: Recording, tick: Int) {
   for bounce in recording.bounces {
     age = F64(tick - bounce.tick) * tick_seconds / flash_seconds
-    if 0.0 <= age < 1.0 { pen.faded(1.0 - age, () => draw_flash(pen, town, bounce, age)) }
+    if 0.0 <= age < 1.0 {
+      pen.faded(1.0 - age, () => draw_flash(pen, town, bounce, age))
+    }
   }
 
   seconds = F64(tick - recording.last_tick()) * tick_seconds
