@@ -15,13 +15,28 @@
   --rounding: 14px;
 }
 
+/* The page is always dark, and the look's grays give way to the picture's purples. */
+html.dark {
+  --background: #130e24;
+  --foreground: var(--chalk);
+  --secondary: #382d5e;
+  --accent: #483a78;
+  --border: #ffffff1a;
+  --ring: var(--ball);
+  --popover: var(--panel);
+  --muted-foreground: #b9aed6;
+  --primary: var(--ball);
+  --primary-hover: var(--chalk);
+  --primary-foreground: var(--ink);
+}
+
 /* These match the jerseys in art/figures.stet. */
 .side-left { --player: #ffd23f }
 .side-right { --player: #4fd8ff }
 
-html,
-body {
-  background: #130e24;
+.postcard {
+  display: block;
+  width: 100%;
 }
 
 /* The picture is as large as the window allows, with the panel beside it. */
@@ -29,7 +44,6 @@ main {
   --ticker-height: 4.2rem;
   --panel-width: 21rem;
   --stage-width: min(100vw - var(--panel-width) - 3rem, (100dvh - var(--ticker-height) - 2rem) / 0.72);
-  --muted-foreground: #b3a8cf;
 
   display: grid;
   grid-template:
@@ -39,8 +53,6 @@ main {
   gap: 0 1rem;
   place-content: center;
   min-height: 100dvh;
-  background: none;
-  color: var(--chalk);
 }
 
 .masthead {

@@ -1,5 +1,6 @@
 .controls {
   --primary: var(--player);
+  --ring: var(--player);
 
   margin-top: auto;
 }
@@ -49,9 +50,6 @@ input {
 .primary {
   height: 3rem;
   margin-top: 0.3rem;
-  border: 0;
-  background: var(--player);
-  color: var(--ink);
   font-size: 1.15rem;
   font-weight: 800;
   letter-spacing: 0.04em;

@@ -46,3 +46,5 @@ pub fn letters(tab: BrowserTab) -> (Text, Text) {
     tab.texts(css(".score.side-right .earned")).join(""),
   )
 }
+
+pub fn names(tab: BrowserTab) -> List<Text> { tab.texts(css(".score .name")) }

@@ -33,5 +33,7 @@ pub fn show(recording: Recording) {
     @tick = played.to_int_clamped(0, last_tick)
   }
 
-  @flight = none
+  stop()
 }
+
+pub fn stop() { @flight = none }

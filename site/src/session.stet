@@ -2,6 +2,7 @@
 import ./playback
 import ./rules/game { Game }
 import ./rules/lineup { Lineup, Player }
+import ./rules/places { Place }
 import ./rules/recording { Recording }
 import ./rules/search { Search }
 import ./rules/shot { Shot }
@@ -29,6 +30,22 @@ pub live challenge = if @game.phase is :copying(standing) { standing } else { no
 pub live wanted = @challenge?.basket.route
 pub live set_shot = @challenge.map(it => Recording(@game.place, it.basket.setter, it.basket.shot))
 pub live can_shoot = playback.flight is none and @game.phase is :setting | :copying(_)
+
+pub live is_under_way =
+  @game.phase != :over and (@game.phase != :setting or not @game.rounds.is_empty())
+
+pub fn start(place: Place, players: Lineup) {
+  take_shot.stop()
+  playback.stop()
+  @game = Game(place, :left)
+  @lineup = players
+  @report = none
+  @last_miss = none
+  @aims = [opening_aim, opening_aim]
+}
+
+// The roofs aren't equally good, so the players trade them.
+pub fn rematch() { start(@game.place, @lineup.swapped()) }
 
 pub fn set_aim(shot: Shot) {
   if @can_shoot { @aims[Int(@game.shooter)] = shot }

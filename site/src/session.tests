@@ -1,6 +1,6 @@
 import test_tabs { BrowserTab, becomes_true, css }
 import ./helpers {
-  dial_in, heading, letters, open_page, readings, ruling, take_shot, written_route,
+  dial_in, heading, letters, names, open_page, readings, ruling, take_shot, written_route,
 }
 import ./rules/samples
 
@@ -94,4 +94,8 @@ test "each failed challenge earns one letter, and four lose the game" {
 
   expect heading(tab) == "Sunny wins!" and tab.is_visible("Sky spells ROOF after 4 challenges.")
   expect not tab.is_visible("Shoot")
+
+  tab.click("Swap roofs and play again")
+  expect names(tab) == ["Sky", "Sunny"] and letters(tab) == ("", "")
+  expect heading(tab) == "Sky’s shot to set, Try 1 of 3"
 }

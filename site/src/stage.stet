@@ -1,16 +1,16 @@
 // The picture: one canvas for the scenery, and a clear one over it for all that moves.
 import browser
-import ./art/pen { Pen, sharpness }
-import ./art/scenery { draw_scenery }
+import ./art/pen { Pen }
 import ./frame { draw_frame }
+import ./postcard { Postcard, pixel_height }
 import ./rules/shot { Shot, Side }
 import ./rules/skyline
 import ./rules/vector { Vector, at }
 import ./scoreboard { Scoreboard }
 import ./session
 
-const canvas_width = (skyline.width * sharpness).to_int_clamped()
-const canvas_height = (skyline.height * sharpness).to_int_clamped()
+// This is sharp enough for a large screen, and the style sheet fits it to any other.
+const pixel_width = 2000
 
 // `aim` is what the aim was when the pointer went down.
 data Drag { pointer: Int, from: Vector, aim: Shot }
@@ -48,18 +48,11 @@ pub view Stage() {
   place = session.game.place
 
   <div class="stage">
-    <canvas
-      class="scenery"
-      key={place.name}
-      width={canvas_width}
-      height={canvas_height}
-      aria-hidden="true"
-      on.mount={if Pen.on(element) is some(pen) { draw_scenery(pen, place) }}
-    ></canvas>
+    <Postcard place={place} pixel_width={pixel_width}/>
     <canvas
       class="action"
-      width={canvas_width}
-      height={canvas_height}
+      width={pixel_width}
+      height={pixel_height(pixel_width)}
       role="img"
       aria-label="The rooftops of {place.title}"
       class.aimable={session.can_shoot}

@@ -28,6 +28,7 @@ pub view Turn() {
       :over => {
         <h2>"{session.lineup.on(game.shooter.other()).does("win")}!"</h2>
         <p>"{player.does("spell")} {word} after {game.rounds.size} challenges."</p>
+        <button class="primary" on.click={session.rematch()}>"Swap roofs and play again"</button>
       }
     }
   </section>

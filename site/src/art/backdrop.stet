@@ -6,7 +6,7 @@ import ../rules/skyline { height, width }
 import ../rules/vector { Vector, at }
 import ./pen { Pen }
 
-data Sky {
+pub data Sky {
   colors: List<Str>,
   sun: Vector,
   sun_radius: F64,
@@ -14,10 +14,11 @@ data Sky {
   cloud_color: Str,
   far_color: Str,
   near_color: Str,
+  girder_color: Str,
   stars: Int,
 }
 
-fn sky_over(place: Place) -> Sky {
+pub fn sky_over(place: Place) -> Sky {
   match place {
     :bakery_row => Sky {
       colors: ["#26205a", "#5b3583", "#c2587f", "#f7a06b", "#ffd08a"],
@@ -27,6 +28,7 @@ fn sky_over(place: Place) -> Sky {
       cloud_color: "#ffb3a7",
       far_color: "#b9628a",
       near_color: "#7c4680",
+      girder_color: "#2c204ccc",
       stars: 40,
     }
     :neon_heights => Sky {
@@ -37,23 +39,24 @@ fn sky_over(place: Place) -> Sky {
       cloud_color: "#8f9bff",
       far_color: "#34297a",
       near_color: "#1f1a55",
+      girder_color: "#7f7bd0aa",
       stars: 160,
     }
     :cannery_docks => Sky {
       colors: ["#1f4f8a", "#3a7fb0", "#79b4c2", "#f0cfa6", "#ffe2b0"],
-      sun: at(470.0, 450.0),
+      sun: at(770.0, 290.0),
       sun_radius: 44.0,
       sun_color: "#fff6d8",
       cloud_color: "#ffffff",
       far_color: "#7aa3b8",
       near_color: "#527c9c",
+      girder_color: "#2c204c99",
       stars: 0,
     }
   }
 }
 
-pub fn draw_backdrop(pen: Pen, place: Place, edit rng: Rng) {
-  sky = sky_over(place)
+pub fn draw_backdrop(pen: Pen, sky: Sky, edit rng: Rng) {
   pen.wash(0.0, height, sky.colors)
   for _ in 0..sky.stars { draw_star(pen, edit rng) }
   pen.halo(sky.sun, sky.sun_radius * 4.5, sky.sun_color)

@@ -4,24 +4,23 @@ import math { tau }
 import ../rules/skyline
 import ../rules/vector { Vector, at }
 
-// The canvases have this many pixels to a unit, and the style sheet fits them to the screen.
-pub const sharpness = 2.0
-
 pub const ink = "#1d1530"
 pub const chalk = "#fff4e0"
 
 const typeface = `"Avenir Next", "Trebuchet MS", "Liberation Sans", sans-serif`
 
-pub data Pen { context: CanvasRenderingContext2D }
+// `scale` is how many of the canvas's pixels there are to a unit.
+pub type Pen { context: CanvasRenderingContext2D, scale: F64 }
 
 pub fn Pen.on(canvas: HTMLCanvasElement) -> Pen? {
   context = try canvas.get_context("2d")
-  context.set_transform(sharpness, 0, 0, sharpness, 0, 0)
+  scale = F64(canvas.width) / skyline.width
+  context.set_transform(scale, 0, 0, scale, 0, 0)
   context.line_cap = :round
   context.line_join = :round
   context.text_align = :center
   context.text_baseline = :middle
-  Pen { context }
+  Pen { context, scale }
 }
 
 pub fn Pen.clear(self) { @context.clear_rect(0, 0, skyline.width, skyline.height) }
@@ -124,7 +123,7 @@ pub fn Pen.faded(self, opacity: F64, draw: fn()) {
 pub fn Pen.glowing(self, color: Str, draw: fn()) {
   @context.save()
   @context.shadow_color = color
-  @context.shadow_blur = 12.0 * sharpness
+  @context.shadow_blur = 12.0 * @scale
   draw()
   @context.restore()
 }

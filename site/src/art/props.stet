@@ -8,28 +8,26 @@ const shade = "#1d153038"
 const lamplight = "#ffd98a"
 
 // Legs, posts and cables are thin and faint, since the ball passes in front of them.
-const girder = "#2c204c99"
-
-pub fn draw_support(pen: Pen, prop: Prop) {
+pub fn draw_support(pen: Pen, prop: Prop, color: Str) {
   match prop {
-    :tank(tank) => draw_trestle(pen, tank.base, tank.width * 0.8, tank.stands_on)
+    :tank(tank) => draw_trestle(pen, tank.base, tank.width * 0.8, tank.stands_on, color)
     :sign(sign) => match sign.mount {
-      :posts(down_to) => draw_trestle(pen, sign.center, sign.width * 0.6, down_to)
+      :posts(down_to) => draw_trestle(pen, sign.center, sign.width * 0.6, down_to, color)
       :bracket(wall) => {
         for drop in [-0.3, 0.3] {
           y = sign.center.y + sign.height * drop
-          pen.line([at(wall, y), at(sign.center.x, y)], girder, 3.0)
+          pen.line([at(wall, y), at(sign.center.x, y)], color, 3.0)
         }
       }
-      :crane(mast) => draw_crane(pen, sign, mast)
+      :crane(mast) => draw_crane(pen, sign, mast, color)
     }
     else => return
   }
 }
 
-fn draw_trestle(pen: Pen, top: Vector, across: F64, down_to: F64) {
+fn draw_trestle(pen: Pen, top: Vector, across: F64, down_to: F64, color: Str) {
   (left, right) = (top.x - across / 2.0, top.x + across / 2.0)
-  for x in [left, right] { pen.line([at(x, top.y), at(x, down_to)], girder, 2.5) }
+  for x in [left, right] { pen.line([at(x, top.y), at(x, down_to)], color, 2.5) }
 
   var zigzag = List<Vector>(), y = top.y
   while y < down_to + across / 2.0 {
@@ -37,25 +35,25 @@ fn draw_trestle(pen: Pen, top: Vector, across: F64, down_to: F64) {
     y += min(across, 30.0)
   }
 
-  pen.line(zigzag, girder, 1.2)
+  pen.line(zigzag, color, 1.2)
 }
 
-fn draw_crane(pen: Pen, sign: Sign, mast: F64) {
+fn draw_crane(pen: Pen, sign: Sign, mast: F64, color: Str) {
   hook = at(sign.center.x, sign.center.y - sign.height / 2.0 - 46.0)
   jib = hook.y - 70.0
   outward = (hook.x - mast).sign()
   (tip, tail) = (at(hook.x + outward * 50.0, jib), at(mast - outward * 70.0, jib))
   pen.faded(0.6, () => {
-    draw_trestle(pen, at(mast, jib), 16.0, street_level)
-    pen.line([tip, tail], girder, 5.0)
-    pen.line([tip, at(mast, jib - 34.0), tail], girder, 1.2)
-    pen.line([at(mast, jib), at(mast, jib - 34.0)], girder, 3.0)
-    pen.box(tail + at(-12.0, 2.0), 24.0, 16.0, girder)
+    draw_trestle(pen, at(mast, jib), 16.0, street_level, color)
+    pen.line([tip, tail], color, 5.0)
+    pen.line([tip, at(mast, jib - 34.0), tail], color, 1.2)
+    pen.line([at(mast, jib), at(mast, jib - 34.0)], color, 3.0)
+    pen.box(tail + at(-12.0, 2.0), 24.0, 16.0, color)
   })
 
   corners = sign.outline()
-  pen.line([at(hook.x, jib), hook], girder, 1.5)
-  pen.line([corners[0], hook, corners[1]], girder, 1.5)
+  pen.line([at(hook.x, jib), hook], color, 1.5)
+  pen.line([corners[0], hook, corners[1]], color, 1.5)
 }
 
 pub fn draw_prop(pen: Pen, prop: Prop, edit rng: Rng) {

@@ -4,18 +4,18 @@ import ../rules/places { Place }
 import ../rules/prop { street_level }
 import ../rules/skyline { Hoop, height, width }
 import ../rules/vector { at }
-import ./backdrop { draw_backdrop }
+import ./backdrop { draw_backdrop, sky_over }
 import ./pen { Pen, chalk, ink }
 import ./props { draw_prop, draw_support }
 
 pub fn draw_scenery(pen: Pen, place: Place) {
-  skyline = place.skyline()
+  (skyline, sky) = (place.skyline(), sky_over(place))
 
   // The seed is fixed, so a place looks the same on every visit.
   var rng = random.new(Int(place) + 7)
-  draw_backdrop(pen, place, edit rng)
+  draw_backdrop(pen, sky, edit rng)
   pen.halo(skyline.hoop.center, 170.0, "#ffd98a")
-  for prop in skyline.props { draw_support(pen, prop) }
+  for prop in skyline.props { draw_support(pen, prop, sky.girder_color) }
 
   // Buildings come last, to hide the feet of what stands on them.
   for prop in skyline.props.sorted_by(each => each is :building(_)) {

@@ -1,0 +1,47 @@
+import test_tabs { becomes_true, css, role, wait }
+import ./helpers { dial_in, heading, names, open_page, ruling, take_shot, written_route }
+import ./rules/samples
+
+with test_tabs
+
+const warning = "This ends the game that you’re playing."
+
+test "a new game has the chosen skyline and names, and a blank name gets a default" {
+  tab = open_page()
+  tab.click("New game")
+  expect not tab.is_visible(warning)
+  tab.click("Neon Heights")
+  tab.type("Left roof", " Ada ")
+  tab.type("Right roof", "  ")
+  tab.click("Start")
+  expect tab.is_visible(role(:img, "The rooftops of Neon Heights"))
+  expect names(tab) == ["Ada", "Sky"] and heading(tab) == "Ada’s shot to set, Try 1 of 3"
+}
+
+test "canceling leaves the game as it was" {
+  tab = open_page()
+  take_shot(tab, samples.left_bank)
+  tab.click("New game")
+  expect tab.is_visible(warning)
+  tab.click("Neon Heights")
+  tab.press("escape")
+  expect tab.is_visible(role(:img, "The rooftops of Bakery Row"))
+  expect tab.texts(css(".target li")) == ["Backboard"]
+}
+
+test "a shot that's in the air, or being checked, doesn't land in the next game" {
+  tab = open_page()
+  for is_checking in [false, true] {
+    dial_in(tab, samples.left_soda_tank)
+    tab.click("Shoot")
+    if is_checking {
+      expect becomes_true(10s, () => heading(tab) == "Can it be matched?")
+    }
+
+    tab.click("New game")
+    tab.click("Start")
+    wait(40s)
+    expect heading(tab) == "Sunny’s shot to set, Try 1 of 3" and tab.is_enabled("Shoot")
+    expect written_route(tab) == [] and ruling(tab) == ""
+  }
+}
