@@ -1,13 +1,22 @@
 import ./controls { Controls }
 import ./keys
+import ./rival
 import ./session
 import ./setup { Setup }
 import ./stage { Stage }
 import ./ticker { Ticker }
 import ./turn { Turn }
 
+var is_setting_up = false
+
+// The computer waits while a dialog hides the picture.
+task play_computer {
+  run while session.holder == :computer and not @is_setting_up
+
+  await rival.take_turn()
+}
+
 view Page() {
-  var is_setting_up = false
   side = session.game.winner() else session.game.shooter
 
   <main

@@ -22,7 +22,7 @@ pub fn draw_frame(pen: Pen, clock: F64, is_calm: Bool) {
     draw_shot(pen, town, flight, is_calm)
   } else {
     draw_hoop(pen, town.hoop, 0.0)
-    if session.can_shoot { draw_aim(pen, town, seconds) }
+    if session.holder is not none { draw_aim(pen, town, seconds) }
   }
 }
 

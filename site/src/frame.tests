@@ -1,5 +1,5 @@
 import test_tabs { BrowserTab, css, wait }
-import ./helpers { dial_in, open_page, picture, pixels_a_unit, take_shot }
+import ./helpers { dial_in, open_friends_game, picture, pixels_a_unit, take_shot }
 import ./rules/samples
 import ./rules/shot { Shot }
 
@@ -17,7 +17,7 @@ fn shows(tab: BrowserTab, x: F64, y: F64, color: (Int, Int, Int)) -> Bool {
 }
 
 test "the guide follows the arc of the shot that's dialed in" {
-  tab = open_page()
+  tab = open_friends_game()
 
   // From the hands at (138, 230), this goes 410 units a second, and so in 0.4 seconds it goes 164
   // across and drops 72.
@@ -28,7 +28,7 @@ test "the guide follows the arc of the shot that's dialed in" {
 }
 
 test "a challenge lights its own surfaces, until it's over" {
-  tab = open_page()
+  tab = open_friends_game()
   expect not shows(tab, 783.0, 420.0, yellow)
   take_shot(tab, samples.left_soda_tank)
 
@@ -39,7 +39,7 @@ test "a challenge lights its own surfaces, until it's over" {
 }
 
 test "the arrow is in the hands of whoever is shooting" {
-  tab = open_page()
+  tab = open_friends_game()
   expect shows(tab, 163.0, 205.0, yellow) and not shows(tab, 837.0, 235.0, blue)
   for _ in 0..3 { take_shot(tab, samples.wild) }
   expect shows(tab, 837.0, 235.0, blue) and not shows(tab, 163.0, 205.0, yellow)

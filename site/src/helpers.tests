@@ -10,6 +10,13 @@ pub fn open_page(address: Str = "/") -> BrowserTab {
   tab
 }
 
+// A game between two people, who are Sunny on the left and Sky on the right.
+pub fn open_friends_game() -> BrowserTab {
+  tab = open_page()
+  for button in ["New game", "A friend", "Start"] { tab.click(button) }
+  tab
+}
+
 pub fn readings(tab: BrowserTab) -> List<Text> { tab.texts(css(".reading")) }
 
 pub fn dial_in(tab: BrowserTab, shot: Shot) {

@@ -1,7 +1,7 @@
 // What the page knows about the game that's being played, and all that can happen to it.
 import ./playback
 import ./rules/game { Game }
-import ./rules/lineup { Lineup, Player }
+import ./rules/lineup { Lineup }
 import ./rules/places { Place }
 import ./rules/recording { Recording }
 import ./rules/search { Search }
@@ -11,8 +11,10 @@ import ./rules/words { Report }
 const flights_a_frame = 600
 const opening_aim = Shot { angle: 45, strength: 40, spin: 0 }
 
+pub type Hand = person | computer
+
 pub var game = Game(:bakery_row, :left)
-pub var lineup = Lineup { left: Player { name: "Sunny" }, right: Player { name: "Sky" } }
+pub var lineup = Lineup.against(:rookie)
 pub var report: Report? = none
 
 // The shooter's latest miss in this turn, which stays on the picture for them to correct.
@@ -29,7 +31,18 @@ pub live guide = Recording(@game.place, @game.shooter, @aim)
 pub live challenge = if @game.phase is :copying(standing) { standing } else { none }
 pub live wanted = @challenge?.basket.route
 pub live set_shot = @challenge.map(it => Recording(@game.place, it.basket.setter, it.basket.shot))
-pub live can_shoot = playback.flight is none and @game.phase is :setting | :copying(_)
+pub live shooter = @lineup.on(@game.shooter)
+
+// Who has the ball, if it's time for a shot.
+pub live holder: Hand? = if take_shot.running or @game.phase is :checking(_) | :over {
+  none
+} else if @shooter.skill is none {
+  :person
+} else {
+  :computer
+}
+
+pub live can_shoot = @holder == :person
 
 pub live is_under_way =
   @game.phase != :over and (@game.phase != :setting or not @game.rounds.is_empty())
@@ -47,25 +60,25 @@ pub fn start(place: Place, players: Lineup) {
 // The roofs aren't equally good, so the players trade them.
 pub fn rematch() { start(@game.place, @lineup.swapped()) }
 
-pub fn set_aim(shot: Shot) {
-  if @can_shoot { @aims[Int(@game.shooter)] = shot }
+pub fn set_aim(shot: Shot, by: Hand = :person) {
+  if @holder == by { @aims[Int(@game.shooter)] = shot }
 }
 
-pub fn shoot() {
-  if @can_shoot { take_shot(@aim) }
+pub fn shoot(by: Hand = :person) {
+  if @holder == by { take_shot(@aim) }
 }
 
 // The referee hears of a shot once it has been shown, so that the score doesn't give it away.
 action take_shot(shot: Shot) {
   skip if running
 
-  (shooter, target) = (@game.shooter, @wanted)
-  recording = Recording(@game.place, shooter, shot)
+  (side, target) = (@game.shooter, @wanted)
+  recording = Recording(@game.place, side, shot)
   @report = none
   await playback.show(recording)
   verdict = @game.shoot(shot) else panic("a shot was taken out of turn")
   (route, ending) = (recording.route(), recording.ending)
-  @report = Report { shooter, route, ending, wanted: target, ruling: :verdict(verdict) }
+  @report = Report { shooter: side, route, ending, wanted: target, ruling: :verdict(verdict) }
   @last_miss = if verdict is :missed | :not_a_copy { recording } else { none }
 }
 

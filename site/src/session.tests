@@ -1,6 +1,6 @@
 import test_tabs { BrowserTab, becomes_true, css }
 import ./helpers {
-  dial_in, heading, letters, names, open_page, readings, ruling, take_shot, written_route,
+  dial_in, heading, letters, names, open_friends_game, readings, ruling, take_shot, written_route,
 }
 import ./rules/samples
 
@@ -11,7 +11,7 @@ fn miss_every_try(tab: BrowserTab) {
 }
 
 test "a basket is written out, checked, and then copied from the other roof" {
-  tab = open_page()
+  tab = open_friends_game()
   expect heading(tab) == "Sunny’s shot to set, Try 1 of 3"
   dial_in(tab, samples.left_soda_tank)
   tab.click("Shoot")
@@ -32,7 +32,7 @@ test "a basket is written out, checked, and then copied from the other roof" {
 }
 
 test "a shot that nothing can match is no challenge, and costs no try" {
-  tab = open_page()
+  tab = open_friends_game()
   take_shot(tab, samples.wild)
   expect written_route(tab) == ["Out of bounds"] and ruling(tab) == "No basket."
   take_shot(tab, samples.left_chimney)
@@ -42,7 +42,7 @@ test "a shot that nothing can match is no challenge, and costs no try" {
 }
 
 test "a basket by the wrong route fails, and the hints lead to the shot that matches" {
-  tab = open_page()
+  tab = open_friends_game()
   take_shot(tab, samples.left_hotel)
   expect ruling(tab).starts_with("Challenge on! 1 of the") and tab.count(css(".hint")) == 0
 
@@ -62,7 +62,7 @@ test "a basket by the wrong route fails, and the hints lead to the shot that mat
 }
 
 test "each player's dials stay as they left them" {
-  tab = open_page()
+  tab = open_friends_game()
   miss_every_try(tab)
   expect ruling(tab) == "That’s 3 misses, so the turn passes."
   expect readings(tab) == ["45°", "40", "none"]
@@ -72,7 +72,7 @@ test "each player's dials stay as they left them" {
 }
 
 test "pressing Shoot again in mid-air takes no second shot" {
-  tab = open_page()
+  tab = open_friends_game()
   dial_in(tab, samples.wild)
   tab.double_click("Shoot")
   tab.press("space")
@@ -82,7 +82,7 @@ test "pressing Shoot again in mid-air takes no second shot" {
 
 test "each failed challenge earns one letter, and four lose the game" {
   set_time_limit(3m)
-  tab = open_page()
+  tab = open_friends_game()
   shots = [samples.left_bank, samples.left_swish, samples.left_pie, samples.left_street]
   for i, shot in shots {
     if i > 0 { miss_every_try(tab) }

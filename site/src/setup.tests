@@ -1,5 +1,5 @@
 import test_tabs { becomes_true, css, role, wait }
-import ./helpers { dial_in, heading, names, open_page, ruling, take_shot, written_route }
+import ./helpers { dial_in, heading, names, open_friends_game, ruling, take_shot, written_route }
 import ./rules/samples
 
 with test_tabs
@@ -7,7 +7,7 @@ with test_tabs
 const warning = "This ends the game that you’re playing."
 
 test "a new game has the chosen skyline and names, and a blank name gets a default" {
-  tab = open_page()
+  tab = open_friends_game()
   tab.click("New game")
   expect not tab.is_visible(warning)
   tab.click("Neon Heights")
@@ -19,7 +19,7 @@ test "a new game has the chosen skyline and names, and a blank name gets a defau
 }
 
 test "canceling leaves the game as it was" {
-  tab = open_page()
+  tab = open_friends_game()
   take_shot(tab, samples.left_bank)
   tab.click("New game")
   expect tab.is_visible(warning)
@@ -30,7 +30,7 @@ test "canceling leaves the game as it was" {
 }
 
 test "a shot that's in the air, or being checked, doesn't land in the next game" {
-  tab = open_page()
+  tab = open_friends_game()
   for is_checking in [false, true] {
     dial_in(tab, samples.left_soda_tank)
     tab.click("Shoot")

@@ -7,13 +7,17 @@ import ./session
 
 pub view Turn() {
   game = session.game
-  player = session.lineup.on(game.shooter)
+  player = session.shooter
 
   <section class="turn" aria-label="This turn">
     match game.phase {
       :setting => {
         <Heading title="{player.possessive()} shot to set"/>
-        <p>"Sink it by any new route. Your rival has to copy every bounce, or take a letter."</p>
+        if player.skill is none {
+          <p>"Sink it by any new route. Your rival has to copy every bounce, or take a letter."</p>
+        } else {
+          <p>"Watch where it bounces. You’ll have to do the same."</p>
+        }
       }
       :checking(_) => {
         <h2>"Can it be matched?"</h2>
@@ -23,7 +27,9 @@ pub view Turn() {
       :copying(challenge) => {
         <Heading title="{player.possessive()} turn to match"/>
         <Target challenge={challenge}/>
-        if words.hint(challenge, game.misses) is some(hint) { <p class="hint">{hint}</p> }
+        if player.skill is none and words.hint(challenge, game.misses) is some(hint) {
+          <p class="hint">{hint}</p>
+        }
       }
       :over => {
         <h2>"{session.lineup.on(game.shooter.other()).does("win")}!"</h2>

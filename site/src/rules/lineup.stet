@@ -1,8 +1,10 @@
 // Who is playing.
 import unicode
+import ./computer { Skill }
 import ./shot { Side }
 
-pub data Player { name: Text }
+// A player who has a skill is the computer.
+pub data Player { name: Text, skill: Skill? = none }
 
 pub fn Player.named(typed: Str, if_blank: Str) -> Player {
   name = unicode.trim(typed)
@@ -10,7 +12,7 @@ pub fn Player.named(typed: Str, if_blank: Str) -> Player {
 }
 
 // Someone who plays alone is called "You", which takes its own grammar.
-pub const you = "You"
+const you = "You"
 
 pub fn Player.does(self, verb: Str) -> Text {
   if @name == you { "You {verb}" } else { "{@name} {verb}s" }
@@ -21,6 +23,10 @@ pub fn Player.possessive(self) -> Text {
 }
 
 pub data Lineup { left: Player, right: Player }
+
+pub fn Lineup.against(skill: Skill) -> Lineup {
+  Lineup { left: Player { name: you }, right: Player { name: skill.player_name, skill } }
+}
 
 pub fn Lineup.on(self, side: Side) -> read Player {
   if side == :left { @left } else { @right }

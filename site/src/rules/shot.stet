@@ -31,6 +31,17 @@ pub fn Shot.nudged(self, angle: Int = 0, strength: Int = 0, spin: Int = 0) -> Sh
   Shot.nearest(@angle + angle, @strength + strength, @spin + spin)
 }
 
+// The shot that's `share` of the way from this one to the other.
+pub fn Shot.toward(self, other: Shot, share: F64) -> Shot {
+  @nudged(
+    angle: part_of(other.angle - @angle, share),
+    strength: part_of(other.strength - @strength, share),
+    spin: part_of(other.spin - @spin, share),
+  )
+}
+
+fn part_of(notches: Int, share: F64) -> Int { (F64(notches) * share).round().to_int_clamped() }
+
 // Each player has the ledge on one side of the hoop. `facing` is the way to the hoop along x.
 pub table Side | facing: F64 {
   left         | 1.0

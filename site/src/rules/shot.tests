@@ -18,3 +18,7 @@ test "dragging past an end stops at the nearer one" {
   expect level.dragged(:left, at(-120.0, 500.0)).angle == -30
   expect level.dragged(:left, at(-900.0, 20.0)) == Shot { angle: 110, strength: 100, spin: 4 }
 }
+
+test "turning the dials toward a shot ends exactly on it" (from: Shot, to: Shot) {
+  expect from.toward(to, 0.0) == from and from.toward(to, 1.0) == to
+}

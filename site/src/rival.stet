@@ -1,0 +1,45 @@
+// The computer's turn: it thinks, turns the dials where everyone can see, and shoots.
+import random { Rng }
+import ./rules/computer { Ideas, Skill, copying_attempt, setting_attempt }
+import ./rules/shot { Shot }
+import ./session
+
+// This leaves time to read what happened to the shot before.
+const reading_time = 1300ms
+const aiming_milliseconds = 800.0
+const daydreams_a_frame = 150
+
+pub fn take_turn() {
+  skill = session.shooter.skill else return
+  var rng = random.new(Random.below(1_000_000_000))
+  await sleep(reading_time)
+  shot = if session.challenge is some(challenge) {
+    copying_attempt(challenge, session.game.misses, skill, edit rng)
+  } else {
+    setting_attempt(await think_of_shot(skill, edit rng), skill, edit rng)
+  }
+
+  await turn_dials(shot)
+  await sleep(400ms)
+  session.shoot(by: :computer)
+}
+
+fn think_of_shot(skill: Skill, edit rng: Rng) -> Shot {
+  var ideas = Ideas()
+  while ideas.count < skill.daydreams {
+    _ = await Window.next_frame()
+    ideas.daydream(session.game, daydreams_a_frame, edit rng)
+  }
+
+  ideas.best(session.game, skill, edit rng)
+}
+
+fn turn_dials(to: Shot) {
+  from = session.aim
+  start = await Window.next_frame()
+  var share = 0.0
+  while share < 1.0 {
+    share = min((await Window.next_frame() - start) / aiming_milliseconds, 1.0)
+    session.set_aim(from.toward(to, 1.0 - (1.0 - share).powi(3)), by: :computer)
+  }
+}
