@@ -1,6 +1,8 @@
+import widgets/tooltips
 import ./controls { Controls }
 import ./keys
 import ./rival
+import ./scorecard { Scorecard }
 import ./session
 import ./setup { Setup }
 import ./stage { Stage }
@@ -32,8 +34,10 @@ view Page() {
         <button on.click={@is_setting_up = true}>"New game"</button>
       </header>
       <Turn/>
+      <Scorecard/>
       if session.game.phase != :over { <Controls/> }
     </div>
     if @is_setting_up { <Setup on.close={@is_setting_up = false}/> }
+    <tooltips.Tooltips/>
   </main>
 }

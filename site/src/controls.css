@@ -1,8 +1,6 @@
 .controls {
   --primary: var(--player);
   --ring: var(--player);
-
-  margin-top: auto;
 }
 
 .controls,

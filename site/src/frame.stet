@@ -16,7 +16,10 @@ pub fn draw_frame(pen: Pen, clock: F64, is_calm: Bool) {
   town = session.game.place.skyline()
   seconds = if is_calm { 0.0 } else { clock }
   pen.clear()
-  if session.set_shot is some(set_shot) { draw_challenge(pen, town, set_shot) }
+  if session.caption is none and session.set_shot is some(set_shot) {
+    draw_challenge(pen, town, set_shot)
+  }
+
   for side in Side.all { draw_player(pen, town, side, stance_of(side), seconds) }
   if playback.flight is some(flight) {
     draw_shot(pen, town, flight, is_calm)

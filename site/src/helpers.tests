@@ -1,5 +1,6 @@
 // Steps that the page tests share.
 import test_tabs { BrowserTab, becomes_true, css, open_blank_tab }
+import ./rules/samples
 import ./rules/shot { Shot }
 
 // Every frame has to be drawn, so a low rate keeps the tests quick.
@@ -40,6 +41,10 @@ pub fn take_shot(tab: BrowserTab, shot: Shot) {
   dial_in(tab, shot)
   tab.click("Shoot")
   expect becomes_true(2m, () => not tab.is_visible("Shoot") or tab.is_enabled("Shoot"))
+}
+
+pub fn miss_every_try(tab: BrowserTab) {
+  for _ in 0..3 { take_shot(tab, samples.wild) }
 }
 
 pub fn heading(tab: BrowserTab) -> Text { tab.texts(css(".turn h2, .tries")).join(", ") }

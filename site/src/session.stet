@@ -6,7 +6,7 @@ import ./rules/places { Place }
 import ./rules/recording { Recording }
 import ./rules/search { Search }
 import ./rules/shot { Shot }
-import ./rules/words { Report }
+import ./rules/words { Clip, Report }
 
 const flights_a_frame = 600
 const opening_aim = Shot { angle: 45, strength: 40, spin: 0 }
@@ -20,6 +20,9 @@ pub var report: Report? = none
 // The shooter's latest miss in this turn, which stays on the picture for them to correct.
 pub var last_miss: Recording? = none
 
+// What's being replayed.
+pub var caption: Text? = none
+
 // How far the search for a matching shot has got, from 0 to 1.
 pub var search_progress = 0.0
 
@@ -29,12 +32,21 @@ var aims = [opening_aim, opening_aim]
 pub live aim = @aims[Int(@game.shooter)]
 pub live guide = Recording(@game.place, @game.shooter, @aim)
 pub live challenge = if @game.phase is :copying(standing) { standing } else { none }
-pub live wanted = @challenge?.basket.route
+
+// The route that a shot is judged against, which a replay isn't.
+pub live wanted = if @caption is none { @challenge?.basket.route } else { none }
 pub live set_shot = @challenge.map(it => Recording(@game.place, it.basket.setter, it.basket.shot))
 pub live shooter = @lineup.on(@game.shooter)
 
+// The challenge that a person has just failed.
+pub live lesson = if @report?.ruling == :verdict(:earned_letter) and @shooter.skill is none {
+  @game.rounds.last()?.challenge
+} else {
+  none
+}
+
 // Who has the ball, if it's time for a shot.
-pub live holder: Hand? = if take_shot.running or @game.phase is :checking(_) | :over {
+pub live holder: Hand? = if playback.flight is not none or @game.phase is :checking(_) | :over {
   none
 } else if @shooter.skill is none {
   :person
@@ -43,12 +55,14 @@ pub live holder: Hand? = if take_shot.running or @game.phase is :checking(_) | :
 }
 
 pub live can_shoot = @holder == :person
+pub live can_replay = not take_shot.running
 
 pub live is_under_way =
   @game.phase != :over and (@game.phase != :setting or not @game.rounds.is_empty())
 
 pub fn start(place: Place, players: Lineup) {
   take_shot.stop()
+  stop_replay()
   playback.stop()
   @game = Game(place, :left)
   @lineup = players
@@ -80,6 +94,28 @@ action take_shot(shot: Shot) {
   (route, ending) = (recording.route(), recording.ending)
   @report = Report { shooter: side, route, ending, wanted: target, ruling: :verdict(verdict) }
   @last_miss = if verdict is :missed | :not_a_copy { recording } else { none }
+}
+
+pub fn replay(clips: List<Clip>) {
+  if @can_replay { show_clips(clips) }
+}
+
+action show_clips(clips: List<Clip>) {
+  restart if running
+
+  for clip in clips {
+    @caption = clip.caption
+    await playback.show(Recording(@game.place, clip.side, clip.shot))
+  }
+
+  @caption = none
+}
+
+pub fn stop_replay() {
+  if @caption is none { return }
+  show_clips.stop()
+  playback.stop()
+  @caption = none
 }
 
 task check_basket {

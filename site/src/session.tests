@@ -1,14 +1,11 @@
-import test_tabs { BrowserTab, becomes_true, css }
+import test_tabs { becomes_true, css }
 import ./helpers {
-  dial_in, heading, letters, names, open_friends_game, readings, ruling, take_shot, written_route,
+  dial_in, heading, letters, miss_every_try, names, open_friends_game, readings, ruling, take_shot,
+  written_route,
 }
 import ./rules/samples
 
 with test_tabs
-
-fn miss_every_try(tab: BrowserTab) {
-  for _ in 0..3 { take_shot(tab, samples.wild) }
-}
 
 test "a basket is written out, checked, and then copied from the other roof" {
   tab = open_friends_game()

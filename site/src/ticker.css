@@ -1,9 +1,10 @@
 .ticker {
   grid-area: ticker;
-  display: grid;
-  gap: 0.25rem;
-  align-content: center;
-  justify-items: center;
+  display: flex;
+  flex-wrap: wrap;
+  gap: 0.2rem 0.6rem;
+  place-content: center;
+  align-items: center;
   min-height: var(--ticker-height);
   padding: 0.4rem 0.8rem;
   border-radius: 0 0 var(--rounding) var(--rounding);
@@ -16,6 +17,7 @@ p {
 }
 
 .route {
+  width: 100%;
   display: flex;
   flex-wrap: wrap;
   justify-content: center;

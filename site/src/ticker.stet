@@ -16,8 +16,19 @@ pub view Ticker() {
       </p>
     }
     <p class="ruling" role="status">
-      if session.report is some(report) { {report.sentence(session.game, session.lineup)} }
+      if session.caption is some(caption) {
+        {caption}
+      } else if session.report is some(report) {
+        {report.sentence(session.game, session.lineup)}
+      }
     </p>
+    if session.caption is not none {
+      <button class="small" on.click={session.stop_replay()}>"Stop replay"</button>
+    } else if session.lesson is some(challenge) {
+      <button class="small" on.click={session.replay([words.solution(challenge)])}>
+        "Show me how"
+      </button>
+    }
   </section>
 }
 

@@ -28,6 +28,12 @@ p {
   white-space: nowrap;
 }
 
+.brief {
+  display: grid;
+  grid-template-columns: 1fr auto;
+  align-items: center;
+}
+
 .target {
   display: flex;
   flex-wrap: wrap;

@@ -1,4 +1,5 @@
 // The card that says whose turn it is, and what they have to do.
+import icons { Icon }
 import ./playback
 import ./rules/game { Challenge, tries_a_turn, word }
 import ./rules/route { matching_steps }
@@ -26,7 +27,18 @@ pub view Turn() {
       }
       :copying(challenge) => {
         <Heading title="{player.possessive()} turn to match"/>
-        <Target challenge={challenge}/>
+        <div class="brief">
+          <Target challenge={challenge}/>
+          <button
+            class="icon ghost"
+            aria-label="Watch it again"
+            data-tip="Watch it again"
+            disabled={not session.can_replay}
+            on.click={session.replay([words.replay(challenge.basket, session.lineup)])}
+          >
+            <Icon name={icons.play}/>
+          </button>
+        </div>
         if player.skill is none and words.hint(challenge, game.misses) is some(hint) {
           <p class="hint">{hint}</p>
         }
@@ -50,7 +62,7 @@ view Heading(title: Str) {
 // The surfaces are ticked off as the ball hits them.
 view Target(challenge: Challenge) {
   route = challenge.basket.route
-  done = matching_steps(playback.route_so_far, route)
+  done = matching_steps(playback.route_so_far, session.wanted else [])
 
   if route.is_empty() {
     <p>"Straight in, touching nothing but the rim."</p>

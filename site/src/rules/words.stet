@@ -1,9 +1,9 @@
 // What the page says about a shot.
-import ./game { Challenge, Game, Verdict, tries_a_turn, word }
+import ./game { Basket, Challenge, Game, Verdict, tries_a_turn, word }
 import ./lineup { Lineup }
 import ./route { Ending, Route, matching_steps }
 import ./search { all_shots }
-import ./shot { Side }
+import ./shot { Shot, Side }
 import ./skyline { Skyline }
 
 pub type Ruling = verdict(Verdict) | accepted(matches: Int) | refused
@@ -13,6 +13,10 @@ pub data Report { shooter: Side, route: Route, ending: Ending, wanted: Route?, r
 
 pub fn spin(amount: Int) -> Text {
   if amount == 0 { "none" } else if amount > 0 { "topspin {amount}" } else { "backspin {-amount}" }
+}
+
+fn spin_of(shot: Shot) -> Text {
+  if shot.spin == 0 { "no spin" } else { spin(shot.spin) }
 }
 
 pub table ending(how: Ending) -> Str {
@@ -62,11 +66,24 @@ fn Report.fault(self, town: Skyline) -> Text {
 
 // Each miss gives away one more setting of the shot that the page found, but never its angle.
 pub fn hint(challenge: Challenge, misses: Int) -> Text? {
-  solution = challenge.solution
-  its_spin = if solution.spin == 0 { "no spin" } else { spin(solution.spin) }
+  shot = challenge.solution
   match misses {
     0 => none
-    1 => "It can be done with {its_spin}."
-    else => "It can be done with {its_spin} and strength {solution.strength}."
+    1 => "It can be done with {spin_of(shot)}."
+    else => "It can be done with {spin_of(shot)} and strength {shot.strength}."
   }
+}
+
+// A shot to show again, with its caption.
+pub data Clip { side: Side, shot: Shot, caption: Text }
+
+pub fn replay(basket: Basket, lineup: Lineup) -> Clip {
+  caption = "{lineup.on(basket.setter).possessive()} shot again."
+  Clip { side: basket.setter, shot: basket.shot, caption }
+}
+
+pub fn solution(challenge: Challenge) -> Clip {
+  shot = challenge.solution
+  caption = "One way to match it: {shot.angle}°, strength {shot.strength} and {spin_of(shot)}."
+  Clip { side: challenge.basket.setter.other(), shot, caption }
 }

@@ -1,0 +1,49 @@
+// The challenges so far, with the latest first.
+import icons { Icon }
+import ./rules/game { Round }
+import ./rules/words
+import ./session
+
+pub view Scorecard() {
+  rounds = session.game.rounds
+
+  <section class="scorecard" aria-label="Scorecard" tabindex="-1">
+    if rounds.is_empty() {
+      <ol class="primer">
+        <li><b>"Set."</b> " Bounce it off anything, and into the hoop."</li>
+        <li><b>"Match."</b> " Your rival needs the same surfaces, in the same order."</li>
+        <li><b>"Spell."</b> " Each failure earns a letter, and R-O-O-F loses."</li>
+      </ol>
+    } else {
+      <ol class="rounds" reversed>
+        for i, round in reverse rounds key i { <Row number={i + 1} round={round}/> }
+      </ol>
+    }
+  </section>
+}
+
+view Row(number: Int, round: Round) {
+  basket = round.challenge.basket
+  rival = session.lineup.on(basket.setter.other())
+
+  <li class="side-{basket.setter.name}">
+    <div>
+      <b>{words.route(session.game.place.skyline(), basket.route)}</b>
+      <small class.failed={not round.was_copied}>
+        if round.was_copied { "{rival.name} matched it" } else { "{rival.name} took a letter" }
+      </small>
+    </div>
+    <button
+      class="icon ghost"
+      aria-label="Replay challenge {number}"
+      data-tip="Replay it, and see how it can be matched"
+      disabled={not session.can_replay}
+      on.click={session.replay([
+        words.replay(basket, session.lineup),
+        words.solution(round.challenge),
+      ])}
+    >
+      <Icon name={icons.play}/>
+    </button>
+  </li>
+}
