@@ -1,8 +1,8 @@
 // What the page knows about the game that's being played, and all that can happen to it.
+import storage
 import ./playback
-import ./rules/game { Game }
+import ./rules/journal { Journal, Move }
 import ./rules/lineup { Lineup }
-import ./rules/places { Place }
 import ./rules/recording { Recording }
 import ./rules/search { Search }
 import ./rules/shot { Shot }
@@ -13,8 +13,12 @@ const opening_aim = Shot { angle: 45, strength: 40, spin: 0 }
 
 pub type Hand = person | computer
 
-pub var game = Game(:bakery_row, :left)
-pub var lineup = Lineup.against(:rookie)
+// Each tab has a game of its own, which outlasts a reload.
+live saved =
+  storage.slot("game", Journal { place: :bakery_row, lineup: Lineup.against(:rookie) }, area: :tab)
+
+var journal = @saved.value
+pub var game = @journal.game()
 pub var report: Report? = none
 
 // The shooter's latest miss in this turn, which stays on the picture for them to correct.
@@ -29,6 +33,7 @@ pub var search_progress = 0.0
 // Each player's dials stay as they left them.
 var aims = [opening_aim, opening_aim]
 
+pub live lineup = @journal.lineup
 pub live aim = @aims[Int(@game.shooter)]
 pub live guide = Recording(@game.place, @game.shooter, @aim)
 pub live challenge = if @game.phase is :copying(standing) { standing } else { none }
@@ -60,19 +65,27 @@ pub live can_replay = not take_shot.running
 pub live is_under_way =
   @game.phase != :over and (@game.phase != :setting or not @game.rounds.is_empty())
 
-pub fn start(place: Place, players: Lineup) {
+pub fn start(fresh: Journal) {
   take_shot.stop()
   stop_replay()
   playback.stop()
-  @game = Game(place, :left)
-  @lineup = players
+  @journal = fresh
+  @saved.set(fresh)
+  @game = fresh.game()
   @report = none
   @last_miss = none
   @aims = [opening_aim, opening_aim]
 }
 
 // The roofs aren't equally good, so the players trade them.
-pub fn rematch() { start(@game.place, @lineup.swapped()) }
+pub fn rematch() {
+  start(Journal { place: @game.place, lineup: @lineup.swapped() })
+}
+
+fn save(move: Move) {
+  @journal.moves.push(move)
+  @saved.set(@journal)
+}
 
 pub fn set_aim(shot: Shot, by: Hand = :person) {
   if @holder == by { @aims[Int(@game.shooter)] = shot }
@@ -82,13 +95,15 @@ pub fn shoot(by: Hand = :person) {
   if @holder == by { take_shot(@aim) }
 }
 
-// The referee hears of a shot once it has been shown, so that the score doesn't give it away.
+// The referee hears of a shot once it has been shown, so that the score doesn't give it away. It's
+// saved at once, though, so that a reload can't take back a miss.
 action take_shot(shot: Shot) {
   skip if running
 
   (side, target) = (@game.shooter, @wanted)
   recording = Recording(@game.place, side, shot)
   @report = none
+  save(:shoot(shot))
   await playback.show(recording)
   verdict = @game.shoot(shot) else panic("a shot was taken out of turn")
   (route, ending) = (recording.route(), recording.ending)
@@ -129,7 +144,9 @@ task check_basket {
     search.work(flights_a_frame)
   }
 
-  is_accepted = @game.settle(search.most_forgiving())
+  found = search.most_forgiving()
+  save(if found is some(solution) { :accept(solution) } else { :refuse })
+  is_accepted = @game.settle(found)
   @report = Report {
     shooter: basket.setter,
     route: basket.route,

@@ -2,6 +2,7 @@
 import widgets/dialog
 import ./postcard { Postcard }
 import ./rules/computer { Skill }
+import ./rules/journal { Journal }
 import ./rules/lineup { Lineup, Player }
 import ./rules/places { Place }
 import ./session
@@ -20,7 +21,7 @@ pub view Setup(on.close) {
   var place = session.game.place
 
   fn start() {
-    session.start(@place, chosen_lineup())
+    session.start(Journal { place: @place, lineup: chosen_lineup() })
     on.close()
   }
 

@@ -1,4 +1,5 @@
 // The computer player. It uses the same three dials as anyone else, and gets the same referee.
+import json { Json }
 import random { Rng }
 import ./flight { outcome_of }
 import ./game { Challenge, Game }
@@ -12,6 +13,8 @@ pub table Skill | player_name: Str | longest: Int | daydreams: Int | shakiness: 
   regular       | "Alley Cat"      | 3            | 3000           | 3.5
   legend        | "Gargoyle"       | 5            | 6000           | 1.7
 }
+
+pub Skill is Json
 
 // The baskets that the computer has imagined while it thinks of a shot to set.
 pub type Ideas {

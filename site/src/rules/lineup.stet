@@ -1,10 +1,12 @@
 // Who is playing.
+import json { Json }
 import unicode
 import ./computer { Skill }
 import ./shot { Side }
 
 // A player who has a skill is the computer.
 pub data Player { name: Text, skill: Skill? = none }
+pub Player is Json
 
 pub fn Player.named(typed: Str, if_blank: Str) -> Player {
   name = unicode.trim(typed)
@@ -23,6 +25,7 @@ pub fn Player.possessive(self) -> Text {
 }
 
 pub data Lineup { left: Player, right: Player }
+pub Lineup is Json
 
 pub fn Lineup.against(skill: Skill) -> Lineup {
   Lineup { left: Player { name: you }, right: Player { name: skill.player_name, skill } }

@@ -1,4 +1,5 @@
 // The skylines that there are to play on.
+import json { Json }
 import ./prop { Awning, Building, Chimney, Sign, Tank }
 import ./skyline { Hoop, Skyline }
 import ./vector { Vector, at }
@@ -8,6 +9,8 @@ pub table Place | title: Str {
   neon_heights  | "Neon Heights"
   cannery_docks | "Cannery Docks"
 }
+
+pub Place is Json
 
 pub fn Place.skyline(self) -> read Skyline {
   match self {

@@ -1,5 +1,6 @@
 // What a player chooses. The settings are whole numbers, so there are only so many shots, and any
 // that the page finds is one that a person can dial in.
+import json { Json }
 import ./ball { Ball }
 import ./vector { Vector, at }
 
@@ -17,6 +18,7 @@ pub type Strength = Int where least_strength <= it <= most_strength
 pub type Spin = Int where -most_spin <= it <= most_spin
 
 pub data Shot { angle: Angle, strength: Strength, spin: Spin }
+pub Shot is Json
 
 // The nearest shot to these settings that the controls allow.
 pub fn Shot.nearest(angle: Int, strength: Int, spin: Int) -> Shot {
@@ -47,6 +49,8 @@ pub table Side | facing: F64 {
   left         | 1.0
   right        | -1.0
 }
+
+pub Side is Json
 
 pub fn Side.other(self) -> Side {
   claim result != self

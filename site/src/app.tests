@@ -1,0 +1,50 @@
+import test_tabs { css }
+import ./helpers {
+  dial_in, heading, letters, miss_every_try, names, open_friends_game, open_page, take_shot,
+  wait_for_turn,
+}
+import ./rules/samples
+
+with test_tabs
+
+test "a reload keeps the players, the letters and the challenge, and another tab has its own" {
+  set_time_limit(2m)
+  tab = open_friends_game()
+  take_shot(tab, samples.left_chimney)
+  take_shot(tab, samples.left_bank)
+  miss_every_try(tab)
+  take_shot(tab, samples.right_pie)
+  tab.reload()
+  expect names(tab) == ["Sunny", "Sky"] and letters(tab) == ("", "R")
+  expect heading(tab) == "Sunny’s turn to match, Try 1 of 3"
+  expect tab.texts(css(".target li")) == ["Pie sign"]
+  expect letters(open_page()) == ("", "")
+}
+
+test "a reload in mid-air neither loses a basket nor takes back a miss" {
+  tab = open_friends_game()
+  dial_in(tab, samples.left_bank)
+  tab.click("Shoot")
+  tab.reload()
+  wait_for_turn(tab)
+  expect heading(tab) == "Sky’s turn to match, Try 1 of 3"
+
+  dial_in(tab, samples.wild)
+  tab.click("Shoot")
+  tab.reload()
+  expect heading(tab) == "Sky’s turn to match, Try 2 of 3"
+}
+
+test "saved text that can't be read gives a new game" {
+  tab = open_friends_game()
+  tab.store(:tab, "game", `{"place": "atlantis"}`, is_heard: false)
+  tab.reload()
+  expect heading(tab) == "Your shot to set, Try 1 of 3"
+}
+
+test "the game goes on when nothing can be saved" {
+  tab = open_friends_game()
+  tab.set_storage_full(true)
+  take_shot(tab, samples.left_bank)
+  expect heading(tab) == "Sky’s turn to match, Try 1 of 3"
+}

@@ -1,0 +1,26 @@
+// What's saved of a game. It has the moves and not the score, and they're put to the referee again
+// when it's loaded, so no saved text can bring in a game that breaks the rules.
+import json { Json }
+import ./game { Game }
+import ./lineup { Lineup }
+import ./places { Place }
+import ./shot { Shot, Side }
+
+pub type Move = shoot(Shot) | accept(solution: Shot) | refuse
+pub Move is Json
+
+pub data Journal { place: Place, lineup: Lineup, first: Side = :left, moves: List<Move> = [] }
+pub Journal is Json
+
+pub fn Journal.game(self) -> Game {
+  var game = Game(@place, @first)
+  for move in @moves {
+    match move {
+      :shoot(shot) => _ = game.shoot(shot)
+      :accept(solution) => _ = game.settle(solution)
+      :refuse => _ = game.settle(none)
+    }
+  }
+
+  game
+}
