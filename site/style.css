@@ -92,3 +92,10 @@ h1 em {
   border-radius: var(--rounding);
   background: var(--panel);
 }
+
+/* Toasts go in the sky, where they don't cover the controls. */
+.toasts {
+  --toasts-inset: 1.5rem 0 auto;
+
+  margin-inline: auto;
+}

@@ -1,3 +1,5 @@
+import site
+import widgets/toasts
 import widgets/tooltips
 import ./controls { Controls }
 import ./keys
@@ -5,11 +7,17 @@ import ./rival
 import ./scorecard { Scorecard }
 import ./session
 import ./setup { Setup }
+import ./sharing
 import ./stage { Stage }
 import ./ticker { Ticker }
 import ./turn { Turn }
 
+// The site works in any folder.
+const config = site.Config { base: "./" }
+
 var is_setting_up = false
+
+task greet { sharing.open_link() }
 
 // The computer waits while a dialog hides the picture.
 task play_computer {
@@ -39,5 +47,6 @@ view Page() {
     </div>
     if @is_setting_up { <Setup on.close={@is_setting_up = false}/> }
     <tooltips.Tooltips/>
+    <toasts.ToastList/>
   </main>
 }

@@ -13,7 +13,9 @@ pub fn take_turn() {
   skill = session.shooter.skill else return
   var rng = random.new(Random.below(1_000_000_000))
   await sleep(reading_time)
-  shot = if session.challenge is some(challenge) {
+  shot = if session.sent_shot is some(sent) {
+    sent
+  } else if session.challenge is some(challenge) {
     copying_attempt(challenge, session.game.misses, skill, edit rng)
   } else {
     setting_attempt(await think_of_shot(skill, edit rng), skill, edit rng)

@@ -3,6 +3,7 @@ import icons { Icon }
 import ./rules/game { Round }
 import ./rules/words
 import ./session
+import ./sharing
 
 pub view Scorecard() {
   rounds = session.game.rounds
@@ -44,6 +45,14 @@ view Row(number: Int, round: Round) {
       ])}
     >
       <Icon name={icons.play}/>
+    </button>
+    <button
+      class="icon ghost"
+      aria-label="Copy a link to challenge {number}"
+      data-tip="Copy a link that dares a friend to match it"
+      on.click={sharing.copy_link(basket)}
+    >
+      <Icon name={icons.link}/>
     </button>
   </li>
 }

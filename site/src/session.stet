@@ -34,6 +34,7 @@ pub var search_progress = 0.0
 var aims = [opening_aim, opening_aim]
 
 pub live lineup = @journal.lineup
+pub live sent_shot = if @journal.moves.is_empty() { @journal.opening } else { none }
 pub live aim = @aims[Int(@game.shooter)]
 pub live guide = Recording(@game.place, @game.shooter, @aim)
 pub live challenge = if @game.phase is :copying(standing) { standing } else { none }

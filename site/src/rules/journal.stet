@@ -9,7 +9,15 @@ import ./shot { Shot, Side }
 pub type Move = shoot(Shot) | accept(solution: Shot) | refuse
 pub Move is Json
 
-pub data Journal { place: Place, lineup: Lineup, first: Side = :left, moves: List<Move> = [] }
+// `opening` is a shot that came in a link, which the computer has to begin with.
+pub data Journal {
+  place: Place,
+  lineup: Lineup,
+  first: Side = :left,
+  opening: Shot? = none,
+  moves: List<Move> = [],
+}
+
 pub Journal is Json
 
 pub fn Journal.game(self) -> Game {
