@@ -58,11 +58,10 @@ main {
 .masthead {
   display: flex;
   align-items: center;
-  justify-content: space-between;
 }
 
 h1 {
-  margin: 0;
+  margin: 0 auto 0 0;
   font-size: 0.85rem;
   font-weight: 800;
   line-height: 1.05;

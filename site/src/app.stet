@@ -8,6 +8,7 @@ import ./scorecard { Scorecard }
 import ./session
 import ./setup { Setup }
 import ./sharing
+import ./sound { SoundSwitch }
 import ./stage { Stage }
 import ./ticker { Ticker }
 import ./turn { Turn }
@@ -39,6 +40,7 @@ view Page() {
     <div class="panel">
       <header class="masthead">
         <h1>"Match My " <em>"Rooftop Shot"</em></h1>
+        <SoundSwitch/>
         <button on.click={@is_setting_up = true}>"New game"</button>
       </header>
       <Turn/>

@@ -48,3 +48,11 @@ test "the game goes on when nothing can be saved" {
   take_shot(tab, samples.left_bank)
   expect heading(tab) == "Sky’s turn to match, Try 1 of 3"
 }
+
+test "the sound stays off once it's turned off" {
+  tab = open_page()
+  tab.click("Turn sound off")
+  tab.reload()
+  tab.click("Turn sound on")
+  expect tab.is_visible("Turn sound off")
+}

@@ -6,7 +6,9 @@ import ./rules/lineup { Lineup }
 import ./rules/recording { Recording }
 import ./rules/search { Search }
 import ./rules/shot { Shot }
+import ./rules/tune
 import ./rules/words { Clip, Report }
+import ./sound
 
 const flights_a_frame = 600
 const opening_aim = Shot { angle: 45, strength: 40, spin: 0 }
@@ -110,6 +112,7 @@ action take_shot(shot: Shot) {
   (route, ending) = (recording.route(), recording.ending)
   @report = Report { shooter: side, route, ending, wanted: target, ruling: :verdict(verdict) }
   @last_miss = if verdict is :missed | :not_a_copy { recording } else { none }
+  if verdict == :earned_letter { sound.play(tune.for_letter) }
 }
 
 pub fn replay(clips: List<Clip>) {
