@@ -42,7 +42,7 @@ html.dark {
 /* The picture is as large as the window allows, with the panel beside it. */
 main {
   --ticker-height: 4.2rem;
-  --panel-width: 21rem;
+  --panel-width: 22rem;
   --stage-width: min(100vw - var(--panel-width) - 3rem, (100dvh - var(--ticker-height) - 2rem) / 0.72);
 
   display: grid;
@@ -67,12 +67,13 @@ h1 {
   line-height: 1.05;
   letter-spacing: 0.08em;
   text-transform: uppercase;
+  white-space: nowrap;
 }
 
 h1 em {
   display: block;
   color: var(--ball);
-  font-size: 1.35rem;
+  font-size: 1.2rem;
   letter-spacing: 0;
 }
 

@@ -1,7 +1,9 @@
+import icons { Icon }
 import site
 import widgets/toasts
 import widgets/tooltips
 import ./controls { Controls }
+import ./help { Help }
 import ./keys
 import ./rival
 import ./scorecard { Scorecard }
@@ -16,13 +18,15 @@ import ./turn { Turn }
 // The site works in any folder.
 const config = site.Config { base: "./" }
 
-var is_setting_up = false
+type Dialog = setup | help
+
+var open_dialog: Dialog? = none
 
 task greet { sharing.open_link() }
 
 // The computer waits while a dialog hides the picture.
 task play_computer {
-  run while session.holder == :computer and not @is_setting_up
+  run while session.holder == :computer and @open_dialog is none
 
   await rival.take_turn()
 }
@@ -38,17 +42,30 @@ view Page() {
     <Stage/>
     <Ticker/>
     <div class="panel">
-      <header class="masthead">
-        <h1>"Match My " <em>"Rooftop Shot"</em></h1>
-        <SoundSwitch/>
-        <button on.click={@is_setting_up = true}>"New game"</button>
-      </header>
+      <Masthead/>
       <Turn/>
       <Scorecard/>
       if session.game.phase != :over { <Controls/> }
     </div>
-    if @is_setting_up { <Setup on.close={@is_setting_up = false}/> }
+    if @open_dialog == :setup { <Setup on.close={@open_dialog = none}/> }
+    if @open_dialog == :help { <Help on.close={@open_dialog = none}/> }
     <tooltips.Tooltips/>
     <toasts.ToastList/>
   </main>
+}
+
+view Masthead() {
+  <header class="masthead">
+    <h1>"Match My " <em>"Rooftop Shot"</em></h1>
+    <SoundSwitch/>
+    <button
+      class="icon ghost"
+      aria-label="How to play"
+      data-tip="How to play"
+      on.click={@open_dialog = :help}
+    >
+      <Icon name={icons.circle_help}/>
+    </button>
+    <button on.click={@open_dialog = :setup}>"New game"</button>
+  </header>
 }

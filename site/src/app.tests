@@ -1,7 +1,7 @@
-import test_tabs { css }
+import test_tabs { becomes_true, css }
 import ./helpers {
-  dial_in, heading, letters, miss_every_try, names, open_friends_game, open_page, take_shot,
-  wait_for_turn,
+  dial_in, heading, letters, miss_every_try, names, open_friends_game, open_page, readings,
+  take_shot, wait_for_turn,
 }
 import ./rules/samples
 
@@ -55,4 +55,19 @@ test "the sound stays off once it's turned off" {
   tab.reload()
   tab.click("Turn sound on")
   expect tab.is_visible("Turn sound off")
+}
+
+test "a newcomer's first press sets a challenge" {
+  tab = open_page()
+  tab.press("space")
+  expect becomes_true(2m, () => heading(tab) == "Pigeon’s turn to match, Try 1 of 3")
+  expect tab.texts(css(".banner")) == ["Match that!"]
+}
+
+test "keys that are pressed over the rules don't reach the game" {
+  tab = open_page()
+  tab.click("How to play")
+  for key in ["up", "space"] { tab.press(key) }
+  tab.click("Got it")
+  expect readings(tab)[0] == "44°" and tab.is_enabled("Shoot")
 }

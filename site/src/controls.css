@@ -15,24 +15,38 @@ fieldset {
   border: 0;
 }
 
-.dial {
-  display: grid;
-  grid-template-columns: auto 1fr auto;
-  align-items: center;
-  gap: 0.1rem 0.6rem;
+.forecast {
+  margin: 0;
+  overflow: hidden;
+  color: var(--muted-foreground);
+  text-align: center;
+  text-overflow: ellipsis;
+  white-space: nowrap;
 }
 
-.label,
-.reading {
-  grid-area: 1 / 1 / 2 / 4;
+/* Each dial is one row, with its name above its reading. */
+.dial {
+  display: grid;
+  grid-template-columns: 5.2rem auto 1fr auto;
+  align-items: center;
+  gap: 0 0.4rem;
+  line-height: 1.2;
+}
+
+.dial button,
+.dial input {
+  grid-row: 1 / 3;
 }
 
 .label {
+  grid-area: 1 / 1;
+  font-size: 0.8rem;
   color: var(--muted-foreground);
 }
 
 .reading {
-  justify-self: end;
+  grid-area: 2 / 1;
+  white-space: nowrap;
   font-weight: 700;
   font-variant-numeric: tabular-nums;
 }

@@ -8,6 +8,7 @@ pub view Controls() {
   aim = session.aim
 
   <section class="controls" aria-label="Your shot">
+    <p class="forecast">{words.forecast(session.game.place.skyline(), session.guide)}</p>
     <fieldset disabled={not session.can_shoot}>
       <Dial
         label="Angle"

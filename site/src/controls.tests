@@ -93,3 +93,11 @@ test "a second finger is ignored, and a touch that's canceled doesn't block the 
   tab.finger_move(css(picture), 300.0 + 60.0 * pixels_a_unit(tab), 300.0)
   expect readings(tab) == ["0°", "30", "none"]
 }
+
+test "the forecast names the bounces that the guide shows, and not the finish" {
+  tab = open_page()
+  dial_in(tab, samples.left_soda_tank)
+  expect tab.texts(css(".forecast")) == ["Soda sign → Water tank → …"]
+  dial_in(tab, samples.left_bank)
+  expect tab.texts(css(".forecast")) == ["No bounce in sight"]
+}

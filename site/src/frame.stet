@@ -39,8 +39,8 @@ fn draw_shot(pen: Pen, town: Skyline, flight: Recording, is_calm: Bool) {
 fn draw_aim(pen: Pen, town: Skyline, seconds: F64) {
   guide = session.guide
   if session.last_miss is some(miss) { draw_ghost(pen, miss) }
-  draw_guide(pen, town, guide)
   draw_names(pen, town, guide.steps_by(guide.guide_ticks(town.hoop.center)), session.wanted)
+  draw_guide(pen, town, guide)
   draw_held_ball(pen, town, session.game.shooter, session.aim, seconds)
 }
 

@@ -17,10 +17,13 @@ li {
 }
 
 .primer {
+  align-content: space-evenly;
+  min-height: 100%;
   color: var(--muted-foreground);
 }
 
 .primer b {
+  display: block;
   color: var(--ball);
 }
 

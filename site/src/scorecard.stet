@@ -11,9 +11,10 @@ pub view Scorecard() {
   <section class="scorecard" aria-label="Scorecard" tabindex="-1">
     if rounds.is_empty() {
       <ol class="primer">
-        <li><b>"Set."</b> " Bounce it off anything, and into the hoop."</li>
-        <li><b>"Match."</b> " Your rival needs the same surfaces, in the same order."</li>
-        <li><b>"Spell."</b> " Each failure earns a letter, and R-O-O-F loses."</li>
+        <li><b>"Set"</b> "Bounce it off anything, and into the hoop."</li>
+        <li><b>"Match"</b> "Your rival needs the same surfaces, in the same order."</li>
+        <li><b>"Spell"</b> "Each failure earns a letter, and R-O-O-F loses."</li>
+        <li class="wide-only"><b>"Keys"</b> "The arrows aim, A and D spin, and Space shoots."</li>
       </ol>
     } else {
       <ol class="rounds" reversed>

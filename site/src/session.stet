@@ -13,6 +13,9 @@ import ./sound
 const flights_a_frame = 600
 const opening_aim = Shot { angle: 45, strength: 40, spin: 0 }
 
+// A newcomer's dials are set for a trick shot, so that their first press shows the whole game.
+const showpiece = Shot { angle: 44, strength: 58, spin: 5 }
+
 pub type Hand = person | computer
 
 // Each tab has a game of its own, which outlasts a reload.
@@ -33,7 +36,7 @@ pub var caption: Text? = none
 pub var search_progress = 0.0
 
 // Each player's dials stay as they left them.
-var aims = [opening_aim, opening_aim]
+var aims = [if @saved.found is none { showpiece } else { opening_aim }, opening_aim]
 
 pub live lineup = @journal.lineup
 pub live sent_shot = if @journal.moves.is_empty() { @journal.opening } else { none }

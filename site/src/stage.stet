@@ -1,6 +1,7 @@
 // The picture: one canvas for the scenery, and a clear one over it for all that moves.
 import browser
 import ./art/pen { Pen }
+import ./banner { Banner }
 import ./frame { draw_frame }
 import ./postcard { Postcard, pixel_height }
 import ./rules/shot { Shot, Side }
@@ -63,6 +64,7 @@ pub view Stage() {
       on.pointercancel={end_drag(event)}
     ></canvas>
     for side in Side.all { <Scoreboard side={side}/> }
+    <Banner/>
   </div>
 }
 

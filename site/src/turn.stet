@@ -15,7 +15,7 @@ pub view Turn() {
       :setting => {
         <Heading title="{player.possessive()} shot to set"/>
         if player.skill is none {
-          <p>"Sink it by any new route. Your rival has to copy every bounce, or take a letter."</p>
+          <p>"Sink it by a route that hasn’t been set yet."</p>
         } else {
           <p>"Watch where it bounces. You’ll have to do the same."</p>
         }

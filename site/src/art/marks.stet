@@ -42,8 +42,8 @@ pub fn draw_names(pen: Pen, town: Skyline, steps: [Bounce], wanted: List<Int>?) 
   for i, name in town.names(route) {
     color = if wanted is none { chalk } else if i < right_steps { right_color } else { wrong_color }
 
-    // The tag goes behind the surface, where it won't hide the ball.
+    // The tag goes between the ball's way in and its way out, where it hides least.
     normal = steps[i].normal
-    pen.tag("{i + 1}  {name}", steps[i].point - normal * 7.0, -normal, color)
+    pen.tag("{i + 1}  {name}", steps[i].point + normal * 28.0, normal, color)
   }
 }

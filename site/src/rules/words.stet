@@ -1,6 +1,7 @@
 // What the page says about a shot.
 import ./game { Basket, Challenge, Game, Verdict, tries_a_turn, word }
 import ./lineup { Lineup }
+import ./recording { Recording }
 import ./route { Ending, Route, matching_steps }
 import ./search { all_shots }
 import ./shot { Shot, Side }
@@ -30,6 +31,12 @@ pub fn route(town: Skyline, surfaces: [Int]) -> Text {
   if surfaces.is_empty() { "Straight in" } else { town.names(surfaces).join(" → ") }
 }
 
+// What the aiming guide shows, in words.
+pub fn forecast(town: Skyline, guide: Recording) -> Text {
+  seen = guide.route_by(guide.guide_ticks(town.hoop.center))
+  if seen.is_empty() { "No bounce in sight" } else { "{route(town, seen)} → …" }
+}
+
 // `game` is the game just after the shot.
 pub fn Report.sentence(self, game: Game, lineup: Lineup) -> Text {
   (town, player) = (game.place.skyline(), lineup.on(@shooter))
@@ -44,6 +51,18 @@ pub fn Report.sentence(self, game: Game, lineup: Lineup) -> Text {
     :verdict(:copied) => "A perfect copy, so no letter."
     :accepted(matches) => "Challenge on! {matches.with_commas()} of {shots} can match it."
     :refused => "None of {shots} can match it, so it’s no challenge. It doesn’t cost a try."
+  }
+}
+
+// A word or two, for the rulings that are worth shouting.
+pub fn Report.headline(self, game: Game) -> Text? {
+  match @ruling {
+    :accepted(_) => "Match that!"
+    :refused => "Too good!"
+    :verdict(:already_set) => "Seen it!"
+    :verdict(:copied) => "Matched!"
+    :verdict(:earned_letter) => "Letter {@letter(game)}!"
+    :verdict(_) => none
   }
 }
 

@@ -1,0 +1,10 @@
+// Big words across the sky. The ticker says the same in full, so a screen reader skips these.
+import ./session
+
+pub view Banner() {
+  if session.game.winner() is some(side) {
+    <p class="banner" aria-hidden="true">"{session.lineup.on(side).does("win")}!"</p>
+  } else if session.report?.headline(session.game) is some(headline) {
+    <p class="banner fleeting" aria-hidden="true">{headline}</p>
+  }
+}
