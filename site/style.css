@@ -43,14 +43,18 @@ html.dark {
 main {
   --ticker-height: 4.2rem;
   --panel-width: 22rem;
-  --stage-width: min(100vw - var(--panel-width) - 3rem, (100dvh - var(--ticker-height) - 2rem) / 0.72);
+  --margin: 1rem;
+  --stage-width: min(
+    100vw - var(--panel-width) - 3 * var(--margin),
+    (100dvh - var(--ticker-height) - 2 * var(--margin)) / 0.72
+  );
 
   display: grid;
   grid-template:
     "stage  panel" auto
     "ticker panel" auto
     / var(--stage-width) var(--panel-width);
-  gap: 0 1rem;
+  gap: 0 var(--margin);
   place-content: center;
   min-height: 100dvh;
 }
@@ -83,7 +87,8 @@ h1 em {
   flex-direction: column;
   gap: 0.6rem;
   height: 0;
-  min-height: 100%;
+  min-height: max(100%, min(36rem, 100dvh - 2 * var(--margin)));
+  align-self: center;
   overflow-y: auto;
 }
 
@@ -98,4 +103,57 @@ h1 em {
   --toasts-inset: 1.5rem 0 auto;
 
   margin-inline: auto;
+}
+
+/* On a tall screen, it's all one column. */
+@media (max-aspect-ratio: 1), (max-width: 40rem) {
+  main {
+    --ticker-height: 5.2rem;
+
+    display: flex;
+    flex-direction: column;
+    justify-content: start;
+    max-width: max(26rem, 80dvh);
+    margin-inline: auto;
+    padding: 0.4rem;
+  }
+
+  .panel {
+    display: contents;
+  }
+
+  .masthead {
+    order: -1;
+    padding: 0 0 0.4rem 0.3rem;
+  }
+
+  .panel > section {
+    margin-top: 0.4rem;
+    padding: 0.65rem 0.8rem;
+  }
+
+  .panel > .scorecard {
+    order: 1;
+  }
+}
+
+/* On a phone that's on its side, the controls come before the scorecard, and take less room. */
+@media (max-height: 32rem) {
+  main {
+    --margin: 0.4rem;
+    --ticker-height: 3.8rem;
+  }
+
+  .panel {
+    gap: 0.3rem;
+  }
+
+  .panel > section {
+    padding-block: 0.45rem;
+  }
+
+  .panel > .scorecard {
+    flex: none;
+    order: 1;
+  }
 }

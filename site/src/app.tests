@@ -1,6 +1,6 @@
 import test_tabs { becomes_true, css }
 import ./helpers {
-  dial_in, heading, letters, miss_every_try, names, open_friends_game, open_page, readings,
+  dial_in, heading, letters, miss_every_try, names, open_friends_game, open_page, picture, readings,
   take_shot, wait_for_turn,
 }
 import ./rules/samples
@@ -70,4 +70,15 @@ test "keys that are pressed over the rules don't reach the game" {
   for key in ["up", "space"] { tab.press(key) }
   tab.click("Got it")
   expect readings(tab)[0] == "44°" and tab.is_enabled("Shoot")
+}
+
+test "the picture and the Shoot button fit on a phone, either way up, and on a small laptop" {
+  tab = open_page()
+  for (width, height) in [(360, 740), (844, 390), (1024, 600), (820, 1180)] {
+    tab.resize(width, height)
+    expect not tab.overflows_horizontally(css("html"))
+    for box in [tab.bounding_box(css(picture)), tab.bounding_box("Shoot")] {
+      expect box.y >= 0.0 and box.y + box.height <= F64(height)
+    }
+  }
 }

@@ -66,3 +66,18 @@ input {
   font-weight: 800;
   letter-spacing: 0.04em;
 }
+
+@media (max-height: 32rem) {
+  .controls,
+  fieldset {
+    gap: 0.2rem;
+  }
+
+  .forecast {
+    display: none;
+  }
+
+  .primary {
+    height: 2.4rem;
+  }
+}

@@ -15,9 +15,9 @@
 
 .choices label {
   position: relative;
-  display: grid;
-  grid-template-columns: 1fr;
-  align-content: start;
+  display: flex;
+  flex-direction: column;
+  align-items: center;
   gap: 0.15rem;
   margin: 0;
   padding: 0.5rem;
@@ -63,9 +63,21 @@
 }
 
 footer {
+  flex-wrap: wrap;
   align-items: center;
 }
 
 footer small {
   margin-right: auto;
+}
+
+@media (max-width: 30rem) {
+  .rivals {
+    grid-auto-flow: row;
+    grid-template-columns: 1fr 1fr;
+  }
+
+  footer small {
+    flex-basis: 100%;
+  }
 }

@@ -17,7 +17,9 @@ pub action wake() {
   context = @audio else return
 
   // If the browser refuses, the game just goes on in silence.
-  if context.state != :running { await context.resume() catch _ { return } }
+  if context.state != :running {
+    await context.resume() catch _ { return }
+  }
 }
 
 pub fn play(notes: [Note]) {
@@ -55,7 +57,12 @@ pub view SoundSwitch() {
   is_on = @wants_sound.value
   label = if is_on { "Turn sound off" } else { "Turn sound on" }
 
-  <button class="icon ghost" aria-label={label} data-tip={label} on.click={@wants_sound.set(not is_on)}>
+  <button
+    class="icon ghost"
+    aria-label={label}
+    data-tip={label}
+    on.click={@wants_sound.set(not is_on)}
+  >
     <Icon name={if is_on { icons.volume_2 } else { icons.volume_x }}/>
   </button>
 }

@@ -27,6 +27,11 @@ p {
   list-style: none;
 }
 
+/* A long route is set smaller, so that the strip seldom has to grow. */
+.route:has(:nth-child(7)) {
+  font-size: 0.75rem;
+}
+
 li {
   position: relative;
   margin: 0;
