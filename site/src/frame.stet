@@ -2,7 +2,7 @@
 import ./art/aiming { draw_guide, draw_held_ball }
 import ./art/figures { Stance, draw_hoop, draw_player }
 import ./art/flying { draw_flight, net_stretch }
-import ./art/marks { draw_challenge, draw_ghost, draw_names }
+import ./art/marks { draw_challenge, draw_ghost, draw_names, draw_numbers }
 import ./art/pen { Pen }
 import ./art/sparks { draw_sparks }
 import ./playback
@@ -39,8 +39,8 @@ fn draw_shot(pen: Pen, town: Skyline, flight: Recording, is_calm: Bool) {
 fn draw_aim(pen: Pen, town: Skyline, seconds: F64) {
   guide = session.guide
   if session.last_miss is some(miss) { draw_ghost(pen, miss) }
-  draw_names(pen, town, guide.steps_by(guide.guide_ticks(town.hoop.center)), session.wanted)
   draw_guide(pen, town, guide)
+  draw_numbers(pen, guide.steps_by(guide.guide_ticks(town.hoop.center)), session.wanted)
   draw_held_ball(pen, town, session.game.shooter, session.aim, seconds)
 }
 

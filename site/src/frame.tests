@@ -7,6 +7,8 @@ with test_tabs
 
 const yellow = (255, 210, 63)
 const blue = (79, 216, 255)
+const green = (125, 240, 165)
+const red = (255, 143, 143)
 const chalk = (255, 244, 224)
 
 // Whether the picture has that color at a point that's given in the skyline's units.
@@ -43,4 +45,15 @@ test "the arrow is in the hands of whoever is shooting" {
   expect shows(tab, 163.0, 205.0, yellow) and not shows(tab, 837.0, 235.0, blue)
   for _ in 0..3 { take_shot(tab, samples.wild) }
   expect shows(tab, 837.0, 235.0, blue) and not shows(tab, 163.0, 205.0, yellow)
+}
+
+test "the guide's bounce is green if it's the one that's wanted, and red if it isn't" {
+  // This goes straight up from (862, 260), and comes down on the theater's roof at 320.
+  straight_up = Shot { angle: 90, strength: 10, spin: 10 }
+  for (challenge, color) in [(samples.left_theater, green), (samples.left_bank, red)] {
+    tab = open_friends_game()
+    take_shot(tab, challenge)
+    dial_in(tab, straight_up)
+    expect shows(tab, 862.0, 298.0, color)
+  }
 }

@@ -22,8 +22,13 @@ li {
   color: var(--muted-foreground);
 }
 
+.primer li {
+  padding-left: 3.6rem;
+}
+
 .primer b {
-  display: block;
+  float: left;
+  margin-left: -3.6rem;
   color: var(--ball);
 }
 

@@ -19,11 +19,6 @@ pub fn draw_guide(pen: Pen, skyline: Skyline, guide: Recording) {
       pen.disc(guide.path[tick], 2.6, chalk)
     })
   }
-
-  for bounce in guide.steps_by(ticks) {
-    pen.ring(guide.path[bounce.tick], radius, "{ink}99", 4.5)
-    pen.ring(guide.path[bounce.tick], radius, chalk, 2.0)
-  }
 }
 
 // The ball spins in the player's hands, and an arrow shows the angle and the strength.

@@ -1,4 +1,5 @@
 // Notes on the picture: which surfaces were hit or have to be, and where earlier shots went.
+import ../rules/ball { radius }
 import ../rules/flight { Bounce }
 import ../rules/recording { Recording }
 import ../rules/route { matching_steps, route_of }
@@ -35,15 +36,29 @@ pub fn draw_challenge(pen: Pen, town: Skyline, set_shot: Recording) {
   }
 }
 
-// Names each bounce. In a copy, the names are green for as long as they follow the `wanted` route.
-pub fn draw_names(pen: Pen, town: Skyline, steps: [Bounce], wanted: List<Int>?) {
+// In a copy, bounces are green for as long as they follow the `wanted` route, and red after that.
+fn colors_of(steps: [Bounce], wanted: List<Int>?) -> List<Str> {
   route = route_of(steps.map(step => step.touch))
-  right_steps = matching_steps(route, wanted else route)
-  for i, name in town.names(route) {
-    color = if wanted is none { chalk } else if i < right_steps { right_color } else { wrong_color }
+  target = wanted else return List.filled(route.size, chalk)
+  right_steps = matching_steps(route, target)
+  List.filled_by(route.size, i => if i < right_steps { right_color } else { wrong_color })
+}
 
-    // The tag goes between the ball's way in and its way out, where it hides least.
+// Numbers the bounces that the guide shows. Names would hide its dots, so the panel has those.
+pub fn draw_numbers(pen: Pen, steps: [Bounce], wanted: List<Int>?) {
+  for i, color in colors_of(steps, wanted) {
+    center = steps[i].point + steps[i].normal * radius
+    pen.disc(center, radius + 2.0, ink)
+    pen.ring(center, radius, color, 2.0)
+    pen.write("{i + 1}", center, 14.0, color)
+  }
+}
+
+// Names each bounce of a flight, between the ball's way in and its way out.
+pub fn draw_names(pen: Pen, town: Skyline, steps: [Bounce], wanted: List<Int>?) {
+  colors = colors_of(steps, wanted)
+  for i, name in town.names(route_of(steps.map(step => step.touch))) {
     normal = steps[i].normal
-    pen.tag("{i + 1}  {name}", steps[i].point + normal * 28.0, normal, color)
+    pen.tag("{i + 1}  {name}", steps[i].point + normal * 20.0, normal, colors[i])
   }
 }

@@ -24,5 +24,7 @@ pub const left_chimney = Shot { angle: 54, strength: 7, spin: 5 }
 pub const left_hotel = Shot { angle: 99, strength: 2, spin: 8 }
 pub const right_hotel = Shot { angle: 53, strength: 100, spin: 4 }
 
+pub const left_theater = Shot { angle: 41, strength: 95, spin: -8 }
+
 // This flies out of town, from either side.
 pub const wild = Shot { angle: 110, strength: 100, spin: 0 }
