@@ -1,4 +1,4 @@
-import test_tabs { becomes_true, css }
+import test_tabs { becomes_true, css, wait }
 import ./helpers {
   dial_in, heading, letters, miss_every_try, names, open_friends_game, open_page, picture, readings,
   take_shot, wait_for_turn,
@@ -80,5 +80,14 @@ test "the picture and the Shoot button fit on a phone, either way up, and on a s
     for box in [tab.bounding_box(css(picture)), tab.bounding_box("Shoot")] {
       expect box.y >= 0.0 and box.y + box.height <= F64(height)
     }
+  }
+}
+
+test "clicking about at random breaks nothing" {
+  set_time_limit(3m)
+  tab = open_page()
+  for _ in 0..12 {
+    tab.run_random_steps(10)
+    wait(4s)
   }
 }

@@ -96,3 +96,10 @@ test "each failed challenge earns one letter, and four lose the game" {
   expect names(tab) == ["Sky", "Sunny"] and letters(tab) == ("", "")
   expect heading(tab) == "Sky’s shot to set, Try 1 of 3"
 }
+
+test "a route that has been set already is turned down, and costs no try" {
+  tab = open_friends_game()
+  for shot in [samples.left_bank, samples.right_bank, samples.right_bank] { take_shot(tab, shot) }
+  expect ruling(tab) == "That route has been set already. It doesn’t cost a try."
+  expect heading(tab) == "Sky’s shot to set, Try 1 of 3"
+}

@@ -103,6 +103,12 @@ pub fn Game.shoot(edit self, shot: Shot) -> Verdict? {
   claim @letters(side) == old @letters(side) + (if is_failure { 1 } else { 0 })
   claim @letters(side.other()) == old @letters(side.other())
 
+  // Any basket by a new route goes on to be checked.
+  spec flown = outcome_of(old @place, side, shot)
+  claim (result == :made)
+    == (old @phase == :setting and flown.ending == :basket and not old @has_set(flown.route()))
+  claim if result == :made { @phase is :checking(basket) and basket.shot == shot }
+
   // A challenge stands until it's copied or its tries are used up, and no shot starts one.
   claim if old @phase is :copying(_) and not is_copy and not is_failure {
     @phase == old @phase and @misses == old @misses + 1

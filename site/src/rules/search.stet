@@ -27,7 +27,7 @@ pub fn Search.is_done(self) -> Bool { @aims_tried == aims }
 pub fn Search.share_done(self) -> F64 { F64(@aims_tried) / F64(aims) }
 
 // The aim that it will try next.
-pub fn Search.aim(self) -> Shot {
+fn Search.aim(self) -> Shot {
   Shot.nearest(lowest_angle + @aims_tried / strengths, least_strength + @aims_tried % strengths, 0)
 }
 
