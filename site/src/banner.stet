@@ -3,7 +3,10 @@ import ./session
 
 pub view Banner() {
   if session.game.winner() is some(side) {
-    <p class="banner" aria-hidden="true">"{session.lineup.on(side).does("win")}!"</p>
+    // It stays until the next game, so it has to make way for a replay.
+    if session.caption is none {
+      <p class="banner" aria-hidden="true">"{session.lineup.on(side).does("win")}!"</p>
+    }
   } else if session.report?.headline(session.game) is some(headline) {
     <p class="banner fleeting" aria-hidden="true">{headline}</p>
   }

@@ -92,6 +92,10 @@ test "each failed challenge earns one letter, and four lose the game" {
   expect heading(tab) == "Sunny wins!" and tab.is_visible("Sky spells ROOF after 4 challenges.")
   expect not tab.is_visible("Shoot")
 
+  expect tab.texts(css(".banner")) == ["Sunny wins!"]
+  tab.click("Replay challenge 2")
+  expect tab.count(css(".banner")) == 0
+
   tab.click("Swap roofs and play again")
   expect names(tab) == ["Sky", "Sunny"] and letters(tab) == ("", "")
   expect heading(tab) == "Sky’s shot to set, Try 1 of 3"

@@ -75,9 +75,14 @@ fn Flight.find_ending(self, hoop: Vector, height_before: F64) -> Ending? {
 }
 
 pub fn outcome_of(place: Place, side: Side, shot: Shot) -> Outcome {
+  claim terminates
+
   skyline = place.skyline()
   var flight = Flight(skyline, side, shot)
   loop {
+    invariant flight.tick < most_ticks
+    decreases most_ticks - flight.tick
+
     flight.advance(skyline)
     ending = flight.ending else continue
     return Outcome { touches: flight.bounces.map(bounce => bounce.touch), ending }
