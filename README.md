@@ -48,7 +48,7 @@ Those proofs take a flight's list of touches as given, and assume that flying a 
 
 - The physics, and so which surfaces a ball is said to have touched. No bounce adds energy, the ball never passes into anything, and a lob lands where a textbook says.
 - That the search misses no match among the 296,100 settings of the dials, and counts them rightly.
-- The rules under "Where the brief was silent", apart from the nine seconds and coming to rest, which have no test of their own.
+- The rules under "Where the brief was silent".
 - The computer, saving, links, and the page itself: its words, controls and layout, and sample points of its picture.
 
 Tests check which notes a shot plays, but not how they sound.

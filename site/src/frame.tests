@@ -1,4 +1,4 @@
-import test_tabs { BrowserTab, css, wait }
+import test_tabs { BrowserTab, TestColor, css, wait }
 import ./helpers { dial_in, open_friends_game, picture, pixels_a_unit, take_shot }
 import ./rules/samples
 import ./rules/shot { Shot }
@@ -56,4 +56,22 @@ test "the guide's bounce is green if it's the one that's wanted, and red if it i
     dial_in(tab, straight_up)
     expect shows(tab, 862.0, 298.0, color)
   }
+}
+
+// The colors along a stretch of the left player's wild shot, which is longer than a gap in a dashed
+// line.
+fn along_wild_shot(tab: BrowserTab) -> List<TestColor> {
+  wait(500ms)
+  points = [(116.1, 172.9), (114.7, 169.6), (113.4, 166.1), (112.0, 162.8)]
+  points.map(((x, y)) => tab.color_at(css(picture), x * pixels_a_unit(tab), y * pixels_a_unit(tab)))
+}
+
+test "a miss stays on the picture until the turn passes" {
+  tab = open_friends_game()
+  empty_sky = along_wild_shot(tab)
+  take_shot(tab, samples.wild)
+  dial_in(tab, samples.left_bank)
+  expect along_wild_shot(tab) != empty_sky
+  for _ in 0..2 { take_shot(tab, samples.wild) }
+  expect along_wild_shot(tab) == empty_sky
 }

@@ -58,6 +58,17 @@ test "rolling down a roof is one touch" {
   expect flight.bounces.map(bounce => bounce.touch) == [:surface(2)]
 }
 
+test "a ball that rolls to a stop is dead, and so is one that rolls on for nine seconds" {
+  flat = Building { name: "Flat", roofline: [at(0.0, 551.0), at(1000.0, 551.0)], color: "gray" }
+  hoop = Hoop { center: at(500.0, 100.0), board_side: :right }
+  skyline = Skyline([:building(flat)], hoop, at(100.0, 600.0), at(900.0, 600.0))
+
+  stopped = flown(skyline, :left, Shot { angle: 0, strength: 1, spin: -3 })
+  expect stopped.ending == :dead_ball and stopped.tick < ticks_a_second
+  rolling = flown(skyline, :left, Shot { angle: 0, strength: 1, spin: 0 })
+  expect rolling.ending == :dead_ball and rolling.tick == 9 * ticks_a_second
+}
+
 fn is_inside(point: Vector, corners: [Vector]) -> Bool {
   crossings = prop.around(corners).count(edge => {
     (from, to) = (edge.from, edge.to)
