@@ -13,6 +13,7 @@ pub action wake() {
   overlap if running
 
   if not @wants_sound.value or not window.supports("AudioContext") { return }
+  if window.supports("UserActivation") and not navigator.user_activation.has_been_active { return }
   if @audio is none { @audio = AudioContext() }
   context = @audio else return
 
