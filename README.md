@@ -28,7 +28,8 @@ Where the brief was silent:
 - You get three tries to set a shot, and three to copy one. A challenge is failed when all three are used. Whoever was copying sets next.
 - Each missed copy gives a hint: first the spin of the shot that the page found, and then its strength.
 - A route can be set once in a game. A basket that repeats one, or that nothing can match, costs no try.
-- The street and the backboard are surfaces, and a building's roof is a different one from its walls. Each bounce is listed, but a roll is one touch. A shot that hits nothing has an empty route, which can be set too.
+- The street and the backboard are surfaces, and a building's roof is a different one from its walls. A shot that hits nothing has an empty route, which can be set too.
+- Each hit is listed, unless the last thing that the ball met was that same surface, at most a tenth of a second before (24 ticks of the flight, which is shown a little slower). So a roll is one touch, and so is a quick double bounce, however hard. Anything in between makes them two, even the rim, though the rim itself isn't listed.
 - A shot is over if it leaves by a side, comes up through the hoop, comes to rest, lasts nine seconds, or touches an eighth surface.
 - The computer copies by aiming for the shot that the page found, with a shaky hand. So the less room for error a route leaves, the more often it fails.
 

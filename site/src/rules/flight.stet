@@ -11,7 +11,8 @@ import ./vector { Vector }
 pub const longest_route = 7
 const most_ticks = 9 * ticks_a_second
 
-// A ball that meets the same thing again this soon is rolling on it, which is all one touch.
+// A ball that meets the same thing again this soon, with nothing in between, is taken to be rolling
+// on it, which is all one touch. That goes for a quick double bounce too.
 const rolling_ticks = ticks_a_second / 10
 
 // It's also dead once it has been this slow for half a second.

@@ -58,6 +58,65 @@ test "rolling down a roof is one touch" {
   expect flight.bounces.map(bounce => bounce.touch) == [:surface(2)]
 }
 
+// Each tick at which a shot from the left of Neon Heights meets something, listed or not.
+fn contacts_of(shot: Shot) -> List<Text> {
+  skyline = Place.neon_heights.skyline()
+  var flight = Flight(skyline, :left, shot), contacts = List<Text>()
+  while flight.ending is none {
+    var falling = copy flight.ball
+    falling.fall()
+    flight.advance(skyline)
+    contact = skyline.contact_at(falling.position) else continue
+    contacts.push(match contact.touch {
+      :rim => "{flight.tick} rim"
+      :surface(id) => "{flight.tick} {skyline.surfaces[id].name}"
+    })
+  }
+
+  contacts
+}
+
+fn listed_for(shot: Shot) -> List<Text> {
+  Place.neon_heights.skyline().names(outcome_of(:neon_heights, :left, shot).route())
+}
+
+test "a second hit within a tenth of a second isn't listed, however hard it is" {
+  // This glances off the dome, and then bounces hard off the flat of the same roof.
+  shot = Shot { angle: -30, strength: 67, spin: -4 }
+  expect contacts_of(shot) == ["91 Cinema roof", "104 Cinema roof"]
+  expect listed_for(shot) == ["Cinema roof"]
+}
+
+test "two hits that are a tenth of a second apart are one touch, and a tick more makes them two" {
+  expect ticks_a_second == 240
+
+  within = Shot { angle: -2, strength: 26, spin: -7 }
+  expect contacts_of(within) == ["151 Cinema roof", "175 Cinema roof"]
+  expect listed_for(within) == ["Cinema roof"]
+
+  beyond = Shot { angle: -4, strength: 27, spin: -7 }
+  expect contacts_of(beyond) == ["147 Cinema roof", "172 Cinema roof"]
+  expect listed_for(beyond) == ["Cinema roof", "Cinema roof"]
+}
+
+test "the tenth of a second starts again at each hit, even one that isn't listed" {
+  shot = Shot { angle: 63, strength: 45, spin: 7 }
+  expect contacts_of(shot)[2..] == ["603 Eat sign", "626 Eat sign", "644 Eat sign"]
+  expect listed_for(shot) == ["Cinema roof", "Jazz sign", "Eat sign"]
+}
+
+test "a touch of the rim between two quick hits makes them two" {
+  shot = Shot { angle: 3, strength: 37, spin: -4 }
+  expect contacts_of(shot)[2..5] == ["382 Backboard", "389 rim", "402 Backboard"]
+  expect listed_for(shot) == ["Backboard", "Backboard"]
+}
+
+test "a touch of another surface between two quick hits makes them two" {
+  shot = Shot { angle: 93, strength: 79, spin: -10 }
+  expect contacts_of(shot) == ["370 Arcade roof", "378 Water tank", "388 Arcade roof"]
+  expect listed_for(shot) == ["Arcade roof", "Water tank", "Arcade roof"]
+}
+
 test "a ball that rolls to a stop is dead, and so is one that rolls on for nine seconds" {
   flat = Building { name: "Flat", roofline: [at(0.0, 551.0), at(1000.0, 551.0)], color: "gray" }
   hoop = Hoop { center: at(500.0, 100.0), board_side: :right }
