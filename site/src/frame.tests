@@ -1,5 +1,9 @@
 import test_tabs { BrowserTab, TestColor, css, wait }
-import ./helpers { dial_in, open_friends_game, picture, pixels_a_unit, take_shot }
+import ./helpers {
+  dial_in, friends, open_friends_game, open_saved_game, picture, pixels_a_unit, take_shot,
+}
+import ./rules/journal { Journal }
+import ./rules/places { Place }
 import ./rules/samples
 import ./rules/shot { Shot }
 
@@ -12,9 +16,9 @@ const red = (255, 143, 143)
 const chalk = (255, 244, 224)
 
 // Whether the picture has that color at a point that's given in the skyline's units.
-fn shows(tab: BrowserTab, x: F64, y: F64, color: (Int, Int, Int)) -> Bool {
+fn shows(tab: BrowserTab, x: F64, y: F64, color: (Int, Int, Int), layer: Str = picture) -> Bool {
   wait(500ms)
-  seen = tab.color_at(css(picture), x * pixels_a_unit(tab), y * pixels_a_unit(tab))
+  seen = tab.color_at(css(layer), x * pixels_a_unit(tab), y * pixels_a_unit(tab))
   (seen.r - color.0).abs() + (seen.g - color.1).abs() + (seen.b - color.2).abs() < 30
 }
 
@@ -38,6 +42,24 @@ test "a challenge lights its own surfaces, until it's over" {
   expect shows(tab, 783.0, 420.0, yellow) and not shows(tab, 150.0, 400.0, yellow)
   take_shot(tab, samples.right_soda_tank)
   expect not shows(tab, 783.0, 420.0, yellow)
+}
+
+test "each skyline has its own sky, and a challenge there lights its own sign" {
+  set_time_limit(2m)
+
+  // The points are on the undersides of the noodle sign and the fish sign.
+  for (place, sky, (x, y)) in [
+    (Place.neon_heights, (7, 10, 38), (436.4, 285.7)),
+    (Place.cannery_docks, (31, 79, 138), (567.2, 325.0)),
+  ] {
+    trick = samples.tricks_on(place)[0]
+    journal = Journal { place, lineup: friends, moves: [:shoot(trick.left), :accept(trick.right)] }
+    tab = open_saved_game(journal)
+    expect shows(tab, 500.0, 3.0, sky, layer: ".stage .postcard") and shows(tab, x, y, yellow)
+    take_shot(tab, trick.right)
+    expect not shows(tab, x, y, yellow)
+    tab.close()
+  }
 }
 
 test "the arrow is in the hands of whoever is shooting" {

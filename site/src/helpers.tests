@@ -1,5 +1,9 @@
 // Steps that the page tests share.
-import test_tabs { BrowserTab, becomes_true, css, open_blank_tab }
+import json
+import test_tabs { BrowserTab, becomes_true, css, open_blank_tab, role }
+import ./rules/journal { Journal }
+import ./rules/lineup { Lineup, Player }
+import ./rules/places { Place }
 import ./rules/samples
 import ./rules/shot { Shot }
 
@@ -12,10 +16,24 @@ pub fn open_page(address: Str = "/") -> BrowserTab {
 }
 
 // A game between two people, who are Sunny on the left and Sky on the right.
-pub fn open_friends_game() -> BrowserTab {
+pub fn open_friends_game(place: Place = :bakery_row) -> BrowserTab {
   tab = open_page()
-  for button in ["New game", "A friend", "Start"] { tab.click(button) }
+  for button in ["New game", place.title, "A friend", "Start"] { tab.click(button) }
   tab
+}
+
+// Opens a game that's under way, as a reload would.
+pub fn open_saved_game(journal: Journal) -> BrowserTab {
+  tab = open_page()
+  tab.store(:tab, "game", json.encode(journal), is_heard: false)
+  tab.reload()
+  tab
+}
+
+pub const friends = Lineup { left: Player { name: "Sunny" }, right: Player { name: "Sky" } }
+
+pub fn is_on(tab: BrowserTab, place: Place) -> Bool {
+  tab.is_visible(role(:img, "The rooftops of {place.title}"))
 }
 
 pub fn readings(tab: BrowserTab) -> List<Text> { tab.texts(css(".reading")) }

@@ -1,9 +1,11 @@
 import test_tabs { becomes_true, css }
 import ./helpers {
-  dial_in, heading, letters, miss_every_try, names, open_friends_game, readings, ruling, take_shot,
-  written_route,
+  dial_in, friends, heading, is_on, letters, miss_every_try, names, open_friends_game,
+  open_saved_game, readings, ruling, take_shot, wait_for_turn, written_route,
 }
+import ./rules/places { Place }
 import ./rules/samples
+import ./rules/shot { Side }
 
 with test_tabs
 
@@ -106,4 +108,65 @@ test "a route that has been set already is turned down, and costs no try" {
   for shot in [samples.left_bank, samples.right_bank, samples.right_bank] { take_shot(tab, shot) }
   expect ruling(tab) == "That route has been set already. It doesn’t cost a try."
   expect heading(tab) == "Sky’s shot to set, Try 1 of 3"
+}
+
+// Sets the skyline's first trick, copies it and replays it, reading back its route at each step.
+// `matches` came from flying every shot from the other roof to its end.
+fn play_round(place: Place, setter: Side, route: List<Text>, matches: Int) {
+  (trick, arrows) = (samples.tricks_on(place)[0], route.join(" → "))
+  tab = open_friends_game(place)
+  if setter == :right { miss_every_try(tab) }
+  dial_in(tab, trick.from(setter))
+  expect tab.texts(css(".forecast")) == ["{arrows} → …"]
+  tab.click("Shoot")
+  expect becomes_true(10s, () => written_route(tab) == route[..1])
+  wait_for_turn(tab)
+  expect written_route(tab) == route + ["In!"] and tab.texts(css(".target li")) == route
+  expect ruling(tab).starts_with("Challenge on! {matches} of the 296,100 shots")
+
+  take_shot(tab, samples.wild)
+  expect ruling(tab) == "Bounce 1, on {route[0]}, never came."
+  take_shot(tab, trick.from(setter.other()))
+  expect ruling(tab) == "A perfect copy, so no letter." and tab.texts(css(".route .right")) == route
+  expect tab.texts(css(".rounds b")) == [arrows]
+
+  tab.click("Replay challenge 1")
+  for caption in ["shot again.", "One way to match it"] {
+    expect becomes_true(10s, () => {
+      ruling(tab).contains(caption) and written_route(tab) == route + ["In!"]
+    })
+  }
+}
+
+test "a round is played on Neon Heights, set from the right" {
+  set_time_limit(2m)
+  play_round(:neon_heights, :right, ["Noodle sign", "Jazz sign"], 189)
+}
+
+test "a round is played on Cannery Docks, set from the left" {
+  set_time_limit(2m)
+  play_round(:cannery_docks, :left, ["Fish sign", "Water tower"], 122)
+}
+
+// The moves of a game in which the left player fails four challenges.
+fn lost_game(place: Place) -> Journal {
+  misses = List.filled(3, Move.shoot(samples.wild))
+  moves = samples.tricks_on(place).flat_map(trick => {
+    misses + [Move.shoot(trick.right), Move.accept(trick.left)] + misses
+  })
+
+  Journal { place, lineup: friends, moves }
+}
+
+test "a rematch is on the same skyline, and outlasts a reload" {
+  set_time_limit(2m)
+  for place in Place.all {
+    tab = open_saved_game(lost_game(place))
+    expect heading(tab) == "Sky wins!" and letters(tab) == ("ROOF", "")
+    tab.click("Swap roofs and play again")
+    expect is_on(tab, place)
+    tab.reload()
+    expect is_on(tab, place) and names(tab) == ["Sky", "Sunny"] and letters(tab) == ("", "")
+    tab.close()
+  }
 }

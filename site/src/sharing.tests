@@ -1,6 +1,12 @@
 import test_tabs { css }
-import ./helpers { heading, names, open_friends_game, open_page, take_shot, wait_for_turn }
+import ./helpers {
+  friends, heading, is_on, names, open_friends_game, open_page, open_saved_game, take_shot,
+  wait_for_turn,
+}
+import ./rules/journal { Journal }
+import ./rules/places { Place }
 import ./rules/samples
+import ./rules/shot { Side }
 
 with test_tabs
 
@@ -10,6 +16,37 @@ test "a challenge can be copied as a link" {
   take_shot(tab, samples.right_bank)
   tab.click("Copy a link to challenge 1")
   expect (tab.copied() else "").ends_with("/?shot=bakery_row.left.2.58.-3")
+}
+
+// Copies the link to a challenge that was set from that roof, and has a friend open and match it.
+fn send_challenge(place: Place, setter: Side, code: Str, route: List<Text>) {
+  trick = samples.tricks_on(place)[0]
+  (shot, match_of_it) = (trick.from(setter), trick.from(setter.other()))
+  sender = open_saved_game(Journal {
+    place,
+    lineup: friends,
+    first: setter,
+    moves: [:shoot(shot), :accept(match_of_it), :shoot(match_of_it)],
+  })
+
+  sender.click("Copy a link to challenge 1")
+  expect (sender.copied() else "").ends_with("/?shot={code}")
+  sender.close()
+
+  friend = open_page("/?shot={code}")
+  wait_for_turn(friend)
+  expect is_on(friend, place) and names(friend)[Int(setter)] == "Your friend"
+  expect friend.texts(css(".target li")) == route
+  take_shot(friend, match_of_it)
+  expect friend.texts(css(".rounds small")) == ["You matched it"]
+}
+
+test "a link names the skyline and the roof that its shot came from, and opens there" {
+  set_time_limit(3m)
+  send_challenge(:neon_heights, :left, "neon_heights.left.57.65.7", ["Noodle sign", "Jazz sign"])
+  send_challenge(:cannery_docks, :right, "cannery_docks.right.56.69.-1", [
+    "Fish sign", "Water tower",
+  ])
 }
 
 test "a link opens with its shot to match, which a reload neither loses nor repeats" {

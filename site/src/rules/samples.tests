@@ -1,5 +1,6 @@
-// Shots on Bakery Row that the tests share.
-import ./shot { Shot }
+// Shots that the tests share. Those with a name of their own are on Bakery Row.
+import ./places { Place }
+import ./shot { Shot, Side }
 
 pub const left_swish = Shot { angle: 15, strength: 45, spin: -2 }
 pub const right_swish = Shot { angle: 49, strength: 35, spin: 1 }
@@ -26,5 +27,43 @@ pub const right_hotel = Shot { angle: 53, strength: 100, spin: 4 }
 
 pub const left_theater = Shot { angle: 41, strength: 95, spin: -8 }
 
-// This flies out of town, from either side.
+// This flies out of town, from either side of any skyline.
 pub const wild = Shot { angle: 110, strength: 100, spin: 0 }
+
+// A basket from each roof, by the same route.
+pub data Trick { left: Shot, right: Shot }
+
+pub fn Trick.from(self, side: Side) -> Shot {
+  if side == :left { @left } else { @right }
+}
+
+fn trick(left: (Int, Int, Int), right: (Int, Int, Int)) -> Trick {
+  Trick {
+    left: Shot { angle: left.0, strength: left.1, spin: left.2 },
+    right: Shot { angle: right.0, strength: right.1, spin: right.2 },
+  }
+}
+
+// Four different routes, which is enough to finish a game.
+pub fn tricks_on(place: Place) -> [Trick; 4] {
+  match place {
+    :bakery_row => [
+      Trick { left: left_soda_tank, right: right_soda_tank },
+      Trick { left: left_swish, right: right_swish },
+      Trick { left: left_bank, right: right_bank },
+      Trick { left: left_street, right: right_street },
+    ]
+    :neon_heights => [
+      trick((57, 65, 7), (19, 65, -1)),    // Noodle sign, Jazz sign
+      trick((17, 31, 5), (-12, 52, -4)),   // Straight in
+      trick((-7, 45, -2), (-11, 64, -5)),  // Backboard
+      trick((-7, 56, -6), (43, 28, 0)),    // Street
+    ]
+    :cannery_docks => [
+      trick((22, 93, -9), (56, 69, -1)),  // Fish sign, Water tower
+      trick((46, 37, 0), (-11, 61, 2)),   // Straight in
+      trick((30, 36, 0), (-11, 76, -8)),  // Backboard
+      trick((27, 38, -4), (23, 26, -1)),  // Street
+    ]
+  }
+}
