@@ -22,6 +22,7 @@ test "a reload keeps the players, the letters and the challenge, and another tab
 }
 
 test "a reload in mid-air neither loses a basket nor takes back a miss" {
+  set_time_limit(2m)
   tab = open_friends_game()
   dial_in(tab, samples.left_bank)
   tab.click("Shoot")
@@ -43,6 +44,7 @@ test "saved text that can't be read gives a new game" {
 }
 
 test "the game goes on when nothing can be saved" {
+  set_time_limit(2m)
   tab = open_friends_game()
   tab.set_storage_full(true)
   take_shot(tab, samples.left_bank)

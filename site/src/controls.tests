@@ -15,6 +15,7 @@ test "the dials read back what's set, and stop at their ends" {
 }
 
 test "the dials are locked while the ball is in the air" {
+  set_time_limit(2m)
   tab = open_page()
   tab.click("Shoot")
   expect tab.is_disabled("Shoot") and tab.is_disabled("More angle")

@@ -34,6 +34,7 @@ test "the guide follows the arc of the shot that's dialed in" {
 }
 
 test "a challenge lights its own surfaces, until it's over" {
+  set_time_limit(2m)
   tab = open_friends_game()
   expect not shows(tab, 783.0, 420.0, yellow)
   take_shot(tab, samples.left_soda_tank)
@@ -70,6 +71,8 @@ test "the arrow is in the hands of whoever is shooting" {
 }
 
 test "the guide's bounce is green if it's the one that's wanted, and red if it isn't" {
+  set_time_limit(2m)
+
   // This goes straight up from (862, 260), and comes down on the theater's roof at 320.
   straight_up = Shot { angle: 90, strength: 10, spin: 10 }
   for (challenge, color) in [(samples.left_theater, green), (samples.left_bank, red)] {

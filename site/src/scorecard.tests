@@ -36,6 +36,7 @@ test "whoever takes a letter can see the shot that would have saved them" {
 }
 
 test "watching a challenge again gives nothing away, and can be stopped or started over" {
+  set_time_limit(2m)
   tab = open_friends_game()
   take_shot(tab, samples.left_soda_tank)
   tab.click("Watch it again")

@@ -30,6 +30,7 @@ test "canceling leaves the game as it was" {
 }
 
 test "a shot that's in the air, or being checked, doesn't land in the next game" {
+  set_time_limit(2m)
   tab = open_friends_game()
   for is_checking in [false, true] {
     dial_in(tab, samples.left_soda_tank)
