@@ -42,6 +42,7 @@ Where the brief was silent:
 - Missing the last try at a copy gives the shooter one letter. No other shot changes anyone's letters.
 - The game is over just when one player has four letters, and then no shot is taken.
 - Every flight ends.
+- Replaying the game's list of moves gives back that very game, once any shot that's in the air has landed, and the list reads back from its saved text unchanged.
 
 Those proofs take a flight's list of touches as given, and assume that flying a shot doesn't panic.
 

@@ -1,9 +1,10 @@
-import test_tabs { becomes_true, css, wait }
+import test_tabs { BrowserTab, becomes_true, css, wait }
 import ./helpers {
   dial_in, heading, letters, miss_every_try, names, open_friends_game, open_page, picture, readings,
-  take_shot, wait_for_turn,
+  ruling, take_shot, wait_for_turn,
 }
 import ./rules/samples
+import ./rules/shot { Shot }
 
 with test_tabs
 
@@ -34,6 +35,47 @@ test "a reload in mid-air neither loses a basket nor takes back a miss" {
   tab.click("Shoot")
   tab.reload()
   expect heading(tab) == "Sky’s turn to match, Try 2 of 3"
+}
+
+// All that the page says about how the game stands.
+fn standing(tab: BrowserTab) -> List<Text> {
+  (left, right) = letters(tab)
+  tab.texts(css(".turn, .scorecard")) + names(tab) + [left, right]
+}
+
+test "whatever comes of a shot, a reload during it or after it gives back the same game" {
+  set_time_limit(5m)
+  [signs, swish, ..] = samples.tricks_on(:neon_heights)
+  bank_wall = Shot { angle: 44, strength: 97, spin: 4 }
+  tab = open_friends_game(:neon_heights)
+  for (shot, words) in [
+    (samples.wild, "No basket"),
+    (bank_wall, "it’s no challenge"),
+    (signs.left, "Challenge on"),
+    (swish.right, "never came"),
+    (samples.wild, "never came"),
+    (samples.wild, "earns the letter R"),
+    (signs.right, "set already"),
+    (swish.right, "Challenge on"),
+    (swish.left, "A perfect copy"),
+    (samples.wild, "No basket"),
+    (samples.wild, "No basket"),
+    (samples.wild, "the turn passes"),
+  ] {
+    dial_in(tab, shot)
+    tab.click("Shoot")
+    saved_in_air = tab.stored(:tab, "game")
+    wait_for_turn(tab)
+    expect ruling(tab).contains(words)
+    played = standing(tab)
+    tab.reload()
+    expect standing(tab) == played
+
+    tab.store(:tab, "game", saved_in_air, is_heard: false)
+    tab.reload()
+    wait_for_turn(tab)
+    expect standing(tab) == played
+  }
 }
 
 test "saved text that can't be read gives a new game" {

@@ -1,7 +1,8 @@
 // What the page knows about the game that's being played, and all that can happen to it.
 import storage
 import ./playback
-import ./rules/journal { Journal, Move }
+import ./rules/journal { Journal }
+import ./rules/ledger { Ledger }
 import ./rules/lineup { Lineup }
 import ./rules/recording { Recording }
 import ./rules/search { Search }
@@ -22,8 +23,11 @@ pub type Hand = person | computer
 live saved =
   storage.slot("game", Journal { place: :bakery_row, lineup: Lineup.against(:rookie) }, area: :tab)
 
-var journal = @saved.value
-pub var game = @journal.game()
+var ledger = Ledger(@saved.value)
+
+// Every move is saved as it's made, unless the browser refuses.
+tested claim @saved.has_failed or @saved.value == @ledger.journal
+
 pub var report: Report? = none
 
 // The shooter's latest miss in this turn, which stays on the picture for them to correct.
@@ -38,8 +42,9 @@ pub var search_progress = 0.0
 // Each player's dials stay as they left them.
 var aims = [if @saved.found is none { showpiece } else { opening_aim }, opening_aim]
 
-pub live lineup = @journal.lineup
-pub live sent_shot = if @journal.moves.is_empty() { @journal.opening } else { none }
+pub live game = @ledger.game
+pub live lineup = @ledger.journal.lineup
+pub live sent_shot = if @ledger.journal.moves.is_empty() { @ledger.journal.opening } else { none }
 pub live aim = @aims[Int(@game.shooter)]
 pub live guide = Recording(@game.place, @game.shooter, @aim)
 pub live challenge = if @game.phase is :copying(standing) { standing } else { none }
@@ -75,9 +80,8 @@ pub fn start(fresh: Journal) {
   take_shot.stop()
   stop_replay()
   playback.stop()
-  @journal = fresh
-  @saved.set(fresh)
-  @game = fresh.game()
+  @ledger = Ledger(fresh)
+  save()
   @report = none
   @last_miss = none
   @aims = [opening_aim, opening_aim]
@@ -88,10 +92,7 @@ pub fn rematch() {
   start(Journal { place: @game.place, lineup: @lineup.swapped() })
 }
 
-fn save(move: Move) {
-  @journal.moves.push(move)
-  @saved.set(@journal)
-}
+fn save() { @saved.set(@ledger.journal) }
 
 pub fn set_aim(shot: Shot, by: Hand = :person) {
   if @holder == by { @aims[Int(@game.shooter)] = shot }
@@ -101,17 +102,16 @@ pub fn shoot(by: Hand = :person) {
   if @holder == by { take_shot(@aim) }
 }
 
-// The referee hears of a shot once it has been shown, so that the score doesn't give it away. It's
-// saved at once, though, so that a reload can't take back a miss.
 action take_shot(shot: Shot) {
   skip if running
 
   (side, target) = (@game.shooter, @wanted)
   recording = Recording(@game.place, side, shot)
   @report = none
-  save(:shoot(shot))
+  @ledger.launch(shot)
+  save()
   await playback.show(recording)
-  verdict = @game.shoot(shot) else panic("a shot was taken out of turn")
+  verdict = @ledger.land()
   (route, ending) = (recording.route(), recording.ending)
   @report = Report { shooter: side, route, ending, wanted: target, ruling: :verdict(verdict) }
   @last_miss = if verdict is :missed | :not_a_copy { recording } else { none }
@@ -151,9 +151,8 @@ task check_basket {
     search.work(flights_a_frame)
   }
 
-  found = search.most_forgiving()
-  save(if found is some(solution) { :accept(solution) } else { :refuse })
-  is_accepted = @game.settle(found)
+  is_accepted = @ledger.settle(search.most_forgiving())
+  save()
   @report = Report {
     shooter: basket.setter,
     route: basket.route,

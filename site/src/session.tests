@@ -3,6 +3,7 @@ import ./helpers {
   dial_in, friends, heading, is_on, letters, miss_every_try, names, open_friends_game,
   open_saved_game, readings, ruling, take_shot, wait_for_turn, written_route,
 }
+import ./rules/journal { Move }
 import ./rules/places { Place }
 import ./rules/samples
 import ./rules/shot { Side }

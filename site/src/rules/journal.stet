@@ -20,15 +20,35 @@ pub data Journal {
 
 pub Journal is Json
 
-pub fn Journal.game(self) -> Game {
-  var game = Game(@place, @first)
-  for move in @moves {
-    match move {
-      :shoot(shot) => _ = game.shoot(shot)
-      :accept(solution) => _ = game.settle(solution)
-      :refuse => _ = game.settle(none)
-    }
+pub fn after_move(before: Game, move: Move) -> Game {
+  var game = copy before
+  match move {
+    :shoot(shot) => _ = game.shoot(shot)
+    :accept(solution) => _ = game.settle(solution)
+    :refuse => _ = game.settle(none)
   }
 
   game
+}
+
+pub spec fn replayed(start: Game, moves: [Move]) -> Game {
+  if moves.is_empty() { return start }
+  after_move(replayed(start, moves[..moves.size - 1]), moves[moves.size - 1])
+}
+
+pub fn Journal.game(self) -> Game {
+  claim result == replayed(Game(@place, @first), @moves)
+
+  var game = Game(@place, @first)
+  for i, move in @moves {
+    invariant game == replayed(Game(@place, @first), @moves[..i])
+
+    game = after_move(game, move)
+  }
+
+  game
+}
+
+pub proof fn reads_back(journal: Journal) {
+  claim json.try_decode<Journal>(json.encode(journal)) == journal
 }
