@@ -41,6 +41,8 @@ Where the brief was silent:
 - A basket becomes a challenge just when the referee is handed a shot that repeats it from the other ledge. It flies that shot to check, every time. So every challenge in a game, and each one that cost a letter, was really made and can be matched.
 - Missing the last try at a copy gives the shooter one letter. No other shot changes anyone's letters.
 - The game is over just when one player has four letters, and then no shot is taken.
+- A setter's last miss passes the turn, and a basket never costs them a try. Whoever was copying sets next.
+- No route is set twice in a game. The scorecard gains a true line when a challenge ends, and never changes otherwise.
 - Every flight ends.
 - Replaying the game's list of moves gives back that very game, once any shot that's in the air has landed, and the list reads back from its saved text unchanged.
 
@@ -50,7 +52,7 @@ Those proofs take a flight's list of touches as given, and assume that flying a 
 
 - The physics, and so which surfaces a ball is said to have touched. No bounce adds energy, the ball never passes into anything, and a lob lands where a textbook says.
 - That the search misses no match among the 296,100 settings of the dials, and counts them rightly.
-- The rules under "Where the brief was silent".
+- The other rules under "Where the brief was silent".
 - The computer, saving, links, and the page itself: its words, controls and layout, and sample points of its picture.
 
 Tests check which notes a shot plays, but not how they sound.

@@ -41,6 +41,10 @@ spec fn is_fair(place: Place, challenge: Challenge) -> Bool {
   was_made(place, challenge.basket) and is_solution(place, challenge.basket, challenge.solution)
 }
 
+spec fn is_new(rounds: [Round], basket: Basket) -> Bool {
+  every round in rounds { round.challenge.basket.route != basket.route }
+}
+
 // Letters aren't stored. A player has one for each challenge that they failed.
 fn letters_in(rounds: [Round], side: Side) -> Int {
   rounds.count(round => not round.was_copied and round.challenge.basket.setter != side)
@@ -64,9 +68,16 @@ pub type Game {
   claim letters_in(@rounds, @shooter.other()) < word.size
   claim (@phase == :over) == (letters_in(@rounds, @shooter) == word.size)
   claim 0 <= @misses < tries_a_turn
+  // No route is set twice.
+  claim every later in 0..@rounds.size { is_new(@rounds[..later], @rounds[later].challenge.basket) }
+  claim if @phase is :checking(basket) { is_new(@rounds, basket) }
+  claim if @phase is :copying(challenge) { is_new(@rounds, challenge.basket) }
+  // A game stays on its skyline, and its scorecard is only ever added to.
+  claim every method { @place == old @place and @rounds.starts_with(old @rounds) }
 
 pub fn Game.new(place: Place, first: Side) -> Game {
   claim result.phase == :setting and result.rounds.is_empty() and result.misses == 0
+  claim result.place == place and result.shooter == first
 
   Game { place, shooter: first }
 }
@@ -103,11 +114,34 @@ pub fn Game.shoot(edit self, shot: Shot) -> Verdict? {
   claim @letters(side) == old @letters(side) + (if is_failure { 1 } else { 0 })
   claim @letters(side.other()) == old @letters(side.other())
 
-  // Any basket by a new route goes on to be checked.
+  // Any basket by a new route goes on to be checked. No basket costs the setter a try.
   spec flown = outcome_of(old @place, side, shot)
-  claim (result == :made)
-    == (old @phase == :setting and flown.ending == :basket and not old @has_set(flown.route()))
+  spec is_basket = old @phase == :setting and flown.ending == :basket
+  spec is_repeat = any round in old @rounds { is_exact_copy(flown, round.challenge.basket.route) }
+  claim (result == :made) == (is_basket and not is_repeat)
+  claim (result == :already_set) == (is_basket and is_repeat)
   claim if result == :made { @phase is :checking(basket) and basket.shot == shot }
+  claim if result == :already_set { @phase == :setting }
+  claim if is_basket { @misses == old @misses }
+
+  // The setter's last miss passes the turn, and no other shot does. So whoever was copying sets
+  // next.
+  spec is_miss = old @phase == :setting and flown.ending != :basket
+  spec is_turn_lost = is_miss and old @misses == tries_a_turn - 1
+  claim (result == :missed) == (is_miss and not is_turn_lost)
+  claim (result == :turn_lost) == is_turn_lost
+  claim if is_miss {
+    @phase == :setting and @misses == (if is_turn_lost { 0 } else { old @misses + 1 })
+  }
+
+  claim @shooter == (if is_turn_lost { side.other() } else { side })
+
+  // The scorecard gains a line just when a challenge ends, and says truly how it went.
+  claim if old @phase is :copying(challenge) and (is_copy or is_failure) {
+    @rounds == old @rounds + [Round { challenge, was_copied: is_copy }]
+  } else {
+    @rounds == old @rounds
+  }
 
   // A challenge stands until it's copied or its tries are used up, and no shot starts one.
   claim if old @phase is :copying(_) and not is_copy and not is_failure {
@@ -170,6 +204,7 @@ pub fn Game.settle(edit self, found: Shot?) -> Bool {
     old @phase is :checking(basket)
       and @phase is :copying(challenge)
       and challenge.basket == basket
+      and challenge.solution == found
       and @misses == 0
   }
 

@@ -38,10 +38,11 @@ pub spec fn replayed(start: Game, moves: [Move]) -> Game {
 
 pub fn Journal.game(self) -> Game {
   claim result == replayed(Game(@place, @first), @moves)
+  claim result.place == @place
 
   var game = Game(@place, @first)
   for i, move in @moves {
-    invariant game == replayed(Game(@place, @first), @moves[..i])
+    invariant game == replayed(Game(@place, @first), @moves[..i]) and game.place == @place
 
     game = after_move(game, move)
   }

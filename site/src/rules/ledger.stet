@@ -13,6 +13,7 @@ pub type Ledger {
   // A reload gives back this very game, once any shot that's in the air has landed.
   claim replayed(Game(@journal.place, @journal.first), @journal.moves)
     == (if @in_air is some(shot) { after_move(@game, :shoot(shot)) } else { @game })
+  claim @game.place == @journal.place
   claim if @in_air is not none { @game.phase is :setting | :copying(_) }
 
 pub fn Ledger.new(take journal: Journal) -> Ledger {
