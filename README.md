@@ -43,10 +43,10 @@ Where the brief was silent:
 - The game is over just when one player has four letters, and then no shot is taken.
 - A setter's last miss passes the turn, and a basket never costs them a try. Whoever was copying sets next.
 - No route is set twice in a game. The scorecard gains a true line when a challenge ends, and never changes otherwise.
-- Every flight ends.
+- Every flight ends, without a panic.
 - Replaying the game's list of moves gives back that very game, once any shot that's in the air has landed, and the list reads back from its saved text unchanged.
 
-Those proofs take a flight's list of touches as given, and assume that flying a shot doesn't panic.
+Those proofs take a flight's list of touches as given.
 
 **Only tested:**
 

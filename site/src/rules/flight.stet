@@ -77,6 +77,7 @@ fn Flight.find_ending(self, hoop: Vector, height_before: F64) -> Ending? {
 
 pub fn outcome_of(place: Place, side: Side, shot: Shot) -> Outcome {
   claim terminates
+  claim never panics
 
   skyline = place.skyline()
   var flight = Flight(skyline, side, shot)

@@ -83,6 +83,9 @@ pub fn Game.new(place: Place, first: Side) -> Game {
 }
 
 pub fn Game.letters(self, side: Side) -> Int {
+  claim result == @rounds.count(
+    round => round.challenge.basket.setter == side.other() and not round.was_copied
+  )
   claim 0 <= result <= word.size
 
   letters_in(@rounds, side)

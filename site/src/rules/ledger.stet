@@ -42,8 +42,13 @@ pub fn Ledger.land(edit self) -> Verdict {
 pub fn Ledger.settle(edit self, found: Shot?) -> Bool {
   require @game.phase is :checking(_)
   claim result == (@game.phase is :copying(_))
+  claim @game == after_move(old @game, move_for(found))
   claim @journal == Journal { ..old @journal, moves: @journal.moves }
 
-  @journal.moves.push(if found is some(solution) { :accept(solution) } else { :refuse })
+  @journal.moves.push(move_for(found))
   @game.settle(found)
+}
+
+fn move_for(found: Shot?) -> Move {
+  if found is some(solution) { :accept(solution) } else { :refuse }
 }

@@ -44,6 +44,10 @@ pub type Skyline {
   // air, and skipping those is what makes it quick to search every shot.
   nearby: List<List<u8>>,
 }
+  claim @nearby.size == columns * rows
+  claim every found in @nearby {
+    every i in found { i < @obstacles.size }
+  }
 
 const square = 40.0
 const columns = 25
@@ -81,6 +85,8 @@ fn obstacles_of(surfaces: [Surface], hoop: Hoop) -> List<Obstacle> {
 }
 
 fn within_square(obstacles: [Obstacle], column: Int, row: Int) -> List<u8> {
+  claim every i in result { i < obstacles.size }
+
   middle = at(F64(column) + 0.5, F64(row) + 0.5) * square
   half_diagonal = square * 0.71
   var found = List<u8>()
