@@ -43,7 +43,8 @@ Where the brief was silent:
 - The game is over just when one player has four letters, and then no shot is taken.
 - A setter's last miss passes the turn, and a basket never costs them a try. Whoever was copying sets next.
 - No route is set twice in a game. The scorecard gains a true line when a challenge ends, and never changes otherwise.
-- Every flight ends, without a panic.
+- Every flight ends, without a panic, and no basket has more than seven surfaces in its route.
+- The recording of a shot, which the page draws, has the ending and the route that the referee rules on.
 - Replaying the game's list of moves gives back that very game, once any shot that's in the air has landed, and the list reads back from its saved text unchanged.
 
 Those proofs take a flight's list of touches as given.

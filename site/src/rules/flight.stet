@@ -31,6 +31,9 @@ pub type Flight {
   last_contact_tick: Int = 0,
   last_fast_tick: Int = 0,
 }
+  claim @surfaces_touched == @bounces.count(bounce => bounce.touch != :rim)
+  claim @bounces.size <= @tick
+  claim 0 <= @last_contact_tick <= @tick and 0 <= @last_fast_tick <= @tick
 
 pub fn Flight.new(skyline: Skyline, side: Side, shot: Shot) -> Flight {
   Flight { ball: shot.launch(side, skyline.hands(side)) }
@@ -46,6 +49,8 @@ pub fn Flight.advance(edit self, skyline: Skyline) {
 }
 
 fn Flight.collide(edit self, skyline: Skyline) {
+  proved require @bounces.size < @tick
+
   contact = skyline.contact_at(@ball.position) else return
   (touch, normal) = (contact.touch, contact.normal)
   @ball.position += normal * contact.depth
@@ -78,15 +83,45 @@ fn Flight.find_ending(self, hoop: Vector, height_before: F64) -> Ending? {
 pub fn outcome_of(place: Place, side: Side, shot: Shot) -> Outcome {
   claim terminates
   claim never panics
+  spec whole = whole_flight(place.skyline(), side, shot)
+  claim result.ending == whole.ending and result.touches == touches_of(whole.bounces)
+  claim if result.ending == :basket { result.route().size <= longest_route }
 
   skyline = place.skyline()
   var flight = Flight(skyline, side, shot)
   loop {
-    invariant flight.tick < most_ticks
+    invariant is_flying(flight) and identical(finished(skyline, flight), whole)
     decreases most_ticks - flight.tick
 
     flight.advance(skyline)
     ending = flight.ending else continue
     return Outcome { touches: flight.bounces.map(bounce => bounce.touch), ending }
   }
+}
+
+// The rest is for proofs that the picture and the search fly a shot just as the referee does.
+
+pub spec fn touches_of(bounces: [Bounce]) -> [Touch] { bounces.map(bounce => bounce.touch) }
+
+pub spec fn is_flying(flight: Flight) -> Bool { flight.ending is none and flight.tick < most_ticks }
+
+// A claim can't make a call that edits, so it calls this.
+pub fn advanced(skyline: Skyline, flight: Flight) -> Flight {
+  proved require is_flying(flight)
+  claim never panics
+
+  var next = copy flight
+  next.advance(skyline)
+  next
+}
+
+// What a flight comes to, if it's flown on to its end.
+pub spec fn finished(skyline: Skyline, flight: Flight) -> Flight {
+  decreases most_ticks - flight.tick
+
+  if is_flying(flight) { finished(skyline, advanced(skyline, flight)) } else { flight }
+}
+
+pub spec fn whole_flight(skyline: Skyline, side: Side, shot: Shot) -> Flight {
+  finished(skyline, Flight(skyline, side, shot))
 }

@@ -1,6 +1,6 @@
 // A flight that's been kept tick by tick, to be shown.
 import ./ball { radius, tick_seconds, ticks_a_second }
-import ./flight { Bounce, Flight }
+import ./flight { Bounce, Flight, finished, is_flying, outcome_of, touches_of, whole_flight }
 import ./places { Place }
 import ./route { Ending, Route, route_of }
 import ./shot { Shot, Side }
@@ -16,10 +16,18 @@ pub data Recording {
 }
 
 pub fn Recording.new(place: Place, side: Side, shot: Shot) -> Recording {
+  // What's shown is what the referee rules on.
+  spec ruled = outcome_of(place, side, shot)
+  claim result.ending == ruled.ending and touches_of(result.bounces) == ruled.touches
+  claim result.route() == ruled.route()
+
   skyline = place.skyline()
   var flight = Flight(skyline, side, shot), turn = 0.0
   var path: List<Vector> = [flight.ball.position], turns: List<F64> = [turn]
   loop {
+    invariant is_flying(flight)
+    invariant identical(finished(skyline, flight), whole_flight(skyline, side, shot))
+
     flight.advance(skyline)
     turn += flight.ball.spin / radius * tick_seconds
     path.push(flight.ball.position)
@@ -40,7 +48,7 @@ pub fn Recording.route_by(self, tick: Int) -> Route {
   route_of(@steps_by(tick).map(bounce => bounce.touch))
 }
 
-pub fn Recording.route(self) -> Route { @route_by(@last_tick()) }
+pub fn Recording.route(self) -> Route { route_of(@bounces.map(bounce => bounce.touch)) }
 
 const guided_bounces = 2
 const guided_kick = ticks_a_second * 3 / 10

@@ -5,6 +5,7 @@ test "what's shown is what the referee rules on" (place: Place, side: Side, shot
   recording = Recording(place, side, shot)
   outcome = outcome_of(place, side, shot)
   expect recording.ending == outcome.ending and recording.route() == outcome.route()
+  expect recording.route_by(recording.last_tick()) == outcome.route()
 }
 
 test "a surface joins the route at the tick when it's hit" {

@@ -15,7 +15,11 @@ fn surface_of(touch: Touch) -> Int? {
   }
 }
 
-pub fn route_of(touches: [Touch]) -> Route { touches.filter_map(surface_of) }
+pub fn route_of(touches: [Touch]) -> Route {
+  claim result.size == touches.count(touch => touch != :rim)
+
+  touches.filter_map(surface_of)
+}
 
 pub fn Outcome.route(self) -> Route { route_of(@touches) }
 
