@@ -43,6 +43,7 @@ Where the brief was silent:
 - The game is over just when one player has four letters, and then no shot is taken.
 - A setter's last miss passes the turn, and a basket never costs them a try. Whoever was copying sets next.
 - No route is set twice in a game. The scorecard gains a true line when a challenge ends, and never changes otherwise.
+- A finished search has every one of the 296,100 settings of the dials that the referee would call a copy, once each, and no others.
 - Every flight ends, without a panic, and no basket has more than seven surfaces in its route.
 - The recording of a shot, which the page draws, has the ending and the route that the referee rules on.
 - Replaying the game's list of moves gives back that very game, once any shot that's in the air has landed, and the list reads back from its saved text unchanged.
@@ -52,7 +53,6 @@ Those proofs take a flight's list of touches as given.
 **Only tested:**
 
 - The physics, and so which surfaces a ball is said to have touched. No bounce adds energy, the ball never passes into anything, and a lob lands where a textbook says.
-- That the search misses no match among the 296,100 settings of the dials, and counts them rightly.
 - The other rules under "Where the brief was silent".
 - The computer, saving, links, and the page itself: its words, controls and layout, and sample points of its picture.
 

@@ -7,6 +7,8 @@ import ./shot { Shot, Side }
 import ./skyline { Skyline, Touch, hoop_radius }
 import ./vector { Vector }
 
+part proofs/flight
+
 // A ball is dead once it has touched more surfaces than this.
 pub const longest_route = 7
 const most_ticks = 9 * ticks_a_second
@@ -97,31 +99,4 @@ pub fn outcome_of(place: Place, side: Side, shot: Shot) -> Outcome {
     ending = flight.ending else continue
     return Outcome { touches: flight.bounces.map(bounce => bounce.touch), ending }
   }
-}
-
-// The rest is for proofs that the picture and the search fly a shot just as the referee does.
-
-pub spec fn touches_of(bounces: [Bounce]) -> [Touch] { bounces.map(bounce => bounce.touch) }
-
-pub spec fn is_flying(flight: Flight) -> Bool { flight.ending is none and flight.tick < most_ticks }
-
-// A claim can't make a call that edits, so it calls this.
-pub fn advanced(skyline: Skyline, flight: Flight) -> Flight {
-  proved require is_flying(flight)
-  claim never panics
-
-  var next = copy flight
-  next.advance(skyline)
-  next
-}
-
-// What a flight comes to, if it's flown on to its end.
-pub spec fn finished(skyline: Skyline, flight: Flight) -> Flight {
-  decreases most_ticks - flight.tick
-
-  if is_flying(flight) { finished(skyline, advanced(skyline, flight)) } else { flight }
-}
-
-pub spec fn whole_flight(skyline: Skyline, side: Side, shot: Shot) -> Flight {
-  finished(skyline, Flight(skyline, side, shot))
 }

@@ -1,15 +1,26 @@
 // Finds every shot that takes a given route from a given ledge. That's too much work for one frame,
 // so it's done a slice at a time.
-import ./flight { Flight }
+import ./flight {
+  Flight, bounces_stay, finished, is_flying, outcome_of, spin_waits_for_a_bounce, surfaces_of,
+  touches_of, whole_flight,
+}
 import ./places { Place }
-import ./route { Route }
+import ./route { Route, is_exact_copy }
 import ./shot { Shot, Side, highest_angle, least_strength, lowest_angle, most_spin, most_strength }
-import ./skyline { Skyline }
+import ./skyline { Skyline, Touch }
+
+part proofs/search
 
 // An aim is an angle and a strength, with any spin.
 const strengths = most_strength - least_strength + 1
 const aims = (highest_angle - lowest_angle + 1) * strengths
-pub const all_shots = aims * (2 * most_spin + 1)
+const spins = 2 * most_spin + 1
+pub const all_shots = aims * spins
+
+// What's wanted: a shot that the referee would call a copy.
+spec fn is_match(place: Place, side: Side, route: [Int], shot: Shot) -> Bool {
+  is_exact_copy(outcome_of(place, side, shot), route)
+}
 
 pub type Search {
   place: Place,
@@ -18,12 +29,29 @@ pub type Search {
   aims_tried: Int = 0,
   pub readonly matches: List<Shot> = [],
 }
+  claim 0 <= @aims_tried <= aims
+  claim has_matches_before(@matches, @aims_tried * spins, @place, @side, @route)
+  // No match is counted twice.
+  claim has_no_repeats(@matches)
+  claim every method {
+    @place == old @place and @side == old @side and @route == old @route
+  }
 
 pub fn Search.new(place: Place, side: Side, take route: Route) -> Search {
+  claim result.place == place and result.side == side and result.route == route
+
   Search { place, side, route }
 }
 
-pub fn Search.is_done(self) -> Bool { @aims_tried == aims }
+pub fn Search.is_done(self) -> Bool {
+  // By then it has every shot that matches, and no others.
+  claim if result {
+    every shot: Shot { @matches.has(shot) == is_match(@place, @side, @route, shot) }
+  }
+
+  @aims_tried == aims
+}
+
 pub fn Search.share_done(self) -> F64 { F64(@aims_tried) / F64(aims) }
 
 // The aim that it will try next.
@@ -33,16 +61,29 @@ fn Search.aim(self) -> Shot {
 
 // Goes on until it's done, or has flown about that many shots.
 pub fn Search.work(edit self, flights: Int) {
+  claim if flights > 0 { @is_done() or @aims_tried > old @aims_tried }
+
   skyline = @place.skyline()
   var flown = 0
   while flown < flights and not @is_done() {
+    invariant 0 <= @aims_tried <= aims and has_no_repeats(@matches)
+    invariant has_matches_before(@matches, @aims_tried * spins, @place, @side, @route)
+
     aim = @aim()
+    prove aim_number(aim) == @aims_tried
     @aims_tried += 1
     flown += 1
 
     // Spin does nothing until the first bounce, so one flight can rule out every spin.
-    if not can_start(skyline, @side, aim, @route) { continue }
+    if not can_start(skyline, @side, aim, @route) {
+      proof no_spin_helps(@place, @side, @route, aim)
+      continue
+    }
+
     for spin in -most_spin..=most_spin {
+      invariant has_no_repeats(@matches)
+      invariant has_matches_before(@matches, shot_number(aim, spin), @place, @side, @route)
+
       shot = Shot { ..aim, spin }
       if takes_route(skyline, @side, shot, @route) { @matches.push(shot) }
       flown += 1
@@ -51,8 +92,17 @@ pub fn Search.work(edit self, flights: Int) {
 }
 
 fn can_start(skyline: Skyline, side: Side, aim: Shot, route: [Int]) -> Bool {
+  claim result == starts_right(whole_flight(skyline, side, aim), route)
+
   var flight = Flight(skyline, side, aim)
-  while flight.bounces.is_empty() and flight.ending is none { flight.advance(skyline) }
+  while flight.bounces.is_empty() and flight.ending is none {
+    invariant flight.ending is not none or is_flying(flight)
+    invariant identical(finished(skyline, flight), whole_flight(skyline, side, aim))
+
+    flight.advance(skyline)
+  }
+
+  proof bounces_stay(skyline, flight)
   match flight.bounces.first()?.touch {
     none => flight.ending == :basket and route.is_empty()
     some(:rim) => true
@@ -62,9 +112,17 @@ fn can_start(skyline: Skyline, side: Side, aim: Shot, route: [Int]) -> Bool {
 
 // This gives up on a shot as soon as it strays.
 fn takes_route(skyline: Skyline, side: Side, shot: Shot, route: [Int]) -> Bool {
+  claim result == goes_by(whole_flight(skyline, side, shot), route)
+
   var flight = Flight(skyline, side, shot), seen = 0, steps = 0
   while flight.ending is none {
+    invariant flight.ending is not none or is_flying(flight)
+    invariant identical(finished(skyline, flight), whole_flight(skyline, side, shot))
+    invariant seen == flight.bounces.size and 0 <= steps <= route.size
+    invariant surfaces_of(flight) == as_touches(route[..steps])
+
     flight.advance(skyline)
+    proof bounces_stay(skyline, flight)
     if flight.bounces.size == seen { continue }
     if flight.bounces[seen].touch is :surface(id) {
       if route.get(steps) != id { return false }
@@ -80,6 +138,12 @@ fn takes_route(skyline: Skyline, side: Side, shot: Shot, route: [Int]) -> Bool {
 // The match with the most matches round it, which leaves the most room for an unsteady hand.
 pub fn Search.most_forgiving(self) -> Shot? {
   claim (result is none) == @matches.is_empty()
+  claim if result is some(shot) { is_match(@place, @side, @route, shot) }
+
+  // A basket that could have been matched is never turned down.
+  claim if @is_done() and result is none {
+    every shot: Shot { not is_match(@place, @side, @route, shot) }
+  }
 
   found = Set.of(@matches.map(shot => (Int(shot.angle), Int(shot.strength), Int(shot.spin))))
   @matches.max_by(shot => matches_round(shot, found))
