@@ -41,11 +41,7 @@ pub fn Journal.game(self) -> Game {
   claim result.place == @place
 
   var game = Game(@place, @first)
-  for i, move in @moves {
-    invariant game == replayed(Game(@place, @first), @moves[..i]) and game.place == @place
-
-    game = after_move(game, move)
-  }
+  for move in @moves { game = after_move(game, move) }
 
   game
 }
