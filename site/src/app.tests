@@ -93,6 +93,17 @@ test "the game goes on when nothing can be saved" {
   expect heading(tab) == "Sky’s turn to match, Try 1 of 3"
 }
 
+test "moves that couldn't be saved are saved with the next one that can" {
+  set_time_limit(2m)
+  tab = open_friends_game()
+  tab.set_storage_full(true)
+  take_shot(tab, samples.wild)
+  tab.set_storage_full(false)
+  take_shot(tab, samples.wild)
+  tab.reload()
+  expect heading(tab) == "Sunny’s shot to set, Try 3 of 3"
+}
+
 test "the sound stays off once it's turned off" {
   tab = open_page()
   tab.click("Turn sound off")

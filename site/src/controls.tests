@@ -1,5 +1,9 @@
 import test_tabs { css, open_blank_tab }
-import ./helpers { dial_in, open_page, picture, pixels_a_unit, point_at, readings, wait_for_turn }
+import ./helpers {
+  dial_in, friends, open_page, open_saved_game, picture, pixels_a_unit, point_at, readings,
+  wait_for_turn,
+}
+import ./rules/journal { Journal }
 import ./rules/samples
 
 with test_tabs
@@ -66,6 +70,15 @@ test "dragging on the picture aims, until the pointer is let go" {
   tab.pointer_up()
   point_at(tab, 700.0, 100.0)
   expect readings(tab) == ["53°", "37", "none"] and tab.is_enabled("Shoot")
+}
+
+test "from the right roof, a drag to the left is toward the hoop" {
+  tab = open_saved_game(Journal { place: :bakery_row, lineup: friends, first: :right })
+  dial_in(tab, level)
+  point_at(tab, 400.0, 400.0)
+  tab.pointer_down()
+  point_at(tab, 340.0, 400.0)
+  expect readings(tab) == ["0°", "30", "none"]
 }
 
 test "a drag that's held through a shot doesn't move the next aim" {

@@ -37,6 +37,17 @@ test "the computer earns a letter for a shot that it can't copy" {
   expect letters(tab) == ("", "R")
 }
 
+test "the computer copies an easy shot on another skyline, and then sets one there" {
+  set_time_limit(2m)
+  tab = open_page()
+  for button in ["New game", "Cannery Docks", "Gargoyle", "Start"] { tab.click(button) }
+  dial_in(tab, samples.tricks_on(:cannery_docks)[1].left)
+  tab.click("Shoot")
+  wait_for_turn(tab)
+  expect tab.texts(css(".rounds small")) == ["Gargoyle matched it"] and letters(tab) == ("", "")
+  expect heading(tab) == "Your turn to match, Try 1 of 3"
+}
+
 test "a person can't aim or shoot for the computer" {
   tab = open_page()
   pass_turn(tab)

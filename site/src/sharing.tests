@@ -1,7 +1,7 @@
-import test_tabs { css }
+import test_tabs { becomes_true, css }
 import ./helpers {
-  friends, heading, is_on, names, open_friends_game, open_page, open_saved_game, take_shot,
-  wait_for_turn,
+  friends, heading, is_on, names, open_friends_game, open_page, open_saved_game, ruling, take_shot,
+  wait_for_turn, written_route,
 }
 import ./rules/journal { Journal }
 import ./rules/places { Place }
@@ -66,4 +66,16 @@ test "a link to a shot that misses says so, and leaves the game alone" {
   tab.visit("/?shot=bakery_row.left.110.100.0")
   expect tab.is_visible("That link doesn’t hold a shot that goes in.")
   expect names(tab) == ["Sunny", "Sky"]
+}
+
+test "a link to a shot that nothing can match brings in no challenge" {
+  set_time_limit(2m)
+  tab = open_page("/?shot=neon_heights.right.57.93.10")
+  expect becomes_true(2m, () => ruling(tab).starts_with("None of the 296,100 shots"))
+  expect written_route(tab) == ["Arcade wall", "In!"]
+  expect heading(tab) == "Your friend’s shot to set, Try 1 of 3"
+
+  // The computer then sets a shot of its own, and doesn't go on sending that one.
+  wait_for_turn(tab)
+  expect heading(tab) == "Your turn to match, Try 1 of 3"
 }

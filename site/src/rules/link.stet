@@ -22,9 +22,19 @@ pub fn Link.parse(code: Str) -> Link? {
   Link { place: try Place.from_name(place), side: try Side.from_name(side), shot }
 }
 
+pub proof fn reads_back(link: Link) { claim Link.parse(link.code()) == link }
+
 // A game that opens with this shot, which is checked like any other. The computer then plays on for
 // whoever sent it. There's none if the shot doesn't go in.
 pub fn Link.journal(self) -> Journal? {
+  claim (result is none) == (outcome_of(@place, @side, @shot).ending != :basket)
+  claim if result is some(journal) {
+    journal.place == @place
+      and journal.first == @side
+      and journal.opening == @shot
+      and journal.moves.is_empty()
+  }
+
   if outcome_of(@place, @side, @shot).ending != :basket { return none }
   var lineup = Lineup.against(:regular)
   lineup.right.name = "Your friend"
