@@ -4,16 +4,16 @@ Trade trick basketball shots across a skyline. Sink one off the roofs, signs and
 
 It's a web page written in Stet, whose pages are experimental. It has only been tried in Chromium.
 
-    stet run --watch    # serves it at http://127.0.0.1:8080, with Node 22.15 or later
-    stet test           # the page tests need Chromium
+    stet run --watch       # serves it at http://127.0.0.1:8080, with Node 22.15 or later
+    stet test --scripts    # the page tests need Chromium
     stet prove
-    stet release        # writes the site to site/dist, which works in any folder
+    stet release           # writes the site to site/dist, which works in any folder
 
 ## Playing
 
 Drag on the picture or use the dials to set angle, strength and spin, and press Shoot. On a keyboard, the arrows aim, A and D spin, and Space shoots. The ball is very grippy, so spin kicks it sideways at each bounce. The dotted guide shows two bounces, but never the finish.
 
-**New game** has three skylines, and a choice of a friend on the same screen or three computer players. The scorecard replays each challenge, with one way to match it, and copies a link that dares someone else to try. A game outlasts a reload, but not the closing of its tab.
+**New game** has three skylines, and a choice of a friend on the same screen or three computer players. The scorecard replays each challenge, with one way to match it, and copies a link that dares someone else to try. A game outlasts a reload, though its dials start afresh, but not the closing of its tab.
 
 ## The rules
 
@@ -35,35 +35,44 @@ Where the brief was silent:
 
 ## What's proved, and what's tested
 
-**Proved,** for the referee in site/src/rules/game.stet, which flies each shot for itself:
+**Proved** for the referee, which flies each shot for itself (site/src/rules/game.stet):
 
 - A shot is ruled a copy just when it's a basket whose touches, without the rim, are the challenge's route.
 - A basket becomes a challenge just when the referee is handed a shot that repeats it from the other ledge. It flies that shot to check, every time. So every challenge in a game, and each one that cost a letter, was really made and can be matched.
 - Missing the last try at a copy gives the shooter one letter. No other shot changes anyone's letters.
-- The game is over just when one player has four letters, and then no shot is taken.
-- A setter's last miss passes the turn, and a basket never costs them a try. Whoever was copying sets next.
-- No route is set twice in a game. The scorecard gains a true line when a challenge ends, and never changes otherwise.
-- A finished search has every one of the 296,100 settings of the dials that the referee would call a copy, once each, and no others.
-- Every flight ends, without a panic, and no basket has more than seven surfaces in its route.
-- The recording of a shot, which the page draws, has the ending and the route that the referee rules on.
-- Replaying the game's list of moves gives back that very game, once any shot that's in the air has landed, and the list reads back from its saved text unchanged.
+- The game is over just when one player has spelled the word, and then no shot is taken.
+- A setter's last miss passes the turn, and a basket never costs them a try. Whoever was copying sets next, if the game goes on.
+- No route is set twice in a game. A challenge is recorded as copied or failed when it ends, and that record never changes.
 
-Those proofs take a flight's list of touches as given.
+**Proved** for the code around it:
+
+- A finished search has every setting of the dials that the referee would call a copy, once each, and no others. It offers one of them, if there are any.
+- Every flight ends, without a panic, and no basket's route is longer than the limit.
+- A shot's recording, which is what the page plays, has the ending and the route that the referee rules on.
+- Replaying a game's list of moves gives back that very game, once any shot that's in the air has landed. The list reads back from its saved text unchanged.
+- A link reads back as it was written. It makes a game just when its shot goes in, and that game has the link's skyline, roof and opening shot.
+
+**Where the proofs stop.** They take a flight's list of touches as given, so they don't say that the physics is right. They read the number of tries, the word and the longest route from the code, so only tests say that those are three, ROOF and seven. They're about calls that return. And they end at site/src/rules/, so none says that the page passes the right skyline, roof or shot, stores the moves, or shows the answer.
+
+**Checked as the page runs:** that a shot is taken only when one is due, that it lands only once, and that a search's result is applied only while a basket is being checked.
 
 **Only tested:**
 
-- The physics, and so which surfaces a ball is said to have touched. No bounce adds energy, the ball never passes into anything, and a lob lands where a textbook says.
-- The other rules under "Where the brief was silent".
-- The computer, saving, links, and the page itself: its words, controls and layout, and sample points of its picture.
+- The physics, and so which surfaces a ball is said to have touched. No bounce adds energy, the ball never passes into anything, and a lob lands where a textbook says. The limit at which two hits are one touch is tested on both sides.
+- That every shot still does what it did. test/every_shot.stet flies all 296,100 from each roof of each skyline, and compares a checksum of their routes and endings. It runs as native code, and the page tests fly only a few shots in a browser.
+- The page's use of the rules. Its tests play a round, open a link and start a rematch on each skyline.
+- That the page stores each move as it's made, unless the browser refuses. That's checked after every event of every page test. One test also reloads during and after each kind of shot.
+- The hints, the aiming guide, how a shot ends, and the computer.
+- The page's words, controls and layout, and sample points of its picture.
 
 Tests check which notes a shot plays, but not how they sound.
 
 ## The code
 
-- site/src/rules/ has the physics, the skylines, the referee, the search and the computer's choices. It knows nothing of the page.
+- site/src/rules/ has the physics, the skylines, the referee, the search and the computer's choices. It knows nothing of the page. Its ledger.stet keeps a game and its saved moves together, and its proofs/ has the lemmas about flights and the search.
 - site/src/art/ draws on a canvas, and has no state.
 - In site/src/, session.stet holds the game, playback.stet shows a flight, and rival.stet takes the computer's turn. Most of the rest are views.
 
-A saved game is a list of shots, and the samples in the tests are shots on Bakery Row. So a change to the physics or to a skyline changes what those do, and what old links do.
+Saved games, links and the tests' samples hold only dial settings, so a change to the physics or to a skyline changes what they do. site/src/rules/places.tests and test/every_shot.stet fail when that happens. The script prints the new figures, to put in if the change is meant.
 
 The page uses Stet's look, icons, dialog, toasts, tooltips and shortcuts. It leaves out extra/data_table, since the scorecard is a short list with nothing to sort, and extra/zoomable, since a drag on the picture aims.
