@@ -79,3 +79,14 @@ test "a link to a shot that nothing can match brings in no challenge" {
   wait_for_turn(tab)
   expect heading(tab) == "Your turn to match, Try 1 of 3"
 }
+
+test "a link doesn't wipe out the game that's being played" {
+  tab = open_saved_game(Journal {
+    place: :bakery_row,
+    lineup: friends,
+    moves: [:shoot(samples.left_bank), :accept(samples.right_bank)],
+  })
+
+  tab.visit("/?shot=neon_heights.left.57.65.7")
+  expect names(tab) == ["Sunny", "Sky"] and tab.texts(css(".target li")) == ["Backboard"]
+}
