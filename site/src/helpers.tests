@@ -1,7 +1,7 @@
 // Steps that the page tests share.
 import json
 import test_tabs { BrowserTab, becomes_true, css, open_blank_tab, role }
-import ./rules/journal { Journal }
+import ./rules/journal { Journal, Move }
 import ./rules/lineup { Lineup, Player }
 import ./rules/places { Place }
 import ./rules/samples
@@ -31,6 +31,16 @@ pub fn open_saved_game(journal: Journal) -> BrowserTab {
 }
 
 pub const friends = Lineup { left: Player { name: "Sunny" }, right: Player { name: "Sky" } }
+
+// The moves of a game in which the left player fails four challenges.
+pub fn lost_game(place: Place) -> Journal {
+  misses = List.filled(3, Move.shoot(samples.wild))
+  moves = samples.tricks_on(place).flat_map(trick => {
+    misses + [Move.shoot(trick.right), Move.accept(trick.left)] + misses
+  })
+
+  Journal { place, lineup: friends, moves }
+}
 
 pub fn is_on(tab: BrowserTab, place: Place) -> Bool {
   tab.is_visible(role(:img, "The rooftops of {place.title}"))

@@ -1,9 +1,8 @@
 import test_tabs { becomes_true, css }
 import ./helpers {
-  dial_in, friends, heading, is_on, letters, miss_every_try, names, open_friends_game,
+  dial_in, heading, is_on, letters, lost_game, miss_every_try, names, open_friends_game,
   open_saved_game, readings, ruling, take_shot, wait_for_turn, written_route,
 }
-import ./rules/journal { Move }
 import ./rules/places { Place }
 import ./rules/samples
 import ./rules/shot { Side }
@@ -147,16 +146,6 @@ test "a round is played on Neon Heights, set from the right" {
 test "a round is played on Cannery Docks, set from the left" {
   set_time_limit(2m)
   play_round(:cannery_docks, :left, ["Fish sign", "Water tower"], 122)
-}
-
-// The moves of a game in which the left player fails four challenges.
-fn lost_game(place: Place) -> Journal {
-  misses = List.filled(3, Move.shoot(samples.wild))
-  moves = samples.tricks_on(place).flat_map(trick => {
-    misses + [Move.shoot(trick.right), Move.accept(trick.left)] + misses
-  })
-
-  Journal { place, lineup: friends, moves }
 }
 
 test "a rematch is on the same skyline, and outlasts a reload" {

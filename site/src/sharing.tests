@@ -1,7 +1,7 @@
-import test_tabs { becomes_true, css }
+import test_tabs { becomes_true, css, wait }
 import ./helpers {
-  friends, heading, is_on, names, open_friends_game, open_page, open_saved_game, ruling, take_shot,
-  wait_for_turn, written_route,
+  friends, heading, is_on, lost_game, names, open_friends_game, open_page, open_saved_game, ruling,
+  take_shot, wait_for_turn, written_route,
 }
 import ./rules/journal { Journal }
 import ./rules/places { Place }
@@ -89,4 +89,25 @@ test "a link doesn't wipe out the game that's being played" {
 
   tab.visit("/?shot=neon_heights.left.57.65.7")
   expect names(tab) == ["Sunny", "Sky"] and tab.texts(css(".target li")) == ["Backboard"]
+}
+
+test "no address changes a game by being opened, however far that game has got" {
+  set_time_limit(3m)
+  whole = lost_game(:bakery_row)
+  codes = [
+    "", "bakery_row.left.110.100.0", "bakery_row.left.44.58.5", "cannery_docks.right.56.69.-1",
+  ]
+
+  // These end with a miss, a challenge, a letter and a win.
+  for played in [1, 5, 8, whole.moves.size] {
+    tab = open_saved_game(Journal { ..whole, moves: whole.moves[..played] })
+    before = (tab.stored(:tab, "game"), heading(tab))
+    for code in codes {
+      tab.visit("/?shot={code}")
+      wait(1s)
+      expect (tab.stored(:tab, "game"), heading(tab)) == before
+    }
+
+    tab.close()
+  }
 }
