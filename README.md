@@ -13,7 +13,7 @@ It's a web page written in Stet, whose pages are experimental. It has only been 
 
 Drag on the picture or use the dials to set angle, strength and spin, and press Shoot. On a keyboard, the arrows aim, A and D spin, and Space shoots. The ball is very grippy, so spin kicks it sideways at each bounce. The dotted guide shows two bounces, but never the finish.
 
-**New game** has three skylines, and a choice of a friend on the same screen or three computer players. The scorecard replays each challenge, with one way to match it, and copies a link that dares someone else to try. A game outlasts a reload, though its dials start afresh, but not the closing of its tab.
+**New game** has three skylines, and a choice of a friend on the same screen or three computer players. The scorecard replays each challenge, with one way to match it, and copies a link that dares someone else to try. A link asks before it replaces a game in which a shot has been taken. A game outlasts a reload, though its dials start afresh, but not the closing of its tab.
 
 ## The rules
 

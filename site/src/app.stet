@@ -1,5 +1,6 @@
 import icons { Icon }
 import site
+import widgets/dialog
 import widgets/toasts
 import widgets/tooltips
 import ./controls { Controls }
@@ -26,7 +27,7 @@ task greet { sharing.open_link() }
 
 // The computer waits while a dialog hides the picture.
 task play_computer {
-  run while session.holder == :computer and @open_dialog is none
+  run while session.holder == :computer and @open_dialog is none and not sharing.open_link.running
 
   await rival.take_turn()
 }
@@ -49,6 +50,7 @@ view Page() {
     </div>
     if @open_dialog == :setup { <Setup on.close={@open_dialog = none}/> }
     if @open_dialog == :help { <Help on.close={@open_dialog = none}/> }
+    <dialog.ConfirmDialog/>
     <tooltips.Tooltips/>
     <toasts.ToastList/>
   </main>

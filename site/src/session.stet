@@ -44,7 +44,8 @@ var aims = [if @saved.found is none { showpiece } else { opening_aim }, opening_
 
 pub live game = @ledger.game
 pub live lineup = @ledger.journal.lineup
-pub live sent_shot = if @ledger.journal.moves.is_empty() { @ledger.journal.opening } else { none }
+pub live is_unplayed = @ledger.journal.moves.is_empty()
+pub live sent_shot = if @is_unplayed { @ledger.journal.opening } else { none }
 pub live aim = @aims[Int(@game.shooter)]
 pub live guide = Recording(@game.place, @game.shooter, @aim)
 pub live challenge = if @game.phase is :copying(standing) { standing } else { none }

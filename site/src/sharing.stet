@@ -1,6 +1,7 @@
 // Sending a shot as a link, and opening one.
 import browser
 import router
+import widgets/dialog
 import widgets/toasts
 import ./rules/game { Basket }
 import ./rules/link { Link }
@@ -18,15 +19,29 @@ pub action copy_link(basket: Basket) {
   }
 }
 
-pub fn open_link() {
-  code = router.query("shot") else return
+pub action open_link() {
+  skip if running
 
-  // Without this, a reload would start the game over.
-  router.replace("./")
+  code = router.query("shot") else return
   if Link.parse(code)?.journal() is some(journal) {
-    session.start(journal)
-    toasts.show("A friend sent you this shot. After it, the computer plays on for them.")
+    if session.is_unplayed or await agrees_to_end_game() {
+      session.start(journal)
+      toasts.show("A friend sent you this shot. After it, the computer plays on for them.")
+    }
   } else {
     toasts.show("That link doesn’t hold a shot that goes in.", kind: :error)
   }
+
+  // Without this, a reload would open the link again.
+  router.replace("./")
+}
+
+fn agrees_to_end_game() -> Bool {
+  await dialog.confirm(
+    "A friend sent you a shot",
+    detail: "Playing it ends the game that’s in this tab, and clears its scorecard.",
+    accept: "Play their shot",
+    decline: "Keep my game",
+    is_destructive: true,
+  )
 }

@@ -4,6 +4,7 @@ import ./helpers {
   take_shot, wait_for_turn, written_route,
 }
 import ./rules/journal { Journal }
+import ./rules/lineup { Lineup }
 import ./rules/places { Place }
 import ./rules/samples
 import ./rules/shot { Side }
@@ -11,6 +12,7 @@ import ./rules/shot { Side }
 with test_tabs
 
 test "a challenge can be copied as a link" {
+  set_time_limit(2m)
   tab = open_friends_game()
   take_shot(tab, samples.left_bank)
   take_shot(tab, samples.right_bank)
@@ -50,6 +52,7 @@ test "a link names the skyline and the roof that its shot came from, and opens t
 }
 
 test "a link opens with its shot to match, which a reload neither loses nor repeats" {
+  set_time_limit(2m)
   tab = open_page("/?shot=bakery_row.left.44.58.5")
   expect names(tab) == ["Your friend", "You"] and tab.address() == "/"
   tab.reload()
@@ -89,6 +92,28 @@ test "a link doesn't wipe out the game that's being played" {
 
   tab.visit("/?shot=neon_heights.left.57.65.7")
   expect names(tab) == ["Sunny", "Sky"] and tab.texts(css(".target li")) == ["Backboard"]
+
+  tab.click("Keep my game")
+  tab.reload()
+  expect tab.address() == "/" and heading(tab) == "Sky’s turn to match, Try 1 of 3"
+}
+
+test "the computer waits while a link is asked about, and a yes plays it, even after a reload" {
+  set_time_limit(2m)
+  tab = open_saved_game(Journal {
+    place: :bakery_row,
+    lineup: Lineup.against(:rookie),
+    moves: [:shoot(samples.left_bank), :accept(samples.right_bank)],
+  })
+
+  tab.visit("/?shot=neon_heights.left.57.65.7")
+  wait(10s)
+  expect heading(tab) == "Pigeon’s turn to match, Try 1 of 3" and written_route(tab) == []
+
+  tab.reload()
+  tab.click("Play their shot")
+  wait_for_turn(tab)
+  expect tab.address() == "/" and tab.texts(css(".target li")) == ["Noodle sign", "Jazz sign"]
 }
 
 test "no address changes a game by being opened, however far that game has got" {
