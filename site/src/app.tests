@@ -1,7 +1,8 @@
+import json
 import test_tabs { BrowserTab, becomes_true, css, wait }
 import ./helpers {
-  dial_in, heading, letters, miss_every_try, names, open_friends_game, open_page, picture, readings,
-  ruling, take_shot, wait_for_turn,
+  dial_in, heading, letters, lost_game, miss_every_try, names, open_friends_game, open_page,
+  picture, readings, ruling, take_shot, wait_for_turn,
 }
 import ./rules/samples
 import ./rules/shot { Shot }
@@ -145,4 +146,12 @@ test "clicking about at random breaks nothing" {
     tab.run_random_steps(10)
     wait(4s)
   }
+}
+
+// Back can wake a page that the browser had put aside, after a later one in the same tab has played
+// on. It then hears of the newer save, as it does here.
+test "a page that Back returns to has the tab's latest game" {
+  tab = open_friends_game()
+  tab.store(:tab, "game", json.encode(lost_game(:neon_heights)))
+  expect heading(tab) == "Sky wins!" and letters(tab) == ("ROOF", "")
 }
