@@ -1,9 +1,11 @@
 import json
 import test_tabs { BrowserTab, becomes_true, css, wait }
 import ./helpers {
-  dial_in, heading, letters, lost_game, miss_every_try, names, open_friends_game, open_page,
-  picture, readings, ruling, take_shot, wait_for_turn,
+  dial_in, friends, heading, letters, lost_game, miss_every_try, names, open_friends_game,
+  open_page, open_saved_game, picture, readings, ruling, take_shot, wait_for_turn,
 }
+import ./rules/journal { Journal }
+import ./rules/lineup { Lineup }
 import ./rules/samples
 import ./rules/shot { Shot }
 
@@ -154,4 +156,44 @@ test "a page that Back returns to has the tab's latest game" {
   tab = open_friends_game()
   tab.store(:tab, "game", json.encode(lost_game(:neon_heights)))
   expect heading(tab) == "Sky wins!" and letters(tab) == ("ROOF", "")
+}
+
+test "whatever a page was doing, it goes on from a newer save just as a reload would" {
+  set_time_limit(5m)
+  old_game = Journal { place: :bakery_row, lineup: friends }
+  new_game = Journal { place: :cannery_docks, lineup: friends }
+  shot = samples.tricks_on(:cannery_docks)[1].left
+  computer_first = Lineup.against(:rookie).swapped()
+
+  // The page has a ball in the air, a basket to check, or the computer's hand on the dials.
+  for (stale, sign, latest) in [
+    (old_game, "Soda sign", new_game),
+    (
+      Journal { ..old_game, moves: [:shoot(samples.left_bank)] },
+      "Can it be matched?",
+      Journal { ..new_game, moves: [:shoot(shot)] },
+    ),
+    (
+      Journal { ..old_game, lineup: computer_first, opening: samples.left_bank },
+      "backspin 3",
+      Journal { ..new_game, lineup: computer_first, opening: shot },
+    ),
+  ] {
+    tab = open_saved_game(stale)
+    if tab.is_enabled("Shoot") {
+      dial_in(tab, samples.left_soda_tank)
+      tab.click("Shoot")
+    }
+
+    expect becomes_true(10s, () => tab.texts(css(".route li, .turn h2, .reading")).has(sign))
+    tab.store(:tab, "game", json.encode(latest))
+    wait_for_turn(tab)
+    went_on = (standing(tab), ruling(tab), tab.stored(:tab, "game"))
+
+    tab.store(:tab, "game", json.encode(latest), is_heard: false)
+    tab.reload()
+    wait_for_turn(tab)
+    expect went_on == (standing(tab), ruling(tab), tab.stored(:tab, "game"))
+    tab.close()
+  }
 }
