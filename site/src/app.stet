@@ -28,6 +28,7 @@ task greet { sharing.open_link() }
 // The computer waits while a dialog hides the picture.
 task play_computer {
   run while session.holder == :computer and @open_dialog is none and not sharing.open_link.running
+  restart on session.journal
 
   await rival.take_turn()
 }

@@ -151,10 +151,16 @@ test "clicking about at random breaks nothing" {
 }
 
 // Back can wake a page that the browser had put aside, after a later one in the same tab has played
-// on. It then hears of the newer save, as it does here.
+// on. It then reads its storage again. A test's tab does that only when it hears of another tab's
+// write, so one of those stands in for the waking.
+fn wake_to(tab: BrowserTab, latest: Journal) {
+  tab.store(:tab, "game", json.encode(latest), is_heard: false)
+  tab.store(:local, "game", json.encode(latest))
+}
+
 test "a page that Back returns to has the tab's latest game" {
   tab = open_friends_game()
-  tab.store(:tab, "game", json.encode(lost_game(:neon_heights)))
+  wake_to(tab, lost_game(:neon_heights))
   expect heading(tab) == "Sky wins!" and letters(tab) == ("ROOF", "")
 }
 
@@ -186,7 +192,7 @@ test "whatever a page was doing, it goes on from a newer save just as a reload w
     }
 
     expect becomes_true(10s, () => tab.texts(css(".route li, .turn h2, .reading")).has(sign))
-    tab.store(:tab, "game", json.encode(latest))
+    wake_to(tab, latest)
     wait_for_turn(tab)
     went_on = (standing(tab), ruling(tab), tab.stored(:tab, "game"))
 

@@ -19,9 +19,14 @@ const showpiece = Shot { angle: 44, strength: 58, spin: 5 }
 
 pub type Hand = person | computer
 
-// Each tab has a game of its own, which outlasts a reload.
-live saved =
-  storage.slot("game", Journal { place: :bakery_row, lineup: Lineup.against(:rookie) }, area: :tab)
+// Each tab has a game of its own, which outlasts a reload. Back can wake this page after a later
+// one in the same tab has played on, and it then has to catch up.
+live saved = storage.slot(
+  "game",
+  Journal { place: :bakery_row, lineup: Lineup.against(:rookie) },
+  area: :tab,
+  on.outside_change: catch_up(),
+)
 
 var ledger = Ledger(@saved.value)
 
@@ -43,9 +48,10 @@ pub var search_progress = 0.0
 var aims = [if @saved.found is none { showpiece } else { opening_aim }, opening_aim]
 
 pub live game = @ledger.game
-pub live lineup = @ledger.journal.lineup
-pub live is_unplayed = @ledger.journal.moves.is_empty()
-pub live sent_shot = if @is_unplayed { @ledger.journal.opening } else { none }
+pub live journal = @ledger.journal
+pub live lineup = @journal.lineup
+pub live is_unplayed = @journal.moves.is_empty()
+pub live sent_shot = if @is_unplayed { @journal.opening } else { none }
 pub live aim = @aims[Int(@game.shooter)]
 pub live guide = Recording(@game.place, @game.shooter, @aim)
 pub live challenge = if @game.phase is :copying(standing) { standing } else { none }
@@ -78,11 +84,17 @@ pub live is_under_way =
   @game.phase != :over and (@game.phase != :setting or not @game.rounds.is_empty())
 
 pub fn start(fresh: Journal) {
+  take_up(fresh)
+  save()
+}
+
+fn catch_up() { take_up(@saved.value) }
+
+fn take_up(next: Journal) {
   take_shot.stop()
   stop_replay()
   playback.stop()
-  @ledger = Ledger(fresh)
-  save()
+  @ledger = Ledger(next)
   @report = none
   @last_miss = none
   @aims = [opening_aim, opening_aim]
@@ -143,6 +155,7 @@ pub fn stop_replay() {
 
 task check_basket {
   run while @game.phase is :checking(_)
+  restart on @journal
 
   :checking(basket) = @game.phase else return
   var search = Search(@game.place, basket.setter.other(), basket.route)
