@@ -77,3 +77,12 @@ test "the fourth letter ends the game" {
   expect game.winner() == :left and game.letters(:right) == 4
   expect game.shoot(samples.right_swish) is none
 }
+
+test "a flick of the rim doesn't turn one touch of the backboard into two" {
+  // This meets the backboard, the rim and the backboard, all within a tenth of a second.
+  rattle = Shot { angle: 3, strength: 37, spin: -4 }
+  bank = samples.tricks_on(:neon_heights)[2]
+  var game = Game(:neon_heights, :right)
+  game.set(bank.right, bank.left)
+  expect game.shoot(rattle) == :copied
+}
