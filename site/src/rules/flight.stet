@@ -36,6 +36,14 @@ pub type Flight {
   claim @surfaces_touched == @bounces.count(bounce => bounce.touch != :rim)
   claim @bounces.size <= @tick
   claim 0 <= @last_contact_tick <= @tick and 0 <= @last_fast_tick <= @tick
+  // One touch is never listed as two, whatever the ball does on the rim in the middle of it.
+  claim has_no_split_touch(@bounces.filter(bounce => bounce.touch != :rim))
+
+spec fn has_no_split_touch(steps: [Bounce]) -> Bool {
+  every i in 1..steps.size {
+    steps[i].touch != steps[i - 1].touch or steps[i].tick - steps[i - 1].tick > rolling_ticks
+  }
+}
 
 pub fn Flight.new(skyline: Skyline, side: Side, shot: Shot) -> Flight {
   Flight { ball: shot.launch(side, skyline.hands(side)) }
