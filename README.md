@@ -29,7 +29,7 @@ Where the brief was silent:
 - Each missed copy gives a hint: first the spin of the shot that the page found, and then its strength.
 - A route can be set once in a game. A basket that repeats one, or that nothing can match, costs no try.
 - The street and the backboard are surfaces, and a building's roof is a different one from its walls. A shot that hits nothing has an empty route, which can be set too.
-- Each hit is listed, unless the last thing that the ball met was that same surface, at most a tenth of a second before (24 ticks of the flight, which is shown a little slower). So a roll is one touch, and so is a quick double bounce, however hard. Anything in between makes them two, even the rim, though the rim itself isn't listed.
+- Each hit is listed, unless the last surface that the ball met was that same one, at most a tenth of a second before (24 ticks of the flight, which is shown a little slower). So a roll is one touch, and so is a quick double bounce, however hard. Another surface in between makes them two, and the rim makes no difference.
 - A shot is over if it leaves by a side, comes up through the hoop, comes to rest, lasts nine seconds, or touches an eighth surface.
 - The computer copies by aiming for the shot that the page found, with a shaky hand. So the less room for error a route leaves, the more often it fails.
 
@@ -48,6 +48,7 @@ Where the brief was silent:
 
 - A finished search has every setting of the dials that the referee would call a copy, once each, and no others. It offers one of them, if there are any.
 - Every flight ends, without a panic, and no basket's route is longer than the limit.
+- A route never has the same surface twice running within a tenth of a second, even if the ball met the rim in between.
 - A shot's recording, which is what the page plays, has the ending and the route that the referee rules on.
 - Replaying a game's list of moves gives back that very game, once any shot that's in the air has landed. The list reads back from its saved text unchanged.
 - A link reads back as it was written. It makes a game just when its shot goes in, and that game has the link's skyline, roof and opening shot.

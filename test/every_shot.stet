@@ -11,12 +11,12 @@ import /site/src/rules/shot { Shot, Side }
 data Census { place: Place, side: Side, baskets: Int = 0, checksum: u32 = 0 }
 
 const expected = [
-  Census { place: :bakery_row, side: :left, baskets: 46_746, checksum: 0xa59409ab },
-  Census { place: :bakery_row, side: :right, baskets: 66_924, checksum: 0xac1f85ca },
-  Census { place: :neon_heights, side: :left, baskets: 73_571, checksum: 0x96272c90 },
-  Census { place: :neon_heights, side: :right, baskets: 85_354, checksum: 0xbe8d9caa },
-  Census { place: :cannery_docks, side: :left, baskets: 53_383, checksum: 0xc46f3572 },
-  Census { place: :cannery_docks, side: :right, baskets: 59_746, checksum: 0x48d37510 },
+  Census { place: :bakery_row, side: :left, baskets: 46_746, checksum: 0x1277545a },
+  Census { place: :bakery_row, side: :right, baskets: 66_924, checksum: 0x9b8d2f70 },
+  Census { place: :neon_heights, side: :left, baskets: 73_571, checksum: 0xb344a053 },
+  Census { place: :neon_heights, side: :right, baskets: 85_354, checksum: 0xb08ea64f },
+  Census { place: :cannery_docks, side: :left, baskets: 53_383, checksum: 0xd0f5e7b2 },
+  Census { place: :cannery_docks, side: :right, baskets: 59_746, checksum: 0x715050b3 },
 ]
 
 // The ends of the dials are written out, since an old link may hold any of these.

@@ -13,8 +13,8 @@ part proofs/flight
 pub const longest_route = 7
 const most_ticks = 9 * ticks_a_second
 
-// A ball that meets the same thing again this soon, with nothing in between, is taken to be rolling
-// on it, which is all one touch. That goes for a quick double bounce too.
+// A ball that meets the same thing again this soon, with no other surface in between, is taken to
+// be rolling on it, which is all one touch. That goes for a quick double bounce too.
 const rolling_ticks = ticks_a_second / 10
 
 // It's also dead once it has been this slow for half a second.
@@ -30,12 +30,15 @@ pub type Flight {
   pub readonly bounces: List<Bounce> = [],
   pub readonly ending: Ending? = none,
   surfaces_touched: Int = 0,
-  last_contact_tick: Int = 0,
+  last_surface_tick: Int = 0,
+  last_rim_tick: Int = 0,
   last_fast_tick: Int = 0,
 }
   claim @surfaces_touched == @bounces.count(bounce => bounce.touch != :rim)
   claim @bounces.size <= @tick
-  claim 0 <= @last_contact_tick <= @tick and 0 <= @last_fast_tick <= @tick
+  claim 0 <= @last_surface_tick <= @tick and 0 <= @last_rim_tick <= @tick
+  claim 0 <= @last_fast_tick <= @tick
+  claim every bounce in @bounces { bounce.touch == :rim or bounce.tick <= @last_surface_tick }
   // One touch is never listed as two, whatever the ball does on the rim in the middle of it.
   claim has_no_split_touch(@bounces.filter(bounce => bounce.touch != :rim))
 
@@ -67,14 +70,24 @@ fn Flight.collide(edit self, skyline: Skyline) {
   before = @ball.velocity
   impact = @ball.bounce(normal, contact.springiness)
 
-  is_rolling = @bounces.last()?.touch == touch and @tick - @last_contact_tick <= rolling_ticks
-  @last_contact_tick = @tick
+  is_rolling = @is_rolling_on(touch)
+  if touch == :rim { @last_rim_tick = @tick } else { @last_surface_tick = @tick }
   if is_rolling { return }
 
   point = @ball.position - normal * ball.radius
   kick = (@ball.velocity - before).dot(normal.quarter_turn())
   @bounces.push(Bounce { touch, tick: @tick, point, normal, impact, kick })
   if touch != :rim { @surfaces_touched += 1 }
+}
+
+fn Flight.is_rolling_on(self, touch: Touch) -> Bool {
+  (latest, tick) = if touch == :rim {
+    (@bounces.last()?.touch, @last_rim_tick)
+  } else {
+    (@bounces.last_where(bounce => bounce.touch != :rim)?.touch, @last_surface_tick)
+  }
+
+  latest == touch and @tick - tick <= rolling_ticks
 }
 
 fn Flight.find_ending(self, hoop: Vector, height_before: F64) -> Ending? {

@@ -105,10 +105,10 @@ test "the tenth of a second starts again at each hit, even one that isn't listed
   expect listed_for(shot) == ["Cinema roof", "Jazz sign", "Eat sign"]
 }
 
-test "a touch of the rim between two quick hits makes them two" {
+test "a touch of the rim between two quick hits leaves them one" {
   shot = Shot { angle: 3, strength: 37, spin: -4 }
   expect contacts_of(shot)[2..5] == ["382 Backboard", "389 rim", "402 Backboard"]
-  expect listed_for(shot) == ["Backboard", "Backboard"]
+  expect listed_for(shot) == ["Backboard"]
 }
 
 test "a touch of another surface between two quick hits makes them two" {
