@@ -148,3 +148,8 @@ test "the ball never passes into anything" (place: Place, side: Side, shot: Shot
     expect not solids.any(solid => is_inside(flight.ball.position, solid))
   }
 }
+
+test "a ball that teeters on the rim is left to drop in" {
+  outcome = outcome_of(:bakery_row, :left, Shot { angle: 48, strength: 49, spin: -9 })
+  expect outcome.touches.last() == :rim and outcome.ending == :basket
+}
