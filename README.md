@@ -30,7 +30,7 @@ Where the brief was silent:
 - A route can be set once in a game. A basket that repeats one, or that nothing can match, costs no try.
 - The street and the backboard are surfaces, and a building's roof is a different one from its walls. A shot that hits nothing has an empty route, which can be set too.
 - Each hit is listed, unless the last surface that the ball met was that same one, at most a tenth of a second before (24 ticks of the flight, which is shown a little slower). So a roll is one touch, and so is a quick double bounce, however hard. Another surface in between makes them two, and the rim makes no difference.
-- A shot is over if it leaves by a side, comes up through the hoop, comes to rest, lasts nine seconds, or touches an eighth surface.
+- A shot is over if it leaves by a side, comes up through the hoop, lasts nine seconds, or touches an eighth surface. A slow ball gets its whole time, since it may yet drop in.
 - The computer copies by aiming for the shot that the page found, with a shaky hand. So the less room for error a route leaves, the more often it fails.
 
 ## What's proved, and what's tested
@@ -47,7 +47,7 @@ Where the brief was silent:
 **Proved** for the code around it:
 
 - A finished search has every setting of the dials that the referee would call a copy, once each, and no others. It offers one of them, if there are any.
-- Every flight ends, without a panic, and no basket's route is longer than the limit.
+- Every flight ends, without a panic, and no basket's route is longer than the limit. A ball is called dead only when it has run out of surfaces or of time.
 - A route never has the same surface twice running within a tenth of a second, even if the ball met the rim in between.
 - A shot's recording, which is what the page plays, has the ending and the route that the referee rules on.
 - Replaying a game's list of moves gives back that very game, once any shot that's in the air has landed. The list reads back from its saved text unchanged.

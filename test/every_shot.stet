@@ -11,12 +11,12 @@ import /site/src/rules/shot { Shot, Side }
 data Census { place: Place, side: Side, baskets: Int = 0, checksum: u32 = 0 }
 
 const expected = [
-  Census { place: :bakery_row, side: :left, baskets: 46_746, checksum: 0x1277545a },
-  Census { place: :bakery_row, side: :right, baskets: 66_924, checksum: 0x9b8d2f70 },
-  Census { place: :neon_heights, side: :left, baskets: 73_571, checksum: 0xb344a053 },
-  Census { place: :neon_heights, side: :right, baskets: 85_354, checksum: 0xb08ea64f },
-  Census { place: :cannery_docks, side: :left, baskets: 53_383, checksum: 0xd0f5e7b2 },
-  Census { place: :cannery_docks, side: :right, baskets: 59_746, checksum: 0x715050b3 },
+  Census { place: :bakery_row, side: :left, baskets: 46_863, checksum: 0x62c91b1a },
+  Census { place: :bakery_row, side: :right, baskets: 67_076, checksum: 0x2035b5d8 },
+  Census { place: :neon_heights, side: :left, baskets: 73_634, checksum: 0x34395982 },
+  Census { place: :neon_heights, side: :right, baskets: 85_393, checksum: 0x923c3c28 },
+  Census { place: :cannery_docks, side: :left, baskets: 53_437, checksum: 0xd17e185b },
+  Census { place: :cannery_docks, side: :right, baskets: 59_818, checksum: 0xa5bed6b3 },
 ]
 
 // The ends of the dials are written out, since an old link may hold any of these.

@@ -11,15 +11,13 @@ part proofs/flight
 
 // A ball is dead once it has touched more surfaces than this.
 pub const longest_route = 7
+
+// It's also dead after this long. Being slow isn't enough, since it may yet roll off and drop in.
 const most_ticks = 9 * ticks_a_second
 
 // A ball that meets the same thing again this soon, with no other surface in between, is taken to
 // be rolling on it, which is all one touch. That goes for a quick double bounce too.
 const rolling_ticks = ticks_a_second / 10
-
-// It's also dead once it has been this slow for half a second.
-const resting_speed = 70.0
-const resting_ticks = ticks_a_second / 2
 
 // `kick` is the sideways speed that the grip added.
 pub data Bounce { touch: Touch, tick: Int, point: Vector, normal: Vector, impact: F64, kick: F64 }
@@ -32,12 +30,10 @@ pub type Flight {
   surfaces_touched: Int = 0,
   last_surface_tick: Int = 0,
   last_rim_tick: Int = 0,
-  last_fast_tick: Int = 0,
 }
   claim @surfaces_touched == @bounces.count(bounce => bounce.touch != :rim)
   claim @bounces.size <= @tick
   claim 0 <= @last_surface_tick <= @tick and 0 <= @last_rim_tick <= @tick
-  claim 0 <= @last_fast_tick <= @tick
   claim every bounce in @bounces { bounce.touch == :rim or bounce.tick <= @last_surface_tick }
   // One touch is never listed as two, whatever the ball does on the rim in the middle of it.
   claim has_no_split_touch(@bounces.filter(bounce => bounce.touch != :rim))
@@ -57,7 +53,6 @@ pub fn Flight.advance(edit self, skyline: Skyline) {
   @tick += 1
   @ball.fall()
   @collide(skyline)
-  if @ball.velocity.dot(@ball.velocity) > resting_speed * resting_speed { @last_fast_tick = @tick }
   @ending = @find_ending(skyline.hoop.center, height_before)
 }
 
@@ -99,7 +94,7 @@ fn Flight.find_ending(self, hoop: Vector, height_before: F64) -> Ending? {
   }
 
   if x < -ball.radius or x > skyline.width + ball.radius { return :out_of_bounds }
-  if @tick >= most_ticks or @tick - @last_fast_tick >= resting_ticks { return :dead_ball }
+  if @tick >= most_ticks { return :dead_ball }
   none
 }
 

@@ -117,13 +117,13 @@ test "a touch of another surface between two quick hits makes them two" {
   expect listed_for(shot) == ["Arcade roof", "Water tank", "Arcade roof"]
 }
 
-test "a ball that rolls to a stop is dead, and so is one that rolls on for nine seconds" {
+test "a ball is dead after nine seconds, whether it creeps or rolls" {
   flat = Building { name: "Flat", roofline: [at(0.0, 551.0), at(1000.0, 551.0)], color: "gray" }
   hoop = Hoop { center: at(500.0, 100.0), board_side: :right }
   skyline = Skyline([:building(flat)], hoop, at(100.0, 600.0), at(900.0, 600.0))
 
-  stopped = flown(skyline, :left, Shot { angle: 0, strength: 1, spin: -3 })
-  expect stopped.ending == :dead_ball and stopped.tick < ticks_a_second
+  creeping = flown(skyline, :left, Shot { angle: 0, strength: 1, spin: -3 })
+  expect creeping.ending == :dead_ball and creeping.tick == 9 * ticks_a_second
   rolling = flown(skyline, :left, Shot { angle: 0, strength: 1, spin: 0 })
   expect rolling.ending == :dead_ball and rolling.tick == 9 * ticks_a_second
 }

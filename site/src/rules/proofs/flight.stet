@@ -41,7 +41,6 @@ pub spec fn differ_only_in_spin(a: Flight, b: Flight) -> Bool {
     and identical(a.ball.velocity, b.ball.velocity)
     and a.tick == b.tick
     and a.ending == b.ending
-    and a.last_fast_tick == b.last_fast_tick
 }
 
 pub proof fn spin_waits_for_a_bounce(skyline: Skyline, a: Flight, b: Flight) {
