@@ -115,3 +115,12 @@ test "the forecast names the bounces that the guide shows, and not the finish" {
   dial_in(tab, samples.left_bank)
   expect tab.texts(css(".forecast")) == ["No bounce in sight"]
 }
+
+test "the arrows work the same slider after a shot as before it" {
+  tab = open_page()
+  dial_in(tab, samples.wild)
+  tab.press_in(css("[aria-label=Spin]"), "space")
+  wait_for_turn(tab)
+  tab.press("left")
+  expect readings(tab) == ["110°", "100", "backspin 1"]
+}
