@@ -1,7 +1,7 @@
 import test_tabs { css, open_blank_tab }
 import ./helpers {
-  dial_in, friends, open_page, open_saved_game, picture, pixels_a_unit, point_at, readings,
-  wait_for_turn,
+  dial_in, friends, lost_game, open_page, open_saved_game, picture, pixels_a_unit, point_at,
+  readings, wait_for_turn,
 }
 import ./rules/journal { Journal }
 import ./rules/samples
@@ -123,4 +123,36 @@ test "the arrows work the same slider after a shot as before it" {
   wait_for_turn(tab)
   tab.press("left")
   expect readings(tab) == ["110°", "100", "backspin 1"]
+}
+
+test "every control keeps the focus while a shot is taken" {
+  set_time_limit(3m)
+  whole = lost_game(:bakery_row)
+
+  // This has a challenge on the scorecard, and another to match.
+  journal = Journal { ..whole, moves: whole.moves[..13] }
+  var controls: List<Text> = [
+    "Shoot",
+    "Watch it again",
+    "Replay challenge 1",
+    "Copy a link to challenge 1",
+  ]
+  for dial in ["Angle", "Strength", "Spin"] {
+    controls += [
+      css("[aria-label={dial}]"),
+      "Less {dial.lower_ascii()}",
+      "More {dial.lower_ascii()}",
+    ]
+  }
+
+  for control in controls {
+    tab = open_saved_game(journal)
+    dial_in(tab, samples.wild)
+    tab.focus(control)
+    tab.fire_event("Shoot", "click")
+    expect tab.is_disabled("Shoot")
+    wait_for_turn(tab)
+    expect tab.is_focused(control)
+    tab.close()
+  }
 }
