@@ -55,6 +55,11 @@ input {
   width: 100%;
 }
 
+input[aria-disabled="true"] {
+  opacity: 0.5;
+  pointer-events: none;
+}
+
 .dial button {
   touch-action: manipulation;
 }

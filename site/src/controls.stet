@@ -4,12 +4,13 @@ import ./rules/shot { Shot, highest_angle, least_strength, lowest_angle, most_sp
 import ./rules/words
 import ./session
 
+// None of these is ever really disabled, so that each keeps the focus from one shot to the next.
 pub view Controls() {
   aim = session.aim
 
   <section class="controls" aria-label="Your shot">
     <p class="forecast">{words.forecast(session.game.place.skyline(), session.guide)}</p>
-    <fieldset disabled={not session.can_shoot}>
+    <fieldset>
       <Dial
         label="Angle"
         reading="{aim.angle}°"
@@ -35,7 +36,6 @@ pub view Controls() {
         on.turn={session.set_aim(Shot.nearest(aim.angle, aim.strength, value))}
       />
     </fieldset>
-    // This isn't really disabled, so that it keeps the focus from one shot to the next.
     <button
       id="shoot"
       class="primary"
@@ -48,22 +48,35 @@ pub view Controls() {
 }
 
 view Dial(label: Str, reading: Str, setting: Int, low: Int, high: Int, on.turn: Int) {
+  is_locked = not session.can_shoot
+
   <div class="dial">
     <span class="label">{label}</span>
     <span class="reading">{reading}</span>
-    <button class="icon" aria-label="Less {label.lower_ascii()}" on.click={on.turn(setting - 1)}>
+    <button
+      class="icon"
+      aria-label="Less {label.lower_ascii()}"
+      aria-disabled={is_locked}
+      on.click={on.turn(setting - 1)}
+    >
       <Icon name={icons.minus}/>
     </button>
     <input
       type="range"
       aria-label={label}
       aria-valuetext={reading}
+      aria-disabled={is_locked}
       min={low}
       max={high}
       value={setting}
       on.input={on.turn(value)}
     />
-    <button class="icon" aria-label="More {label.lower_ascii()}" on.click={on.turn(setting + 1)}>
+    <button
+      class="icon"
+      aria-label="More {label.lower_ascii()}"
+      aria-disabled={is_locked}
+      on.click={on.turn(setting + 1)}
+    >
       <Icon name={icons.plus}/>
     </button>
   </div>

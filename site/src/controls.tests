@@ -1,4 +1,4 @@
-import test_tabs { css, open_blank_tab }
+import test_tabs { BrowserTab, css, open_blank_tab, role }
 import ./helpers {
   dial_in, friends, lost_game, open_page, open_saved_game, picture, pixels_a_unit, point_at,
   readings, wait_for_turn,
@@ -23,6 +23,9 @@ test "the dials are locked while the ball is in the air" {
   tab = open_page()
   tab.click("Shoot")
   expect tab.is_disabled("Shoot") and tab.is_disabled("More angle")
+  tab.press_in(css("[aria-label=Spin]"), "right")
+  tab.press_in("More angle", "enter")
+  expect readings(tab) == ["44°", "58", "topspin 5"] and tab.value(css("[aria-label=Spin]")) == "5"
   wait_for_turn(tab)
   expect tab.is_enabled("More angle")
 }
@@ -125,28 +128,27 @@ test "the arrows work the same slider after a shot as before it" {
   expect readings(tab) == ["110°", "100", "backspin 1"]
 }
 
-test "every control keeps the focus while a shot is taken" {
-  set_time_limit(3m)
+// This has a challenge on the scorecard and another to match, so it shows all of the controls.
+fn open_second_challenge() -> BrowserTab {
   whole = lost_game(:bakery_row)
+  open_saved_game(Journal { ..whole, moves: whole.moves[..13] })
+}
 
-  // This has a challenge on the scorecard, and another to match.
-  journal = Journal { ..whole, moves: whole.moves[..13] }
-  var controls: List<Text> = [
-    "Shoot",
-    "Watch it again",
-    "Replay challenge 1",
-    "Copy a link to challenge 1",
-  ]
+fn game_controls() -> List<Text> {
+  buttons = ["Shoot", "Watch it again", "Replay challenge 1", "Copy a link to challenge 1"]
+  var controls = buttons.map(name => role(:button, name))
   for dial in ["Angle", "Strength", "Spin"] {
-    controls += [
-      css("[aria-label={dial}]"),
-      "Less {dial.lower_ascii()}",
-      "More {dial.lower_ascii()}",
-    ]
+    controls.push(css("[aria-label={dial}]"))
+    for way in ["Less", "More"] { controls.push("{way} {dial.lower_ascii()}") }
   }
 
-  for control in controls {
-    tab = open_saved_game(journal)
+  controls
+}
+
+test "every control keeps the focus while a shot is taken" {
+  set_time_limit(3m)
+  for control in game_controls() {
+    tab = open_second_challenge()
     dial_in(tab, samples.wild)
     tab.focus(control)
     tab.fire_event("Shoot", "click")

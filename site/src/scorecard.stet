@@ -39,7 +39,7 @@ view Row(number: Int, round: Round) {
       class="icon ghost"
       aria-label="Replay challenge {number}"
       data-tip="Replay it, and see how it can be matched"
-      disabled={not session.can_replay}
+      aria-disabled={not session.can_replay}
       on.click={session.replay([
         words.replay(basket, session.lineup),
         words.solution(round.challenge),

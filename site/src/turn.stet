@@ -33,7 +33,7 @@ pub view Turn() {
             class="icon ghost"
             aria-label="Watch it again"
             data-tip="Watch it again"
-            disabled={not session.can_replay}
+            aria-disabled={not session.can_replay}
             on.click={session.replay([words.replay(challenge.basket, session.lineup)])}
           >
             <Icon name={icons.play}/>
