@@ -158,3 +158,12 @@ test "every control keeps the focus while a shot is taken" {
     tab.close()
   }
 }
+
+test "Space shoots after a click, though the rules were opened from the keyboard" {
+  tab = open_page()
+  tab.press_in("How to play", "enter")
+  tab.press("escape")
+  tab.click("More angle")
+  tab.press("space")
+  expect not tab.is_visible("Got it") and tab.is_disabled("Shoot")
+}
