@@ -167,3 +167,16 @@ test "Space shoots after a click, though the rules were opened from the keyboard
   tab.press("space")
   expect not tab.is_visible("Got it") and tab.is_disabled("Shoot")
 }
+
+test "wherever the focus was, the keys play the game after a button is clicked" {
+  set_time_limit(3m)
+  for control in game_controls() {
+    tab = open_second_challenge()
+    tab.focus(control)
+    tab.click("More strength")
+    for key in ["up", "space"] { tab.press(key) }
+    expect readings(tab) == ["46°", "41", "none"]
+    expect tab.is_disabled(role(:button, "Watch it again"))
+    tab.close()
+  }
+}
