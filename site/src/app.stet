@@ -39,7 +39,7 @@ view Page() {
   <main
     class="side-{side.name}"
     on.keydown={keys.press(event)}
-    on.mousedown={keys.keep_focus(event)}
+    on.mousedown={keys.drop_focus(event)}
   >
     <Stage/>
     <Ticker/>

@@ -40,9 +40,12 @@ fn belongs_to_control(event: KeyEvent) -> Bool {
     or event.key.starts_with("Arrow") and is_within(event.handle, "input")
 }
 
-// A button that's clicked doesn't take the focus, or Space would press it again and not shoot.
-pub fn keep_focus(event: PointerEvent) {
-  if is_within(event.handle, "button") { event.prevent_default() }
+// Clicking a button leaves nothing with the focus, or Space would press that and not shoot. A
+// dialog looks after its own.
+pub fn drop_focus(event: PointerEvent) {
+  if not is_within(event.handle, "button:not(dialog *)") { return }
+  event.prevent_default()
+  if document.active_element?.as<HTMLElement>() is some(focused) { focused.blur() }
 }
 
 fn is_within(event: EventHandle, selector: Str) -> Bool {
