@@ -132,7 +132,7 @@ test "keys that are pressed over the rules don't reach the game" {
 
 test "the picture and the Shoot button fit on a phone, either way up, and on a small laptop" {
   tab = open_page()
-  for (width, height) in [(360, 740), (844, 390), (1024, 600), (820, 1180)] {
+  for (width, height) in [(360, 740), (640, 360), (844, 390), (1024, 600), (820, 1180)] {
     tab.resize(width, height)
     expect not tab.overflows_horizontally(css("html"))
     for box in [tab.bounding_box(css(picture)), tab.bounding_box("Shoot")] {
