@@ -141,6 +141,20 @@ test "the picture and the Shoot button fit on a phone, either way up, and on a s
   }
 }
 
+test "any window that's wider than it's tall shows the picture and Shoot together" {
+  set_time_limit(2m)
+  tab = open_page()
+  for height in [320, 400, 520, 720] {
+    for width in max(560, height + 40)..=1280 by 80 {
+      tab.resize(width, height)
+      expect not tab.overflows_horizontally(css("html"))
+      for box in [tab.bounding_box(css(picture)), tab.bounding_box("Shoot")] {
+        expect box.y >= 0.0 and box.y + box.height <= F64(height)
+      }
+    }
+  }
+}
+
 test "clicking about at random breaks nothing" {
   set_time_limit(3m)
   tab = open_page()
