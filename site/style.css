@@ -106,7 +106,7 @@ h1 em {
 }
 
 /* On a tall screen, it's all one column. */
-@media (max-aspect-ratio: 1), (max-width: 40rem) {
+@media (max-aspect-ratio: 1), (max-width: 34rem) {
   main {
     --ticker-height: 5.2rem;
 
