@@ -13,7 +13,7 @@ part proofs/flight
 pub const longest_route = 7
 
 // It's also dead after this long. Being slow isn't enough, since it may yet roll off and drop in.
-const most_ticks = 9 * ticks_a_second
+pub const most_ticks = 9 * ticks_a_second
 
 // A ball that meets the same thing again this soon, with no other surface in between, is taken to
 // be rolling on it, which is all one touch. That goes for a quick double bounce too.

@@ -31,9 +31,16 @@ pub fn Ledger.launch(edit self, shot: Shot) {
   @in_air = shot
 }
 
+// A claim can't make a call that edits, so it calls this.
+fn verdict_on(before: Game, shot: Shot) -> Verdict? {
+  var game = copy before
+  game.shoot(shot)
+}
+
 pub fn Ledger.land(edit self) -> Verdict {
   require @in_air is not none
   claim @in_air is none and @journal == old @journal
+  claim old @in_air is some(taken) and verdict_on(old @game, taken) == result
 
   shot = @in_air.take() else panic("no shot is in the air")
   @game.shoot(shot) else panic("a shot was taken out of turn")

@@ -1,6 +1,8 @@
 // A flight that's been kept tick by tick, to be shown.
 import ./ball { radius, tick_seconds, ticks_a_second }
-import ./flight { Bounce, Flight, finished, is_flying, outcome_of, touches_of, whole_flight }
+import ./flight {
+  Bounce, Flight, finished, is_flying, most_ticks, outcome_of, touches_of, whole_flight,
+}
 import ./places { Place }
 import ./route { Ending, Route, route_of }
 import ./shot { Shot, Side }
@@ -16,6 +18,9 @@ pub data Recording {
 }
 
 pub fn Recording.new(place: Place, side: Side, shot: Shot) -> Recording {
+  claim terminates
+  claim never panics
+
   // What's shown is what the referee rules on.
   spec ruled = outcome_of(place, side, shot)
   claim result.ending == ruled.ending and touches_of(result.bounces) == ruled.touches
@@ -27,6 +32,7 @@ pub fn Recording.new(place: Place, side: Side, shot: Shot) -> Recording {
   loop {
     invariant is_flying(flight)
     invariant identical(finished(skyline, flight), whole_flight(skyline, side, shot))
+    decreases most_ticks - flight.tick
 
     flight.advance(skyline)
     turn += flight.ball.spin / radius * tick_seconds

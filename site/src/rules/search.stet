@@ -1,8 +1,8 @@
 // Finds every shot that takes a given route from a given ledge. That's too much work for one frame,
 // so it's done a slice at a time.
 import ./flight {
-  Flight, bounces_stay, finished, is_flying, outcome_of, spin_waits_for_a_bounce, surfaces_of,
-  touches_of, whole_flight,
+  Flight, bounces_stay, finished, is_flying, most_ticks, outcome_of, spin_waits_for_a_bounce,
+  surfaces_of, touches_of, whole_flight,
 }
 import ./places { Place }
 import ./route { Route, is_exact_copy }
@@ -44,6 +44,8 @@ pub fn Search.new(place: Place, side: Side, take route: Route) -> Search {
 }
 
 pub fn Search.is_done(self) -> Bool {
+  claim result == (@aims_tried * spins == all_shots)
+
   // By then it has every shot that matches, and no others.
   claim if result {
     every shot: Shot { @matches.has(shot) == is_match(@place, @side, @route, shot) }
@@ -92,12 +94,15 @@ pub fn Search.work(edit self, flights: Int) {
 }
 
 fn can_start(skyline: Skyline, side: Side, aim: Shot, route: [Int]) -> Bool {
+  claim terminates
+  claim never panics
   claim result == starts_right(whole_flight(skyline, side, aim), route)
 
   var flight = Flight(skyline, side, aim)
   while flight.bounces.is_empty() and flight.ending is none {
     invariant flight.ending is not none or is_flying(flight)
     invariant identical(finished(skyline, flight), whole_flight(skyline, side, aim))
+    decreases most_ticks - flight.tick
 
     flight.advance(skyline)
   }
@@ -112,6 +117,8 @@ fn can_start(skyline: Skyline, side: Side, aim: Shot, route: [Int]) -> Bool {
 
 // This gives up on a shot as soon as it strays.
 fn takes_route(skyline: Skyline, side: Side, shot: Shot, route: [Int]) -> Bool {
+  claim terminates
+  claim never panics
   claim result == goes_by(whole_flight(skyline, side, shot), route)
 
   var flight = Flight(skyline, side, shot), seen = 0, steps = 0
@@ -120,6 +127,7 @@ fn takes_route(skyline: Skyline, side: Side, shot: Shot, route: [Int]) -> Bool {
     invariant identical(finished(skyline, flight), whole_flight(skyline, side, shot))
     invariant seen == flight.bounces.size and 0 <= steps <= route.size
     invariant surfaces_of(flight) == as_touches(route[..steps])
+    decreases most_ticks - flight.tick
 
     flight.advance(skyline)
     proof bounces_stay(skyline, flight)
