@@ -9,6 +9,17 @@ It's a web page written in Stet, whose pages are experimental. It has only been 
     stet prove
     stet release           # writes the site to site/dist, which works in any folder
 
+## Questions for the owner
+
+The brief doesn't settle these. The counts are out of 1,776,600 shots, of which 386,221 are baskets.
+
+1. **Is a quick double bounce one touch or two?** It's one, so about 5,700 baskets have a firm second bounce that isn't written out, and that a copy needn't make. Listing it would change those routes, and some links would stop working.
+2. **Is a slow rattle between the backboard and the rim one touch?** It's "Backboard → Backboard", in about 1,100 baskets, so it isn't a copy of a plain bank shot and can cost a letter. "Ignoring the rim" could be stretched to forgive that.
+3. **Should a ball that's still flying at nine seconds be dead?** It is, though about 140 of them would go on to drop in, and the page doesn't mention the limit.
+4. **Should a game outlast its tab, and the dials a reload?** Neither does. Keeping the game would mean choosing which tab's to keep.
+5. **Should saves and links say which physics they were made with?** They don't, so after a change to it they're replayed under the new one without a word, and a saved game's score can come out differently.
+6. **May a player make the computer aim again?** A dialog, a replay or a reload starts its turn afresh, so someone who sees a good shot coming can spoil it. Its choice could be fixed for each try.
+
 ## Playing
 
 Drag on the picture or use the dials to set angle, strength and spin, and press Shoot. On a keyboard, the arrows aim, A and D spin, and Space shoots. The ball is very grippy, so spin kicks it sideways at each bounce. The dotted guide shows two bounces, but never the finish.
@@ -47,13 +58,14 @@ Where the brief was silent:
 **Proved** for the code around it:
 
 - A finished search has every setting of the dials that the referee would call a copy, once each, and no others. It offers one of them, if there are any.
-- Every flight ends, without a panic, and no basket's route is longer than the limit. A ball is called dead only when it has run out of surfaces or of time.
+- Every flight ends without a panic, whether the referee, the search or the picture flies it, and no basket's route is longer than the limit. A ball is called dead only when it has run out of surfaces or of time.
 - A route never has the same surface twice running within a tenth of a second, even if the ball met the rim in between.
 - A shot's recording, which is what the page plays, has the ending and the route that the referee rules on.
+- The verdict that the page is given when a shot lands is the referee's.
 - Replaying a game's list of moves gives back that very game, once any shot that's in the air has landed. The list reads back from its saved text unchanged.
 - A link reads back as it was written. It makes a game just when its shot goes in, and that game has the link's skyline, roof and opening shot.
 
-**Where the proofs stop.** They take a flight's list of touches as given, so they don't say that the physics is right. They read the number of tries, the word and the longest route from the code, so only tests say that those are three, ROOF and seven. They're about calls that return. And they end at site/src/rules/, so none says that the page passes the right skyline, roof or shot, stores the moves, or shows the answer.
+**Where the proofs stop.** They take a flight's list of touches as given, so they don't say that the physics is right. They read the number of tries, the word, the longest route and the two times from the code, so only tests say that those are three, ROOF, seven, nine seconds and a tenth of one. They're about calls that return. And they end at site/src/rules/, so none says that the page passes the right skyline, roof or shot, stores the moves, or shows the answer.
 
 **Checked as the page runs:** that a shot is taken only when one is due, that it lands only once, and that a search's result is applied only while a basket is being checked.
 
@@ -63,7 +75,8 @@ Where the brief was silent:
 - That every shot still does what it did. test/every_shot.stet flies all 296,100 from each roof of each skyline, and compares a checksum of their routes and endings. It runs as native code, and the page tests fly only a few shots in a browser.
 - The page's use of the rules. Its tests play a round, open a link and start a rematch on each skyline.
 - That the page stores each move as it's made, unless the browser refuses. That's checked after every event of every page test. One test also reloads during and after each kind of shot.
-- The hints, the aiming guide, how a shot ends, and the computer.
+- That a link asks before it replaces a game, and that a page that Back returns to catches up with the latest save. The tests use a stand-in for Back.
+- The hints, the aiming guide, when a ball is in or out of bounds, and the computer.
 - The page's words, controls and layout, and sample points of its picture.
 
 Tests check which notes a shot plays, but not how they sound.
