@@ -28,6 +28,7 @@ pub type Flight {
   pub readonly bounces: List<Bounce> = [],
   pub readonly ending: Ending? = none,
   surfaces_touched: Int = 0,
+  last_surface: Touch? = none,
   last_surface_tick: Int = 0,
   last_rim_tick: Int = 0,
 }
@@ -35,6 +36,7 @@ pub type Flight {
   claim @bounces.size <= @tick
   claim 0 <= @last_surface_tick <= @tick and 0 <= @last_rim_tick <= @tick
   claim every bounce in @bounces { bounce.touch == :rim or bounce.tick <= @last_surface_tick }
+  claim @last_surface == @bounces.filter(bounce => bounce.touch != :rim).last()?.touch
   // One touch is never listed as two, whatever the ball does on the rim in the middle of it.
   claim has_no_split_touch(@bounces.filter(bounce => bounce.touch != :rim))
 
@@ -72,14 +74,17 @@ fn Flight.collide(edit self, skyline: Skyline) {
   point = @ball.position - normal * ball.radius
   kick = (@ball.velocity - before).dot(normal.quarter_turn())
   @bounces.push(Bounce { touch, tick: @tick, point, normal, impact, kick })
-  if touch != :rim { @surfaces_touched += 1 }
+  if touch != :rim {
+    @surfaces_touched += 1
+    @last_surface = touch
+  }
 }
 
 fn Flight.is_rolling_on(self, touch: Touch) -> Bool {
   (latest, tick) = if touch == :rim {
     (@bounces.last()?.touch, @last_rim_tick)
   } else {
-    (@bounces.last_where(bounce => bounce.touch != :rim)?.touch, @last_surface_tick)
+    (@last_surface, @last_surface_tick)
   }
 
   latest == touch and @tick - tick <= rolling_ticks
