@@ -1,9 +1,12 @@
+import json
 import test_tabs { BrowserTab, becomes_true, css, wait }
 import ./helpers {
   dial_in, heading, letters, names, open_page, readings, ruling, take_shot, wait_for_turn,
   written_route,
 }
+import ./rules/journal { Journal }
 import ./rules/samples
+import ./rules/words
 
 with test_tabs
 
@@ -69,4 +72,90 @@ test "the computer waits for a dialog, and leaves the next game alone" {
   wait(20s)
   expect names(tab) == ["You", "Gargoyle"] and readings(tab) == ["45°", "40", "none"]
   expect heading(tab) == "Your shot to set, Try 1 of 3" and written_route(tab) == []
+}
+
+fn saved_game(tab: BrowserTab) -> Journal {
+  json.try_decode<Journal>(tab.stored(:tab, "game") else "") else panic("no game is saved")
+}
+
+// Waits for the shot that follows that many moves.
+fn shot_after(tab: BrowserTab, moves: Int) -> Shot {
+  expect becomes_true(1m, () => saved_game(tab).moves.size > moves)
+  :shoot(shot) = saved_game(tab).moves[moves] else panic("that move isn't a shot")
+  shot
+}
+
+fn readings_for(shot: Shot) -> List<Text> {
+  ["{shot.angle}°", "{shot.strength}", words.spin(shot.spin)]
+}
+
+// Where the computer's dials come to rest, just before it shoots. Its turn has to have just begun.
+fn settled_readings(tab: BrowserTab) -> List<Text> {
+  journal = saved_game(tab)
+  game = journal.game()
+  skill = journal.lineup.on(game.shooter).skill else panic("it's a person's turn")
+  thinking_frames = if game.phase == :setting { skill.daydreams / daydreams_a_frame } else { 0 }
+  wait(250ms * thinking_frames + 2350ms)
+  expect saved_game(tab) == journal
+  readings(tab)
+}
+
+type Interruption = help | setup | replay | link | reload
+
+fn interrupt(tab: BrowserTab, how: Interruption) {
+  match how {
+    :help => for button in ["How to play", "Got it"] { tab.click(button) }
+    :setup => for button in ["New game", "Cancel"] { tab.click(button) }
+    :replay => {
+      tab.click("Watch it again")
+      expect becomes_true(20s, () => not tab.is_visible("Stop replay"))
+    }
+    :link => {
+      tab.visit("/?shot=neon_heights.left.57.65.7")
+      tab.click("Keep my game")
+    }
+    :reload => tab.reload()
+  }
+}
+
+// The computer comes back to the same readings after each of these, and then takes that shot.
+fn expect_one_shot(tab: BrowserTab, turn: Str, interruptions: [Interruption]) {
+  (moves, chosen) = (saved_game(tab).moves.size, settled_readings(tab))
+  for how in interruptions {
+    interrupt(tab, how)
+    expect settled_readings(tab) == chosen and heading(tab) == turn
+  }
+
+  expect readings_for(shot_after(tab, moves)) == chosen
+}
+
+// Starts a game against that player, and sets the soda sign and the water tank.
+fn challenge(tab: BrowserTab, name: Str) {
+  for button in ["New game", name, "Start"] { tab.click(button) }
+  dial_in(tab, samples.left_soda_tank)
+  tab.click("Shoot")
+  expect becomes_true(2m, () => heading(tab) == "{name}’s turn to match, Try 1 of 3")
+}
+
+test "the computer sticks to its copy through dialogs, a replay and a reload" {
+  set_time_limit(2m)
+  tab = open_page()
+  challenge(tab, "Gargoyle")
+  expect_one_shot(tab, "Gargoyle’s turn to match, Try 1 of 3", [:help, :setup, :replay, :reload])
+}
+
+test "the computer sticks to the shot that it means to set" {
+  set_time_limit(2m)
+  tab = open_page()
+  pass_turn(tab)
+  expect_one_shot(tab, "Pigeon’s shot to set, Try 1 of 3", [:help, :link, :reload])
+}
+
+test "after a link's shot is refused, the computer chooses its own and sticks to it" {
+  set_time_limit(2m)
+  tab = open_page("/?shot=bakery_row.left.54.7.5")
+  expect shot_after(tab, 0) == samples.left_chimney
+  expect becomes_true(2m, () => ruling(tab).starts_with("None of the 296,100 shots"))
+  expect_one_shot(tab, "Your friend’s shot to set, Try 1 of 3", [:reload])
+  expect shot_after(tab, 2) != samples.left_chimney
 }
