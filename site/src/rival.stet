@@ -10,6 +10,9 @@ const aiming_milliseconds = 800.0
 const daydreams_a_frame = 150
 
 pub fn take_turn() {
+  // A dialog, a replay or a reload starts the turn again, so it mustn't draw any luck of its own.
+  claim never uses Random
+
   skill = session.shooter.skill else return
   var rng = random.new(Random.below(1_000_000_000))
   await sleep(reading_time)

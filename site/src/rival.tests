@@ -1,10 +1,11 @@
 import json
 import test_tabs { BrowserTab, becomes_true, css, wait }
 import ./helpers {
-  dial_in, heading, letters, names, open_page, readings, ruling, take_shot, wait_for_turn,
-  written_route,
+  dial_in, heading, letters, names, open_page, open_saved_game, picture, readings, ruling,
+  take_shot, wait_for_turn, wake_to, written_route,
 }
-import ./rules/journal { Journal }
+import ./rules/journal { Journal, Move }
+import ./rules/lineup { Lineup }
 import ./rules/samples
 import ./rules/words
 
@@ -89,24 +90,29 @@ fn readings_for(shot: Shot) -> List<Text> {
   ["{shot.angle}°", "{shot.strength}", words.spin(shot.spin)]
 }
 
-// Where the computer's dials come to rest, just before it shoots. Its turn has to have just begun.
-fn settled_readings(tab: BrowserTab) -> List<Text> {
-  journal = saved_game(tab)
+// How far into the computer's turn its dials are at rest, and it's about to shoot.
+fn aiming_time(journal: Journal) -> Duration {
   game = journal.game()
   skill = journal.lineup.on(game.shooter).skill else panic("it's a person's turn")
   thinking_frames = if game.phase == :setting { skill.daydreams / daydreams_a_frame } else { 0 }
-  wait(250ms * thinking_frames + 2350ms)
+  250ms * thinking_frames + 2350ms
+}
+
+// The computer's turn has to have just begun.
+fn settled_readings(tab: BrowserTab) -> List<Text> {
+  journal = saved_game(tab)
+  wait(aiming_time(journal))
   expect saved_game(tab) == journal
   readings(tab)
 }
 
-type Interruption = help | setup | replay | link | reload
+type Interruption = help | setup | replay | link | reload | back | hiding | keys
 
 fn interrupt(tab: BrowserTab, how: Interruption) {
   match how {
     :help => for button in ["How to play", "Got it"] { tab.click(button) }
     :setup => for button in ["New game", "Cancel"] { tab.click(button) }
-    :replay => {
+    :replay => if tab.is_visible("Watch it again") and tab.is_enabled("Watch it again") {
       tab.click("Watch it again")
       expect becomes_true(20s, () => not tab.is_visible("Stop replay"))
     }
@@ -115,6 +121,16 @@ fn interrupt(tab: BrowserTab, how: Interruption) {
       tab.click("Keep my game")
     }
     :reload => tab.reload()
+    :back => wake_to(tab, saved_game(tab))
+    :hiding => {
+      tab.hide()
+      wait(1s)
+      tab.show()
+    }
+    :keys => {
+      tab.click(css(picture))
+      for key in ["up", "right", "d", "space"] { tab.press(key) }
+    }
   }
 }
 
@@ -158,4 +174,48 @@ test "after a link's shot is refused, the computer chooses its own and sticks to
   expect becomes_true(2m, () => ruling(tab).starts_with("None of the 296,100 shots"))
   expect_one_shot(tab, "Your friend’s shot to set, Try 1 of 3", [:reload])
   expect shot_after(tab, 2) != samples.left_chimney
+}
+
+// The kinds of shot that can be due from the computer.
+type Due = to_set | to_set_again | after_refusal | to_copy | to_copy_again
+
+fn game_with(due: Due, skill: Skill) -> Journal {
+  miss = Move.shoot(samples.wild)
+  set: List<Move> = [:shoot(samples.left_soda_tank), :accept(samples.right_soda_tank)]
+  journal = Journal { place: :bakery_row, lineup: Lineup.against(skill) }
+  match due {
+    :to_set => Journal { ..journal, moves: [miss, miss, miss] }
+    :to_set_again => Journal { ..journal, first: :right, moves: [miss] }
+    :after_refusal => Journal {
+      ..journal,
+      lineup: journal.lineup.swapped(),
+      moves: [:shoot(samples.left_chimney), :refuse],
+    }
+    :to_copy => Journal { ..journal, moves: set }
+    :to_copy_again => Journal { ..journal, moves: set + [miss, miss] }
+  }
+}
+
+// How far through the computer's turn something is done, in hundredths.
+type Progress = Int where 0 <= it < 100
+type Meddling = List<(Progress, Interruption)> where 1 <= it.size <= 3
+
+test "nothing that a player does, at any point in the computer's turn, changes its shot" (
+  due: Due,
+  meddling: Meddling,
+) {
+  set_time_limit(5m)
+  journal = game_with(due, :rookie)
+  tab = open_saved_game(journal)
+  time_to_aim = aiming_time(journal)
+  left_alone = shot_after(tab, journal.moves.size)
+
+  tab.store(:tab, "game", json.encode(journal), is_heard: false)
+  tab.reload()
+  for (progress, how) in meddling {
+    wait(time_to_aim * progress / 99)
+    if saved_game(tab) == journal { interrupt(tab, how) }
+  }
+
+  expect shot_after(tab, journal.moves.size) == left_alone
 }
