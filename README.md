@@ -18,7 +18,6 @@ The brief doesn't settle these. The counts are out of 1,776,600 shots, of which 
 3. **Should a ball that's still flying at nine seconds be dead?** It is, though about 140 of them would go on to drop in, and the page doesn't mention the limit.
 4. **Should a game outlast its tab, and the dials a reload?** Neither does. Keeping the game would mean choosing which tab's to keep.
 5. **Should saves and links say which physics they were made with?** They don't, so after a change to it they're replayed under the new one without a word, and a saved game's score can come out differently.
-6. **May a player make the computer aim again?** A dialog, a replay or a reload starts its turn afresh, so someone who sees a good shot coming can spoil it. Its choice could be fixed for each try.
 
 ## Playing
 
@@ -43,6 +42,7 @@ Where the brief was silent:
 - Each hit is listed, unless the last surface that the ball met was that same one, at most a tenth of a second before (24 ticks of the flight, which is shown a little slower). So a roll is one touch, and so is a quick double bounce, however hard. Another surface in between makes them two, and the rim makes no difference.
 - A shot is over if it leaves by a side, comes up through the hoop, lasts nine seconds, or touches an eighth surface. A slow ball gets its whole time, since it may yet drop in.
 - The computer copies by aiming for the shot that the page found, with a shaky hand. So the less room for error a route leaves, the more often it fails.
+- Nothing that a player does while the computer is about to shoot changes its shot, short of starting another game. Its luck comes from a seed that's saved with the game, and from the number of moves so far. So each later shot is a fresh choice, even after a basket that costs no try. Each new game, rematch and link gets a new seed, and a save that has none uses 0.
 
 ## What's proved, and what's tested
 

@@ -2,7 +2,7 @@ import json
 import test_tabs { BrowserTab, becomes_true, css, wait }
 import ./helpers {
   dial_in, friends, heading, letters, lost_game, miss_every_try, names, open_friends_game,
-  open_page, open_saved_game, picture, readings, ruling, take_shot, wait_for_turn, wake_to,
+  open_page, open_saved_game, picture, readings, ruling, take_shot, wait_for_turn,
 }
 import ./rules/journal { Journal }
 import ./rules/lineup { Lineup }
@@ -162,6 +162,14 @@ test "clicking about at random breaks nothing" {
     tab.run_random_steps(10)
     wait(4s)
   }
+}
+
+// Back can wake a page that the browser had put aside, after a later one in the same tab has played
+// on. It then reads its storage again. A test's tab does that only when it hears of another tab's
+// write, so one of those stands in for the waking.
+fn wake_to(tab: BrowserTab, latest: Journal) {
+  tab.store(:tab, "game", json.encode(latest), is_heard: false)
+  tab.store(:local, "game", json.encode(latest))
 }
 
 test "a page that Back returns to has the tab's latest game" {

@@ -30,14 +30,6 @@ pub fn open_saved_game(journal: Journal) -> BrowserTab {
   tab
 }
 
-// Back can wake a page that the browser had put aside, after a later one in the same tab has played
-// on. It then reads its storage again. A test's tab does that only when it hears of another tab's
-// write, so one of those stands in for the waking.
-pub fn wake_to(tab: BrowserTab, latest: Journal) {
-  tab.store(:tab, "game", json.encode(latest), is_heard: false)
-  tab.store(:local, "game", json.encode(latest))
-}
-
 pub const friends = Lineup { left: Player { name: "Sunny" }, right: Player { name: "Sky" } }
 
 // The moves of a game in which the left player fails four challenges.

@@ -14,7 +14,7 @@ pub fn take_turn() {
   claim never uses Random
 
   skill = session.shooter.skill else return
-  var rng = random.new(Random.below(1_000_000_000))
+  var rng = session.journal.luck()
   await sleep(reading_time)
   shot = if session.sent_shot is some(sent) {
     sent
@@ -26,6 +26,9 @@ pub fn take_turn() {
 
   await turn_dials(shot)
   await sleep(400ms)
+
+  // Catching up after Back may have moved the dials.
+  session.set_aim(shot, by: :computer)
   session.shoot(by: :computer)
 }
 

@@ -2,7 +2,7 @@ import json
 import test_tabs { BrowserTab, becomes_true, css, wait }
 import ./helpers {
   dial_in, heading, letters, names, open_page, open_saved_game, picture, readings, ruling,
-  take_shot, wait_for_turn, wake_to, written_route,
+  take_shot, wait_for_turn, written_route,
 }
 import ./rules/journal { Journal, Move }
 import ./rules/lineup { Lineup }
@@ -121,7 +121,12 @@ fn interrupt(tab: BrowserTab, how: Interruption) {
       tab.click("Keep my game")
     }
     :reload => tab.reload()
-    :back => wake_to(tab, saved_game(tab))
+    :back => {
+      // The space makes it a save that this page didn't write, of the game that it already has.
+      rewritten = "{json.encode(saved_game(tab))} "
+      tab.store(:tab, "game", rewritten, is_heard: false)
+      tab.store(:local, "game", rewritten)
+    }
     :hiding => {
       tab.hide()
       wait(1s)
@@ -176,6 +181,29 @@ test "after a link's shot is refused, the computer chooses its own and sticks to
   expect shot_after(tab, 2) != samples.left_chimney
 }
 
+// The page wrote this before games had seeds.
+const old_save = `{"place":"bakery_row","lineup":{"left":{"name":"You"},`
+  + `"right":{"name":"Pigeon","skill":"rookie"}},"first":"left","moves":[`
+  + `{"shoot":{"angle":44,"strength":58,"spin":5}},{"accept":{"angle":44,"strength":60,"spin":-3}},`
+  + `{"shoot":{"angle":110,"strength":100,"spin":0}},`.repeat(2)
+  + `{"shoot":{"angle":110,"strength":100,"spin":0}}]}`
+
+test "a game that was saved without a seed has its score, and the computer sticks to its shot" {
+  set_time_limit(2m)
+  tab = open_page()
+  tab.store(:tab, "game", old_save, is_heard: false)
+
+  // The rule holds even if nothing more can be saved.
+  tab.set_storage_full(true)
+  tab.reload()
+  chosen = settled_readings(tab)
+  tab.reload()
+  expect settled_readings(tab) == chosen and letters(tab) == ("", "R")
+  tab.set_storage_full(false)
+  tab.reload()
+  expect_one_shot(tab, "Pigeon’s shot to set, Try 1 of 3", [:help, :reload])
+}
+
 // The kinds of shot that can be due from the computer.
 type Due = to_set | to_set_again | after_refusal | to_copy | to_copy_again
 
@@ -196,26 +224,19 @@ fn game_with(due: Due, skill: Skill) -> Journal {
   }
 }
 
-// How far through the computer's turn something is done, in hundredths.
-type Progress = Int where 0 <= it < 100
-type Meddling = List<(Progress, Interruption)> where 1 <= it.size <= 3
-
-test "nothing that a player does, at any point in the computer's turn, changes its shot" (
-  due: Due,
-  meddling: Meddling,
-) {
-  set_time_limit(5m)
-  journal = game_with(due, :rookie)
+test "nothing that a player does, at any point in the computer's turn, changes its shot" {
+  set_time_limit(3m)
+  due = each(Due.all)
+  journal = Journal { ..game_with(due, :rookie), seed: Int(due) }
   tab = open_saved_game(journal)
-  time_to_aim = aiming_time(journal)
   left_alone = shot_after(tab, journal.moves.size)
+  for how in Interruption.all {
+    tab.store(:tab, "game", json.encode(journal), is_heard: false)
+    tab.reload()
 
-  tab.store(:tab, "game", json.encode(journal), is_heard: false)
-  tab.reload()
-  for (progress, how) in meddling {
-    wait(time_to_aim * progress / 99)
-    if saved_game(tab) == journal { interrupt(tab, how) }
+    // Between them, the kinds of shot try each of these early, midway and at the last moment.
+    wait(aiming_time(journal) - 1s * ((Int(due) + Int(how)) % 3))
+    interrupt(tab, how)
+    expect shot_after(tab, journal.moves.size) == left_alone
   }
-
-  expect shot_after(tab, journal.moves.size) == left_alone
 }

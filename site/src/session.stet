@@ -19,11 +19,13 @@ const showpiece = Shot { angle: 44, strength: 58, spin: 5 }
 
 pub type Hand = person | computer
 
+var first_game = seeded(Journal { place: :bakery_row, lineup: Lineup.against(:rookie) })
+
 // Each tab has a game of its own, which outlasts a reload. Back can wake this page after a later
 // one in the same tab has played on, and it then has to catch up.
 live saved = storage.slot(
   "game",
-  Journal { place: :bakery_row, lineup: Lineup.against(:rookie) },
+  @first_game,
   area: :tab,
   on.outside_change: catch_up(),
 )
@@ -84,9 +86,11 @@ pub live is_under_way =
   @game.phase != :over and (@game.phase != :setting or not @game.rounds.is_empty())
 
 pub fn start(fresh: Journal) {
-  take_up(fresh)
+  take_up(seeded(fresh))
   save()
 }
+
+fn seeded(fresh: Journal) -> Journal { Journal { ..fresh, seed: Random.below(1_000_000_000) } }
 
 fn catch_up() { take_up(@saved.value) }
 

@@ -1,6 +1,7 @@
 // What's saved of a game. It has the moves and not the score, and they're put to the referee again
 // when it's loaded, so no saved text can bring in a game that breaks the rules.
 import json { Json }
+import random { Rng }
 import ./game { Game }
 import ./lineup { Lineup }
 import ./places { Place }
@@ -9,13 +10,15 @@ import ./shot { Shot, Side }
 pub type Move = shoot(Shot) | accept(solution: Shot) | refuse
 pub Move is Json
 
-// `opening` is a shot that came in a link, which the computer has to begin with.
+// `opening` is a shot that came in a link, which the computer has to begin with. `seed` is where
+// all of the computer's luck comes from, and a game that was saved without one has the default.
 pub data Journal {
   place: Place,
   lineup: Lineup,
   first: Side = :left,
   opening: Shot? = none,
   moves: List<Move> = [],
+  seed: Int = 0,
 }
 
 pub Journal is Json
@@ -45,6 +48,10 @@ pub fn Journal.game(self) -> Game {
 
   game
 }
+
+// The computer's luck for the shot that's due. It's the same however often it's asked for, and
+// changes with each move, even one that costs no try.
+pub fn Journal.luck(self) -> Rng { random.stream(@seed, @moves.size) }
 
 pub proof fn reads_back(journal: Journal) {
   claim json.try_decode<Journal>(json.encode(journal)) == journal
