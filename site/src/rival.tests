@@ -240,3 +240,32 @@ test "nothing that a player does, at any point in the computer's turn, changes i
     expect shot_after(tab, journal.moves.size) == left_alone
   }
 }
+
+// The shot that a player of that skill takes next, with this game's luck.
+fn shot_due(journal: Journal, skill: Skill) -> Shot {
+  var rng = journal.luck(), ideas = Ideas()
+  game = journal.game()
+  if game.phase is :copying(standing) {
+    return copying_attempt(standing, game.misses, skill, edit rng)
+  }
+
+  ideas.daydream(game, skill.daydreams, edit rng)
+  setting_attempt(ideas.best(game, skill, edit rng), skill, edit rng)
+}
+
+// rules/computer.tests says how often each skill's shots are copies.
+test "the computer plays every shot of its turn with the skill that was chosen" {
+  set_time_limit(3m)
+  skill = each(Skill.all)
+  tab = open_page()
+  challenge(tab, skill.player_name)
+  wait_for_turn(tab)
+
+  // The first two moves are the challenge, and the rest are the computer's.
+  played = saved_game(tab)
+  expect played.moves.size >= 4
+  for i in 2..played.moves.size {
+    :shoot(shot) = played.moves[i] else continue
+    expect shot == shot_due(Journal { ..played, moves: played.moves[..i] }, skill)
+  }
+}

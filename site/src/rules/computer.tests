@@ -1,4 +1,7 @@
 import ./game { Basket }
+import ./journal { Journal }
+import ./ledger { Ledger }
+import ./lineup { Lineup }
 import ./places { Place }
 import ./samples
 import ./search { Search }
@@ -51,6 +54,40 @@ fn copies_of(shot: Shot, skill: Skill) -> Int {
   }
 
   copies
+}
+
+test "the three players copy the soda sign and the tank in about 25, 59 and 92% of games" {
+  set_time_limit(2m)
+  var game = Game(:bakery_row, :left)
+  _ = game.shoot(samples.left_soda_tank)
+  :checking(basket) = game.phase else panic("it was made")
+  solution = searched(game, basket).most_forgiving() else panic("it can be matched")
+  for (skill, percent) in [(Skill.rookie, 25), (:regular, 59), (:legend, 92)] {
+    challenged = Journal {
+      place: :bakery_row,
+      lineup: Lineup.against(skill),
+      moves: [:shoot(basket.shot), :accept(solution)],
+    }
+
+    var copies = 0
+    for seed in 0..10_000 {
+      if is_copied(Journal { ..challenged, seed }, skill) { copies += 1 }
+    }
+
+    expect (copies - percent * 100).abs() <= 200
+  }
+}
+
+// Plays out the challenge that stands, with that game's own luck.
+fn is_copied(journal: Journal, skill: Skill) -> Bool {
+  var ledger = Ledger(journal)
+  while ledger.game.phase is :copying(challenge) {
+    var rng = ledger.journal.luck()
+    ledger.launch(copying_attempt(challenge, ledger.game.misses, skill, edit rng))
+    if ledger.land() == :copied { return true }
+  }
+
+  false
 }
 
 test "a better player copies more, and a finer shot is copied less" {
