@@ -1,8 +1,8 @@
 import json
 import test_tabs { BrowserTab, becomes_true, css, wait }
 import ./helpers {
-  dial_in, heading, letters, names, open_page, open_saved_game, picture, readings, ruling,
-  take_shot, wait_for_turn, written_route,
+  dial_in, heading, letters, lost_game, names, open_page, open_saved_game, picture, readings,
+  ruling, take_shot, wait_for_turn, written_route,
 }
 import ./rules/journal { Journal, Move }
 import ./rules/lineup { Lineup }
@@ -268,4 +268,62 @@ test "the computer plays every shot of its turn with the skill that was chosen" 
     :shoot(shot) = played.moves[i] else continue
     expect shot == shot_due(Journal { ..played, moves: played.moves[..i] }, skill)
   }
+}
+
+fn count_different(shots: [Shot]) -> Int { Set.of(shots.map(readings_for)).size }
+
+test "the computer doesn't open ten new games with the same shot" {
+  set_time_limit(3m)
+  tab = open_page()
+  first_shots = List.filled_by(10, _ => {
+    for button in ["New game", "Pigeon", "Start"] { tab.click(button) }
+    pass_turn(tab)
+    shot_after(tab, 3)
+  })
+
+  expect count_different(first_shots) >= 8
+}
+
+test "each first visit, rematch and link has luck of its own" {
+  set_time_limit(2m)
+  var seeds = Set<Int>()
+  for _ in 0..2 {
+    newcomer = open_page()
+    newcomer.click("Shoot")
+    rematch = open_saved_game(lost_game(:bakery_row))
+    seeds.add(saved_game(rematch).seed)
+    rematch.click("Swap roofs and play again")
+    for tab in [newcomer, rematch, open_page("/?shot=bakery_row.left.44.58.5")] {
+      seeds.add(saved_game(tab).seed)
+      tab.close()
+    }
+  }
+
+  // That's six new ones, and the lost game's.
+  expect seeds.size == 7
+}
+
+test "the computer chooses afresh after a basket that's refused or repeated" {
+  set_time_limit(2m)
+
+  // The computer is on the left, and has just copied a bank shot. The rest cost it no try.
+  var journal = Journal {
+    place: :bakery_row,
+    lineup: Lineup.against(:rookie).swapped(),
+    first: :right,
+    moves: [:shoot(samples.right_bank), :accept(samples.left_bank), :shoot(samples.left_bank)],
+  }
+
+  refused: List<Move> = [:shoot(samples.left_chimney), :refuse]
+  repeated: List<Move> = [:shoot(samples.left_bank)]
+  var shots = List<Shot>()
+  for moves in [[], refused, repeated, refused, repeated] {
+    journal.moves.extend(moves)
+    tab = open_saved_game(journal)
+    expect heading(tab) == "Pigeon’s shot to set, Try 1 of 3"
+    shots.push(shot_after(tab, journal.moves.size))
+    tab.close()
+  }
+
+  expect count_different(shots) == 5
 }
