@@ -40,6 +40,37 @@ test "a reload in mid-air neither loses a basket nor takes back a miss" {
   expect heading(tab) == "Sky’s turn to match, Try 2 of 3"
 }
 
+test "a reload keeps each person's last shot on their dials" {
+  set_time_limit(2m)
+  tab = open_friends_game()
+  take_shot(tab, samples.left_soda_tank)
+  tab.reload()
+  expect readings(tab) == ["45°", "40", "none"]
+
+  take_shot(tab, Shot { angle: 30, strength: 60, spin: -3 })
+  tab.click("More angle")
+  tab.reload()
+  expect heading(tab) == "Sky’s turn to match, Try 2 of 3"
+  expect readings(tab) == ["30°", "60", "backspin 3"]
+
+  take_shot(tab, samples.right_soda_tank)
+  miss_every_try(tab)
+  expect heading(tab) == "Sunny’s shot to set, Try 1 of 3"
+  expect readings(tab) == ["44°", "58", "topspin 5"]
+}
+
+test "a reload before any shot has a newcomer's trick, or a new game's plain aim" {
+  tab = open_page()
+  tab.reload()
+  expect readings(tab) == ["44°", "58", "topspin 5"]
+
+  tab.click("Shoot")
+  for button in ["New game", "Start"] { tab.click(button) }
+  expect readings(tab) == ["45°", "40", "none"]
+  tab.reload()
+  expect readings(tab) == ["45°", "40", "none"]
+}
+
 // All that the page says about how the game stands.
 fn standing(tab: BrowserTab) -> List<Text> {
   (left, right) = letters(tab)
