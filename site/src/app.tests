@@ -2,7 +2,8 @@ import json
 import test_tabs { BrowserTab, becomes_true, css, wait }
 import ./helpers {
   dial_in, friends, heading, letters, lost_game, miss_every_try, names, open_friends_game,
-  open_page, open_saved_game, picture, readings, ruling, take_shot, wait_for_turn,
+  open_page, open_saved_game, picture, readings, readings_for, saved_game, ruling, take_shot,
+  wait_for_turn,
 }
 import ./rules/journal { Journal }
 import ./rules/lineup { Lineup }
@@ -74,14 +75,17 @@ test "a reload before any shot has a newcomer's trick, or a new game's plain aim
 // All that the page says about how the game stands.
 fn standing(tab: BrowserTab) -> List<Text> {
   (left, right) = letters(tab)
-  tab.texts(css(".turn, .scorecard")) + names(tab) + [left, right]
+  tab.texts(css(".turn, .scorecard")) + names(tab) + [left, right] + readings(tab)
 }
 
-test "whatever comes of a shot, a reload during it or after it gives back the same game" {
+fn shooter_of(tab: BrowserTab) -> Int { tab.count(css(".score.side-right.up")) }
+
+test "whatever comes of a shot, a reload or Back gives the same game, with the shooter's last aim" {
   set_time_limit(5m)
   [signs, swish, ..] = samples.tricks_on(:neon_heights)
   bank_wall = Shot { angle: 44, strength: 97, spin: 4 }
   tab = open_friends_game(:neon_heights)
+  var last_shots = [Shot { angle: 45, strength: 40, spin: 0 }; 2]
   for (shot, words) in [
     (samples.wild, "No basket"),
     (bank_wall, "it’s no challenge"),
@@ -96,12 +100,18 @@ test "whatever comes of a shot, a reload during it or after it gives back the sa
     (samples.wild, "No basket"),
     (samples.wild, "the turn passes"),
   ] {
+    last_shots[shooter_of(tab)] = shot
     dial_in(tab, shot)
     tab.click("Shoot")
     saved_in_air = tab.stored(:tab, "game")
     wait_for_turn(tab)
     expect ruling(tab).contains(words)
     played = standing(tab)
+    expect readings(tab) == readings_for(last_shots[shooter_of(tab)])
+    latest = saved_game(tab)
+    wake_to(tab, Journal { ..latest, moves: [] })
+    wake_to(tab, latest)
+    expect standing(tab) == played
     tab.reload()
     expect standing(tab) == played
 

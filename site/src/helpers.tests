@@ -6,6 +6,7 @@ import ./rules/lineup { Lineup, Player }
 import ./rules/places { Place }
 import ./rules/samples
 import ./rules/shot { Shot }
+import ./rules/words
 
 // Every frame has to be drawn, so a low rate keeps the tests quick.
 pub fn open_page(address: Str = "/") -> BrowserTab {
@@ -30,6 +31,10 @@ pub fn open_saved_game(journal: Journal) -> BrowserTab {
   tab
 }
 
+pub fn saved_game(tab: BrowserTab) -> Journal {
+  json.try_decode<Journal>(tab.stored(:tab, "game") else "") else panic("no game is saved")
+}
+
 pub const friends = Lineup { left: Player { name: "Sunny" }, right: Player { name: "Sky" } }
 
 // The moves of a game in which the left player fails four challenges.
@@ -47,6 +52,10 @@ pub fn is_on(tab: BrowserTab, place: Place) -> Bool {
 }
 
 pub fn readings(tab: BrowserTab) -> List<Text> { tab.texts(css(".reading")) }
+
+pub fn readings_for(shot: Shot) -> List<Text> {
+  ["{shot.angle}°", "{shot.strength}", words.spin(shot.spin)]
+}
 
 pub fn dial_in(tab: BrowserTab, shot: Shot) {
   tab.type(css("[aria-label=Angle]"), "{shot.angle}")

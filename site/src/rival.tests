@@ -1,13 +1,12 @@
 import json
 import test_tabs { BrowserTab, becomes_true, css, wait }
 import ./helpers {
-  dial_in, heading, letters, lost_game, names, open_page, open_saved_game, picture, readings,
+  dial_in, heading, letters, lost_game, names, open_page, open_saved_game, picture, readings, readings_for, saved_game,
   ruling, take_shot, wait_for_turn, written_route,
 }
 import ./rules/journal { Journal, Move }
 import ./rules/lineup { Lineup }
 import ./rules/samples
-import ./rules/words
 
 with test_tabs
 
@@ -75,19 +74,11 @@ test "the computer waits for a dialog, and leaves the next game alone" {
   expect heading(tab) == "Your shot to set, Try 1 of 3" and written_route(tab) == []
 }
 
-fn saved_game(tab: BrowserTab) -> Journal {
-  json.try_decode<Journal>(tab.stored(:tab, "game") else "") else panic("no game is saved")
-}
-
 // Waits for the shot that follows that many moves.
 fn shot_after(tab: BrowserTab, moves: Int) -> Shot {
   expect becomes_true(1m, () => saved_game(tab).moves.size > moves)
   :shoot(shot) = saved_game(tab).moves[moves] else panic("that move isn't a shot")
   shot
-}
-
-fn readings_for(shot: Shot) -> List<Text> {
-  ["{shot.angle}°", "{shot.strength}", words.spin(shot.spin)]
 }
 
 // How far into the computer's turn its dials are at rest, and it's about to shoot.
