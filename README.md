@@ -16,14 +16,14 @@ The brief doesn't settle these. The counts are out of 1,776,600 shots, of which 
 1. **Is a quick double bounce one touch or two?** It's one, so about 5,700 baskets have a firm second bounce that isn't written out, and that a copy needn't make. Listing it would change those routes, and some links would stop working.
 2. **Is a slow rattle between the backboard and the rim one touch?** It's "Backboard → Backboard", in about 1,100 baskets, so it isn't a copy of a plain bank shot and can cost a letter. "Ignoring the rim" could be stretched to forgive that.
 3. **Should a ball that's still flying at nine seconds be dead?** It is, though about 140 of them would go on to drop in, and the page doesn't mention the limit.
-4. **Should a game outlast its tab, and the dials a reload?** Neither does. Keeping the game would mean choosing which tab's to keep.
+4. **Should a game outlast its tab?** It doesn't. Keeping the game would mean choosing which tab's to keep.
 5. **Should saves and links say which physics they were made with?** They don't, so after a change to it they're replayed under the new one without a word, and a saved game's score can come out differently.
 
 ## Playing
 
 Drag on the picture or use the dials to set angle, strength and spin, and press Shoot. On a keyboard, the arrows aim, A and D spin, and Space shoots. The ball is very grippy, so spin kicks it sideways at each bounce. The dotted guide shows two bounces, but never the finish.
 
-**New game** has three skylines, and a choice of a friend on the same screen or three computer players. The scorecard replays each challenge, with one way to match it, and copies a link that dares someone else to try. A link asks before it replaces a game in which a shot has been taken. A game outlasts a reload, though its dials start afresh, but not the closing of its tab.
+**New game** has three skylines, and a choice of a friend on the same screen or three computer players. The scorecard replays each challenge, with one way to match it, and copies a link that dares someone else to try. A link asks before it replaces a game in which a shot has been taken. A game outlasts a reload.
 
 ## The rules
 
@@ -42,6 +42,7 @@ Where the brief was silent:
 - Each hit is listed, unless the last surface that the ball met was that same one, at most a tenth of a second before (24 ticks of the flight, which is shown a little slower). So a roll is one touch, and so is a quick double bounce, however hard. Another surface in between makes them two, and the rim makes no difference.
 - A shot is over if it leaves by a side, comes up through the hoop, lasts nine seconds, or touches an eighth surface. A slow ball gets its whole time, since it may yet drop in.
 - The computer copies by aiming for the shot that the page found, with a shaky hand. So the less room for error a route leaves, the more often it fails.
+- After a reload, or when Back has to catch up with a later save, each player's dials show their last shot in this game, even one that was in the air. Someone who hasn't shot yet has the opening aim. A page that Back returns to with nothing to catch up on is just as it was left.
 - Nothing that a player does while the computer is about to shoot changes its shot, short of starting another game. Its luck comes from a seed that's saved with the game, and from the number of moves so far. So each later shot is a fresh choice, even after a basket that costs no try. Each new game, rematch and link gets a new seed, and a save that has none uses 0.
 
 ## What's proved, and what's tested

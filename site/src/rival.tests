@@ -1,8 +1,8 @@
 import json
 import test_tabs { BrowserTab, becomes_true, css, wait }
 import ./helpers {
-  dial_in, heading, letters, lost_game, names, open_page, open_saved_game, picture, readings, readings_for, saved_game,
-  ruling, take_shot, wait_for_turn, written_route,
+  dial_in, heading, letters, lost_game, names, open_page, open_saved_game, picture, readings,
+  readings_for, saved_game, ruling, take_shot, wait_for_turn, written_route,
 }
 import ./rules/journal { Journal, Move }
 import ./rules/lineup { Lineup }

@@ -23,12 +23,7 @@ var first_game = seeded(Journal { place: :bakery_row, lineup: Lineup.against(:ro
 
 // Each tab has a game of its own, which outlasts a reload. Back can wake this page after a later
 // one in the same tab has played on, and it then has to catch up.
-live saved = storage.slot(
-  "game",
-  @first_game,
-  area: :tab,
-  on.outside_change: catch_up(),
-)
+live saved = storage.slot("game", @first_game, area: :tab, on.outside_change: catch_up())
 
 var ledger = Ledger(@saved.value)
 
@@ -47,7 +42,7 @@ pub var caption: Text? = none
 pub var search_progress = 0.0
 
 // Each player's dials stay as they left them.
-var aims = [if @saved.found is none { showpiece } else { opening_aim }, opening_aim]
+var aims = if @saved.found is some(found) { aims_in(found) } else { [showpiece, opening_aim] }
 
 pub live game = @ledger.game
 pub live journal = @ledger.journal
@@ -101,7 +96,11 @@ fn take_up(next: Journal) {
   @ledger = Ledger(next)
   @report = none
   @last_miss = none
-  @aims = [opening_aim, opening_aim]
+  @aims = aims_in(next)
+}
+
+fn aims_in(journal: Journal) -> [Shot; 2] {
+  [journal.last_shot(:left) else opening_aim, journal.last_shot(:right) else opening_aim]
 }
 
 // The roofs aren't equally good, so the players trade them.

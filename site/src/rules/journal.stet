@@ -49,6 +49,17 @@ pub fn Journal.game(self) -> Game {
   game
 }
 
+// The latest shot from that roof, even if it's still in the air.
+pub fn Journal.last_shot(self, side: Side) -> Shot? {
+  var game = Game(@place, @first), latest: Shot? = none
+  for move in @moves {
+    if move is :shoot(shot) and game.shooter == side { latest = shot }
+    game = after_move(game, move)
+  }
+
+  latest
+}
+
 // The computer's luck for the shot that's due. It's the same however often it's asked for, and
 // changes with each move, even one that costs no try.
 pub fn Journal.luck(self) -> Rng { random.stream(@seed, @moves.size) }

@@ -18,8 +18,10 @@ test "a reload at any moment gives back the game that was being played" (
   first: Side,
   steps: List<Step>,
 ) {
+  set_time_limit(2m)
   tricks = samples.tricks_on(place)
   var ledger = Ledger(Journal { place, lineup: Lineup.against(:rookie), first })
+  var last_shots: [Shot?; 2] = [none, none]
   for step in steps {
     if ledger.game.phase == :over { return }
     side = ledger.game.shooter
@@ -30,6 +32,11 @@ test "a reload at any moment gives back the game that was being played" (
     })
 
     from_the_air = reloaded(ledger)
+    last_shots[Int(side)] = ledger.in_air
+    for roof in Side.all {
+      expect from_the_air.journal.last_shot(roof) == last_shots[Int(roof)]
+    }
+
     verdict = ledger.land()
     expect from_the_air == ledger
 
