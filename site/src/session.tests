@@ -1,4 +1,4 @@
-import test_tabs { becomes_true, css }
+import test_tabs { becomes_true, css, wait }
 import ./helpers {
   dial_in, heading, is_on, letters, lost_game, miss_every_try, names, open_friends_game,
   open_saved_game, readings, ruling, take_shot, wait_for_turn, written_route,
@@ -58,6 +58,34 @@ test "a basket by the wrong route fails, and the hints lead to the shot that mat
   take_shot(tab, Shot { angle: 53, strength: 100, spin: 4 })
   expect tab.texts(css(".route .right")) == ["Hotel roof"]
   expect ruling(tab) == "A perfect copy, so no letter." and letters(tab) == ("", "")
+}
+
+test "a dead ball's route says why it's dead, and it costs one try" {
+  set_time_limit(2m)
+  tab = open_friends_game()
+  take_shot(tab, samples.left_slow)
+  expect written_route(tab) == [
+    "Soda sign", "Laundry roof", "Laundry roof", "Awning", "Water tank", "Awning", "Out of time",
+  ]
+  expect heading(tab) == "Sunny’s shot to set, Try 2 of 3"
+
+  take_shot(tab, Shot { angle: 90, strength: 10, spin: 0 })
+  expect written_route(tab) == List<Text>.filled(8, "Hotel roof") + ["Too many bounces"]
+  expect heading(tab) == "Sunny’s shot to set, Try 3 of 3"
+}
+
+test "How to play gives the time limit as a player sees it" {
+  tab = open_friends_game()
+  tab.click("How to play")
+  expect tab.has_text(css(".help"), "about ten seconds")
+  tab.click("Got it")
+
+  dial_in(tab, samples.left_slow)
+  tab.click("Shoot")
+  wait(10s)
+  expect tab.count(css(".route .ending")) == 0
+  wait(1s)
+  expect tab.texts(css(".route .ending")) == ["Out of time"] and ruling(tab) == ""
 }
 
 test "each player's dials stay as they left them" {

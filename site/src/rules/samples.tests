@@ -27,6 +27,9 @@ pub const right_hotel = Shot { angle: 53, strength: 100, spin: 4 }
 
 pub const left_theater = Shot { angle: 41, strength: 95, spin: -8 }
 
+// This is still flying, with a bounce to spare, when its time runs out.
+pub const left_slow = Shot { angle: 73, strength: 97, spin: 3 }
+
 // This flies out of town, from either side of any skyline.
 pub const wild = Shot { angle: 110, strength: 100, spin: 0 }
 
