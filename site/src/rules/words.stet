@@ -1,6 +1,8 @@
 // What the page says about a shot.
+import ./flight { longest_route, most_ticks, outcome_of, whole_flight }
 import ./game { Basket, Challenge, Game, Verdict, tries_a_turn, word }
 import ./lineup { Lineup }
+import ./places { Place }
 import ./recording { Recording }
 import ./route { Ending, Route, matching_steps }
 import ./search { all_shots }
@@ -25,6 +27,15 @@ pub table ending(how: Ending) -> Str {
   :out_of_bounds   => "Out of bounds"
   :dead_ball       => "Dead ball"
   :up_through_hoop => "Up through the hoop"
+}
+
+// A dead ball's ending names a limit, and no shot's names one that it didn't reach.
+pub proof fn says_why_dead(place: Place, side: Side, shot: Shot) {
+  spec flown = outcome_of(place, side, shot)
+  spec said = ending(flown.ending)
+  claim (flown.ending == :dead_ball) == (said == "Too many bounces" or said == "Out of time")
+  claim (said == "Too many bounces") == (flown.route().size > longest_route)
+  claim if said == "Out of time" { whole_flight(place.skyline(), side, shot).tick == most_ticks }
 }
 
 pub fn route(town: Skyline, surfaces: [Int]) -> Text {
