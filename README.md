@@ -15,7 +15,7 @@ The brief doesn't settle these. The counts are out of 1,776,600 shots, of which 
 
 1. **Is a quick double bounce one touch or two?** It's one, so about 5,700 baskets have a firm second bounce that isn't written out, and that a copy needn't make. Listing it would change those routes, and some links would stop working.
 2. **Is a slow rattle between the backboard and the rim one touch?** It's "Backboard → Backboard", in about 1,100 baskets, so it isn't a copy of a plain bank shot and can cost a letter. "Ignoring the rim" could be stretched to forgive that.
-3. **Should a ball that's still flying at nine seconds be dead?** It is, though about 140 of them would go on to drop in, and the page doesn't mention the limit.
+3. **Should a ball that's still flying at nine seconds be dead?** It is, though about 140 of them would go on to drop in.
 4. **Should a game outlast its tab?** It doesn't. Keeping the game would mean choosing which tab's to keep.
 5. **Should saves and links say which physics they were made with?** They don't, so after a change to it they're replayed under the new one without a word, and a saved game's score can come out differently.
 
@@ -41,6 +41,7 @@ Where the brief was silent:
 - The street and the backboard are surfaces, and a building's roof is a different one from its walls. A shot that hits nothing has an empty route, which can be set too.
 - Each hit is listed, unless the last surface that the ball met was that same one, at most a tenth of a second before (24 ticks of the flight, which is shown a little slower). So a roll is one touch, and so is a quick double bounce, however hard. Another surface in between makes them two, and the rim makes no difference.
 - A shot is over if it leaves by a side, comes up through the hoop, lasts nine seconds, or touches an eighth surface. A slow ball gets its whole time, since it may yet drop in.
+- The written route ends with "Too many bounces" at an eighth surface, and with "Out of time" at nine seconds. Shots are shown slower than life, so How to play calls that about ten.
 - The computer copies by aiming for the shot that the page found, with a shaky hand. So the less room for error a route leaves, the more often it fails.
 - After a reload, or when Back has to catch up with a later save, each player's dials show their last shot in this game, even one that was in the air. Someone who hasn't shot yet has the opening aim. A page that Back returns to with nothing to catch up on is just as it was left.
 - Nothing that a player does while the computer is about to shoot changes its shot, short of starting another game. Its luck comes from a seed that's saved with the game, and from the number of moves so far. So each later shot is a fresh choice, even after a basket that costs no try. Each new game, rematch and link gets a new seed, and a save that has none uses 0.
@@ -60,6 +61,7 @@ Where the brief was silent:
 
 - A finished search has every setting of the dials that the referee would call a copy, once each, and no others. It offers one of them, if there are any.
 - Every flight ends without a panic, whether the referee, the search or the picture flies it, and no basket's route is longer than the limit. A ball is called dead only when it has run out of surfaces or of time.
+- A dead ball is said to have had too many bounces just when it touched an eighth surface, and otherwise to be out of time, which it then is.
 - A route never has the same surface twice running within a tenth of a second, even if the ball met the rim in between.
 - A shot's recording, which is what the page plays, has the ending and the route that the referee rules on.
 - The verdict that the page is given when a shot lands is the referee's.

@@ -13,7 +13,7 @@ pub view Help(on.close) {
         <li>
           <b>"Set a shot."</b>
           " You get {tries_a_turn} tries to sink it, by a route that hasn’t been set yet in this game."
-          " It can have up to {longest_route} bounces."
+          " It can have up to {longest_route} bounces, and about ten seconds to drop in."
         </li>
         <li>
           <b>"Use the spin."</b>

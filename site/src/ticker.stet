@@ -42,7 +42,7 @@ view Steps(route: [Int], ending: Ending?, wanted: List<Int>?) {
       </li>
     }
     if ending is some(how) {
-      <li class="ending" class.basket={how == :basket}>{words.ending(how)}</li>
+      <li class="ending" class.basket={how == :basket}>{words.ending(how, route)}</li>
     }
   </ol>
 }

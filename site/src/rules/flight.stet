@@ -108,7 +108,7 @@ pub fn outcome_of(place: Place, side: Side, shot: Shot) -> Outcome {
   claim never panics
   spec whole = whole_flight(place.skyline(), side, shot)
   claim result.ending == whole.ending and result.touches == touches_of(whole.bounces)
-  claim if result.ending == :basket { result.route().size <= longest_route }
+  claim if result.ending != :dead_ball { result.route().size <= longest_route }
 
   // However slow it is, a ball isn't given up while it has bounces and time left.
   claim if result.ending == :dead_ball {

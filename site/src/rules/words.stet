@@ -22,17 +22,19 @@ fn spin_of(shot: Shot) -> Text {
   if shot.spin == 0 { "no spin" } else { spin(shot.spin) }
 }
 
-pub table ending(how: Ending) -> Str {
-  :basket          => "In!"
-  :out_of_bounds   => "Out of bounds"
-  :dead_ball       => "Dead ball"
-  :up_through_hoop => "Up through the hoop"
+pub fn ending(how: Ending, surfaces: [Int]) -> Str {
+  match how {
+    :basket => "In!"
+    :out_of_bounds => "Out of bounds"
+    :dead_ball => if surfaces.size > longest_route { "Too many bounces" } else { "Out of time" }
+    :up_through_hoop => "Up through the hoop"
+  }
 }
 
 // A dead ball's ending names a limit, and no shot's names one that it didn't reach.
 pub proof fn says_why_dead(place: Place, side: Side, shot: Shot) {
   spec flown = outcome_of(place, side, shot)
-  spec said = ending(flown.ending)
+  spec said = ending(flown.ending, flown.route())
   claim (flown.ending == :dead_ball) == (said == "Too many bounces" or said == "Out of time")
   claim (said == "Too many bounces") == (flown.route().size > longest_route)
   claim if said == "Out of time" { whole_flight(place.skyline(), side, shot).tick == most_ticks }
