@@ -2,9 +2,10 @@
 import ./art/aiming { draw_guide, draw_held_ball }
 import ./art/figures { Stance, draw_hoop, draw_player }
 import ./art/flying { draw_flight, net_stretch }
-import ./art/marks { draw_challenge, draw_ghost, draw_names, draw_numbers }
+import ./art/marks { draw_challenge, draw_ghost, draw_tags }
 import ./art/pen { Pen }
 import ./art/sparks { draw_sparks }
+import ./art/tags { Tags }
 import ./playback
 import ./rules/recording { Recording }
 import ./rules/shot { Side }
@@ -18,6 +19,9 @@ pub fn draw_frame(pen: Pen, clock: F64, is_calm: Bool) {
   pen.clear()
   if session.caption is none and session.set_shot is some(set_shot) {
     draw_challenge(pen, town, set_shot)
+    var tags = Tags(session.game.place)
+    tags.add_challenge(set_shot)
+    draw_tags(pen, tags)
   }
 
   for side in Side.all { draw_player(pen, town, side, stance_of(side), seconds) }
@@ -31,7 +35,9 @@ pub fn draw_frame(pen: Pen, clock: F64, is_calm: Bool) {
 
 fn draw_shot(pen: Pen, town: Skyline, flight: Recording, is_calm: Bool) {
   if not is_calm { draw_sparks(pen, town, flight, playback.tick) }
-  draw_names(pen, town, flight.steps_by(playback.tick), session.wanted)
+  var tags = Tags(session.game.place)
+  tags.add_flight(flight, playback.tick, session.wanted)
+  draw_tags(pen, tags)
   draw_flight(pen, town, flight, playback.tick)
   draw_hoop(pen, town.hoop, net_stretch(flight, playback.tick))
 }
@@ -40,7 +46,9 @@ fn draw_aim(pen: Pen, town: Skyline, seconds: F64) {
   guide = session.guide
   if session.last_miss is some(miss) { draw_ghost(pen, miss) }
   draw_guide(pen, town, guide)
-  draw_numbers(pen, guide.steps_by(guide.guide_ticks(town.hoop.center)), session.wanted)
+  var tags = Tags(session.game.place)
+  tags.add_guide(guide, session.wanted)
+  draw_tags(pen, tags)
   draw_held_ball(pen, town, session.game.shooter, session.aim, seconds)
 }
 

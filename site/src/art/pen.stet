@@ -89,26 +89,17 @@ pub fn Pen.wash(self, top: F64, bottom: F64, colors: [Str]) {
   @context.fill_rect(0, top, skyline.width, bottom - top)
 }
 
-fn Pen.set_size(self, size: F64) { @context.font = "800 {size}px {typeface}" }
-
-pub fn Pen.write(self, words: Str, center: Vector, size: F64, color: Str) {
-  @set_size(size)
+pub fn Pen.write(self, words: Str, center: Vector, size: F64, color: Str, widest: F64 = skyline.width) {
+  @context.font = "800 {size}px {typeface}"
   @context.fill_style = color
-  @context.fill_text(words, center.x, center.y + size * 0.05)
+  @context.fill_text(words, center.x, center.y + size * 0.05, widest)
 }
 
-// A few words on a pill, which sits beside `anchor` in `direction` but stays within the picture.
-pub fn Pen.tag(self, words: Str, anchor: Vector, direction: Vector, color: Str) {
-  size = 14.0
-  @set_size(size)
-  half = at(@context.measure_text(words).width / 2.0 + 9.0, size * 0.8)
-  center = at(
-    (anchor.x + direction.x * half.x).clamp(half.x, skyline.width - half.x),
-    (anchor.y + direction.y * half.y).clamp(half.y, skyline.height - half.y),
-  )
+// A few words on a pill. `half` reaches from its center to a corner.
+pub fn Pen.pill(self, words: Str, center: Vector, half: Vector, size: F64, color: Str) {
   @box(center - half, half.x * 2.0, half.y * 2.0, "{ink}e6", rounding: half.y)
   @stroke(color, 1.0)
-  @write(words, center, size, color)
+  @write(words, center, size, color, widest: half.x * 2.0 - size)
 }
 
 // Each of these changes the pen only while `draw` runs.
