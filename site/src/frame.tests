@@ -1,11 +1,14 @@
 import test_tabs { BrowserTab, TestColor, css, wait }
+import ./art/tags { Tag, Tags }
 import ./helpers {
   dial_in, friends, open_friends_game, open_saved_game, picture, pixels_a_unit, take_shot,
 }
 import ./rules/journal { Journal }
 import ./rules/places { Place }
+import ./rules/recording { Recording }
 import ./rules/samples
 import ./rules/shot { Shot }
+import ./rules/vector { Vector, at }
 
 with test_tabs
 
@@ -13,12 +16,16 @@ const yellow = (255, 210, 63)
 const blue = (79, 216, 255)
 const green = (125, 240, 165)
 const red = (255, 143, 143)
+const ink = (29, 21, 48)
 const chalk = (255, 244, 224)
 
 // Whether the picture has that color at a point that's given in the skyline's units.
 fn shows(tab: BrowserTab, x: F64, y: F64, color: (Int, Int, Int), layer: Str = picture) -> Bool {
   wait(500ms)
-  seen = tab.color_at(css(layer), x * pixels_a_unit(tab), y * pixels_a_unit(tab))
+  is_like(tab.color_at(css(layer), x * pixels_a_unit(tab), y * pixels_a_unit(tab)), color)
+}
+
+fn is_like(seen: TestColor, color: (Int, Int, Int)) -> Bool {
   (seen.r - color.0).abs() + (seen.g - color.1).abs() + (seen.b - color.2).abs() < 30
 }
 
@@ -99,4 +106,36 @@ test "a miss stays on the picture until the turn passes" {
   expect along_wild_shot(tab) != empty_sky
   for _ in 0..2 { take_shot(tab, samples.wild) }
   expect along_wild_shot(tab) == empty_sky
+}
+
+// Whether the picture has that tag's number, with nothing but its own ground round it.
+fn shows_tag(tab: BrowserTab, tag: Tag) -> Bool {
+  (ground, figure) = match tag.look {
+    :challenge(setter) => (if setter == :left { yellow } else { blue }, ink)
+    :plain => (ink, chalk)
+    :right => (ink, green)
+    :wrong => (ink, red)
+  }
+
+  // A pill's number is at its left end, and a step is about a stroke's width.
+  (scale, half) = (pixels_a_unit(tab), tag.area.half)
+  step = half.y / 7.0
+  middle = tag.area.center - at(if tag.name is none { 0.0 } else { half.x - 8.0 * step }, 0.0)
+  around = [at(0.0, -4.5), at(0.0, 4.8), at(-4.6, 0.0), at(3.3, -3.3), at(-3.3, 3.3)]
+  across = List.filled_by(9, i => at(F64(i - 4) * 0.6, F64(i - 4) * 0.3))
+  around.all(offset => is_like(color_of(tab, (middle + offset * step) * scale), ground))
+    and across.any(offset => is_like(color_of(tab, (middle + offset * step) * scale), figure))
+}
+
+fn color_of(tab: BrowserTab, pixel: Vector) -> TestColor {
+  tab.color_at(css(picture), pixel.x, pixel.y)
+}
+
+test "a challenge's bounce at the setter's feet shows its number while the rival aims" {
+  tab = open_friends_game()
+  take_shot(tab, samples.left_hotel)
+  wait(500ms)
+  var tags = Tags(:bakery_row)
+  tags.add_challenge(Recording(:bakery_row, :left, samples.left_hotel))
+  expect tags.all.size == 1 and shows_tag(tab, tags.all[0])
 }
