@@ -22,3 +22,39 @@ test "five bounces on the soda sign, and three after it, each show their number"
   tags = flown(:bakery_row, :right, Shot { angle: 40, strength: 72, spin: -5 })
   expect clear_numbers(tags) == [1, 2, 3, 4, 5, 6, 7, 8]
 }
+
+// In the screen's pixels, from a small phone that's on its side to a large monitor.
+type PictureWidth = Int where 185 <= it <= 2400
+
+fn expect_readable(tags: Tags, bounces: [[Bounce]], picture_width: PictureWidth) {
+  wanted = bounces.flat_map(steps => List.filled_by(steps.size, i => (i + 1, steps[i].point)))
+  expect tags.all.map(tag => (tag.number, tag.bounce)) == wanted
+  expect clear_numbers(tags).size == tags.all.size
+  expect text_size * F64(picture_width) / 1000.0 >= 10.99
+  for tag in tags.all {
+    (top_left, bottom_right) = (tag.area.center - tag.area.half, tag.area.center + tag.area.half)
+    expect top_left.x >= 0.0 and top_left.y >= 0.0
+    expect bottom_right.x <= 1000.0 and bottom_right.y <= 720.0
+  }
+}
+
+test "every bounce has a number that can be read, with a challenge up, at any size" (
+  place: Place,
+  side: Side,
+  set: Shot,
+  shot: Shot,
+  picture_width: PictureWidth,
+) {
+  (set_shot, flight) = (Recording(place, side.other(), set), Recording(place, side, shot))
+  set_steps = set_shot.steps_by(set_shot.last_tick())
+  var aiming = Tags(place)
+  aiming.add_challenge(set_shot)
+  var flying = copy aiming
+
+  aiming.add_guide(flight, set_shot.route())
+  guided_steps = flight.steps_by(flight.guide_ticks(place.skyline().hoop.center))
+  expect_readable(aiming, [set_steps, guided_steps], picture_width)
+
+  flying.add_flight(flight, flight.last_tick(), set_shot.route())
+  expect_readable(flying, [set_steps, flight.steps_by(flight.last_tick())], picture_width)
+}
