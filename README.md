@@ -42,6 +42,7 @@ Where the brief was silent:
 - Each hit is listed, unless the last surface that the ball met was that same one, at most a tenth of a second before (24 ticks of the flight, which is shown a little slower). So a roll is one touch, and so is a quick double bounce, however hard. Another surface in between makes them two, and the rim makes no difference.
 - A shot is over if it leaves by a side, comes up through the hoop, lasts nine seconds, or touches an eighth surface. A slow ball gets its whole time, since it may yet drop in.
 - The written route ends with "Too many bounces" at an eighth surface, and with "Out of time" at nine seconds. Shots are shown slower than life, so How to play calls that about ten.
+- Each bounce's number stands on its bounce or is joined to it by a line. The numbers keep clear of each other, the hoop, the players' hands and the scoreboards, and only a flying ball passes in front of one. A crowded tag drops its name. The type is at least 11 pixels, except on a picture under 242 pixels wide, where it falls to about 8 so that they all fit.
 - The computer copies by aiming for the shot that the page found, with a shaky hand. So the less room for error a route leaves, the more often it fails.
 - After a reload, or when Back has to catch up with a later save, each player's dials show their last shot in this game, even one that was in the air. Someone who hasn't shot yet has the opening aim. A page that Back returns to with nothing to catch up on is just as it was left.
 - Nothing that a player does while the computer is about to shoot changes its shot, short of starting another game. Its luck comes from a seed that's saved with the game, and from the number of moves so far. So each later shot is a fresh choice, even after a basket that costs no try. Each new game, rematch and link gets a new seed, and a save that has none uses 0.
@@ -80,6 +81,7 @@ Where the brief was silent:
 - That the page stores each move as it's made, unless the browser refuses. That's checked after every event of every page test. One test also reloads during and after each kind of shot.
 - That a link asks before it replaces a game, and that a page that Back returns to catches up with the latest save. The tests use a stand-in for Back.
 - The hints, the aiming guide, when a ball is in or out of bounds, and the computer.
+- That every bounce's number has room. test/every_tag.stet lays out each shot with one long challenge, at one of four sizes of picture, so it doesn't try every pairing. The page tests find a few shots' numbers on the canvas, but don't tell one digit from another.
 - The page's words, controls and layout, and sample points of its picture.
 
 Tests check which notes a shot plays, but not how they sound.
@@ -87,7 +89,7 @@ Tests check which notes a shot plays, but not how they sound.
 ## The code
 
 - site/src/rules/ has the physics, the skylines, the referee, the search and the computer's choices. It knows nothing of the page. Its ledger.stet keeps a game and its saved moves together, and its proofs/ has the lemmas about flights and the search.
-- site/src/art/ draws on a canvas, and has no state.
+- site/src/art/ draws on a canvas, and has no state. Its tags.stet works out where the bounces' numbers go.
 - In site/src/, session.stet holds the game, playback.stet shows a flight, and rival.stet takes the computer's turn. Most of the rest are views.
 
 Saved games, links and the tests' samples hold only dial settings, so a change to the physics or to a skyline changes what they do. site/src/rules/places.tests and test/every_shot.stet fail when that happens. The script prints the new figures, to put in if the change is meant.

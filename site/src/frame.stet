@@ -1,6 +1,6 @@
 // Draws one frame of all that moves, from the state of the game.
 import ./art/aiming { draw_guide, draw_held_ball }
-import ./art/figures { Stance, draw_hoop, draw_player }
+import ./art/figures { Stance, draw_ball, draw_hoop, draw_player }
 import ./art/flying { draw_flight, net_stretch }
 import ./art/marks { draw_challenge, draw_ghost, draw_tags }
 import ./art/pen { Pen }
@@ -12,43 +12,49 @@ import ./rules/shot { Side }
 import ./rules/skyline { Skyline }
 import ./session
 
-// When `is_calm`, nothing moves but a shot.
-pub fn draw_frame(pen: Pen, clock: F64, is_calm: Bool) {
+// `picture_pixels` is how wide the picture is on the screen. When `is_calm`, nothing moves but a
+// shot.
+pub fn draw_frame(pen: Pen, picture_pixels: F64, clock: F64, is_calm: Bool) {
   town = session.game.place.skyline()
   seconds = if is_calm { 0.0 } else { clock }
+  var tags = Tags(session.game.place, picture_pixels)
   pen.clear()
   if session.caption is none and session.set_shot is some(set_shot) {
     draw_challenge(pen, town, set_shot)
-    var tags = Tags(session.game.place)
     tags.add_challenge(set_shot)
-    draw_tags(pen, tags)
   }
 
   for side in Side.all { draw_player(pen, town, side, stance_of(side), seconds) }
   if playback.flight is some(flight) {
-    draw_shot(pen, town, flight, is_calm)
+    tags.add_flight(flight, playback.tick, session.wanted)
+    draw_shot(pen, town, flight, tags, is_calm)
   } else {
     draw_hoop(pen, town.hoop, 0.0)
-    if session.holder is not none { draw_aim(pen, town, seconds) }
+    if session.holder is not none {
+      draw_aim(pen, town, seconds)
+      tags.add_guide(session.guide, session.wanted)
+    }
+
+    draw_tags(pen, tags)
   }
 }
 
-fn draw_shot(pen: Pen, town: Skyline, flight: Recording, is_calm: Bool) {
+fn draw_shot(pen: Pen, town: Skyline, flight: Recording, tags: Tags, is_calm: Bool) {
   if not is_calm { draw_sparks(pen, town, flight, playback.tick) }
-  var tags = Tags(session.game.place)
-  tags.add_flight(flight, playback.tick, session.wanted)
-  draw_tags(pen, tags)
   draw_flight(pen, town, flight, playback.tick)
+  draw_tags(pen, tags)
+
+  // Only the ball passes in front of a number, and only while it's flying.
+  if playback.ending is none {
+    draw_ball(pen, flight.path[playback.tick], flight.turns[playback.tick])
+  }
+
   draw_hoop(pen, town.hoop, net_stretch(flight, playback.tick))
 }
 
 fn draw_aim(pen: Pen, town: Skyline, seconds: F64) {
-  guide = session.guide
   if session.last_miss is some(miss) { draw_ghost(pen, miss) }
-  draw_guide(pen, town, guide)
-  var tags = Tags(session.game.place)
-  tags.add_guide(guide, session.wanted)
-  draw_tags(pen, tags)
+  draw_guide(pen, town, session.guide)
   draw_held_ball(pen, town, session.game.shooter, session.aim, seconds)
 }
 

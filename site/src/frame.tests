@@ -1,4 +1,4 @@
-import test_tabs { BrowserTab, TestColor, css, wait }
+import test_tabs { BrowserTab, TestColor, becomes_true, css, wait }
 import ./art/tags { Tag, Tags }
 import ./helpers {
   dial_in, friends, open_friends_game, open_saved_game, picture, pixels_a_unit, take_shot,
@@ -82,11 +82,16 @@ test "the guide's bounce is green if it's the one that's wanted, and red if it i
 
   // This goes straight up from (862, 260), and comes down on the theater's roof at 320.
   straight_up = Shot { angle: 90, strength: 10, spin: 10 }
-  for (challenge, color) in [(samples.left_theater, green), (samples.left_bank, red)] {
+
+  // The first challenge has its own number there, so the guide's stands beside it.
+  for (challenge, x, y, color) in [
+    (samples.left_theater, 838.0, 299.0, green),
+    (samples.left_bank, 862.0, 298.0, red),
+  ] {
     tab = open_friends_game()
     take_shot(tab, challenge)
     dial_in(tab, straight_up)
-    expect shows(tab, 862.0, 298.0, color)
+    expect shows(tab, x, y, color)
   }
 }
 
@@ -131,11 +136,63 @@ fn color_of(tab: BrowserTab, pixel: Vector) -> TestColor {
   tab.color_at(css(picture), pixel.x, pixel.y)
 }
 
+// A wide window, and a phone that's upright or on its side.
+const windows = [(1280, 800), (360, 740), (640, 360)]
+
+fn no_tags_yet(tab: BrowserTab) -> Tags {
+  Tags(:bakery_row, tab.bounding_box(css(picture)).width.round())
+}
+
 test "a challenge's bounce at the setter's feet shows its number while the rival aims" {
+  set_time_limit(2m)
   tab = open_friends_game()
   take_shot(tab, samples.left_hotel)
-  wait(500ms)
-  var tags = Tags(:bakery_row)
-  tags.add_challenge(Recording(:bakery_row, :left, samples.left_hotel))
-  expect tags.all.size == 1 and shows_tag(tab, tags.all[0])
+  dial_in(tab, samples.right_soda_tank)
+  for (width, height) in windows {
+    tab.resize(width, height)
+    wait(500ms)
+    var tags = no_tags_yet(tab)
+    tags.add_challenge(Recording(:bakery_row, :left, samples.left_hotel))
+    tags.add_guide(Recording(:bakery_row, :right, samples.right_soda_tank), [2])
+    expect tags.all.filter(tag => shows_tag(tab, tag)).map(tag => tag.number) == [1, 1, 2]
+  }
+}
+
+test "eight close bounces each show their number, which stands on its bounce or is joined to it" {
+  set_time_limit(2m)
+  shot = Shot { angle: 40, strength: 72, spin: -5 }
+  (width, height) = each(windows)
+  tab = open_saved_game(Journal { place: :bakery_row, lineup: friends, first: :right })
+  tab.resize(width, height)
+  dial_in(tab, shot)
+  tab.click("Shoot")
+  expect becomes_true(20s, () => tab.count(css(".route .ending")) == 1)
+  wait(250ms)
+
+  var tags = no_tags_yet(tab)
+  flight = Recording(:bakery_row, :right, shot)
+  tags.add_flight(flight, flight.last_tick(), none)
+  expect tags.all.filter(tag => shows_tag(tab, tag)).map(tag => tag.number)
+    == [1, 2, 3, 4, 5, 6, 7, 8]
+  for tag in tags.all {
+    if tag.area.has(tag.bounce) { continue }
+
+    // This is just past the dot that the line ends in.
+    along = tag.area.center - tag.bounce
+    on_line = tag.bounce + along / along.length() * 5.0 * tags.zoom
+    expect is_like(color_of(tab, on_line * pixels_a_unit(tab)), chalk)
+  }
+}
+
+test "the scoreboards and the banner keep out of the room that the tags have" {
+  set_time_limit(2m)
+  tab = open_friends_game()
+  take_shot(tab, samples.left_bank)
+  for (width, height) in windows[..] + [(560, 320), (320, 568), (820, 1180), (2560, 1440)] {
+    tab.resize(width, height)
+    room = no_tags_yet(tab).room
+    top = tab.bounding_box(css(picture)).y + (room.center.y - room.half.y) * pixels_a_unit(tab)
+    boxes = tab.bounding_boxes(css(".score, .banner"))
+    expect boxes.size == 3 and boxes.all(box => box.y + box.height <= top)
+  }
 }

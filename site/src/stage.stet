@@ -72,6 +72,7 @@ fn animate(canvas: HTMLCanvasElement) {
   pen = Pen.on(canvas) else return
   loop {
     now = await Window.next_frame()
-    draw_frame(pen, now / 1000.0, is_calm: Window.matches_media("(prefers-reduced-motion: reduce)"))
+    is_calm = Window.matches_media("(prefers-reduced-motion: reduce)")
+    draw_frame(pen, F64(canvas.client_width), now / 1000.0, is_calm)
   }
 }

@@ -2,6 +2,7 @@
 import ../rules/ball { radius }
 import ../rules/recording { Recording }
 import ../rules/skyline { Skyline, Touch }
+import ../rules/vector { at }
 import ./figures { jersey }
 import ./pen { Pen, chalk, ink }
 import ./tags { Look, Tag, Tags, disc_radius, text_size }
@@ -26,14 +27,28 @@ pub fn draw_challenge(pen: Pen, town: Skyline, set_shot: Recording) {
   }
 }
 
+// The lines come first, so that none crosses a number.
 pub fn draw_tags(pen: Pen, tags: Tags) {
-  for tag in tags.all { draw_tag(pen, tag) }
+  for tag in tags.all {
+    if not tag.area.has(tag.bounce) { draw_line_to_bounce(pen, tag, tags.zoom) }
+  }
+
+  for tag in tags.all {
+    pen.zoomed(tag.area.center, tags.zoom, () => draw_tag(pen, tag, tags.zoom))
+  }
 }
 
-fn draw_tag(pen: Pen, tag: Tag) {
-  (center, color) = (tag.area.center, color_of(tag.look))
+fn draw_line_to_bounce(pen: Pen, tag: Tag, zoom: F64) {
+  for (color, width) in [(ink, 3.5 * zoom), (color_of(tag.look), 1.5 * zoom)] {
+    pen.line([tag.area.center, tag.bounce], color, width)
+    pen.disc(tag.bounce, width / 2.0 + 1.5 * zoom, color)
+  }
+}
+
+fn draw_tag(pen: Pen, tag: Tag, zoom: F64) {
+  (center, color) = (at(0.0, 0.0), color_of(tag.look))
   if tag.name is some(name) {
-    pen.pill("{tag.number}  {name}", center, tag.area.half, text_size, color)
+    pen.pill("{tag.number}  {name}", center, tag.area.half / zoom, text_size, color)
     return
   }
 

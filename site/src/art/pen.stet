@@ -89,7 +89,14 @@ pub fn Pen.wash(self, top: F64, bottom: F64, colors: [Str]) {
   @context.fill_rect(0, top, skyline.width, bottom - top)
 }
 
-pub fn Pen.write(self, words: Str, center: Vector, size: F64, color: Str, widest: F64 = skyline.width) {
+pub fn Pen.write(
+  self,
+  words: Str,
+  center: Vector,
+  size: F64,
+  color: Str,
+  widest: F64 = skyline.width,
+) {
   @context.font = "800 {size}px {typeface}"
   @context.fill_style = color
   @context.fill_text(words, center.x, center.y + size * 0.05, widest)
@@ -97,7 +104,7 @@ pub fn Pen.write(self, words: Str, center: Vector, size: F64, color: Str, widest
 
 // A few words on a pill. `half` reaches from its center to a corner.
 pub fn Pen.pill(self, words: Str, center: Vector, half: Vector, size: F64, color: Str) {
-  @box(center - half, half.x * 2.0, half.y * 2.0, "{ink}e6", rounding: half.y)
+  @box(center - half, half.x * 2.0, half.y * 2.0, ink, rounding: half.y)
   @stroke(color, 1.0)
   @write(words, center, size, color, widest: half.x * 2.0 - size)
 }
@@ -140,6 +147,13 @@ pub fn Pen.placed(self, origin: Vector, radians: F64, draw: fn()) {
   @context.rotate(radians)
   draw()
   @context.restore()
+}
+
+pub fn Pen.zoomed(self, origin: Vector, zoom: F64, draw: fn()) {
+  @placed(origin, 0.0, () => {
+    @context.scale(zoom, zoom)
+    draw()
+  })
 }
 
 // Flips what's drawn about `origin` if `facing` is -1.
