@@ -9,16 +9,6 @@ It's a web page written in Stet, whose pages are experimental. It has only been 
     stet prove
     stet release           # writes the site to site/dist, which works in any folder
 
-## Questions for the owner
-
-The brief doesn't settle these. The counts are out of 1,776,600 shots, of which 386,221 are baskets.
-
-1. **Is a quick double bounce one touch or two?** It's one, so about 5,700 baskets have a firm second bounce that isn't written out, and that a copy needn't make. Listing it would change those routes, and some links would stop working.
-2. **Is a slow rattle between the backboard and the rim one touch?** It's "Backboard → Backboard", in about 1,100 baskets, so it isn't a copy of a plain bank shot and can cost a letter. "Ignoring the rim" could be stretched to forgive that.
-3. **Should a ball that's still flying at nine seconds be dead?** It is, though about 140 of them would go on to drop in.
-4. **Should a game outlast its tab?** It doesn't. Keeping the game would mean choosing which tab's to keep.
-5. **Should saves and links say which physics they were made with?** They don't, so after a change to it they're replayed under the new one without a word, and a saved game's score can come out differently.
-
 ## Playing
 
 Drag on the picture or use the dials to set angle, strength and spin, and press Shoot. On a keyboard, the arrows aim, A and D spin, and Space shoots. The ball is very grippy, so spin kicks it sideways at each bounce. The dotted guide shows two bounces, but never the finish.
@@ -33,7 +23,19 @@ From the brief:
 2. A basket becomes a challenge only after the page has found a matching shot from the other ledge.
 3. Each failed challenge adds exactly one letter.
 
-Where the brief was silent:
+From the owner, and these must always hold:
+
+4. Nothing that a player does while the computer is about to shoot changes its shot, short of starting another game.
+5. The physics and these three skylines are fixed. Every shot flies as it does today, and every saved game and link gives the same result, so they needn't name their physics.
+
+The owner has also settled these:
+
+- A quick double bounce is one touch.
+- A slow rattle that meets the backboard twice is two touches, since it's two without the rim as well.
+- A ball that's still flying at nine seconds is dead, even if it would have dropped in.
+- A game ends with its tab.
+
+And the rest:
 
 - You get three tries to set a shot, and three to copy one. A challenge is failed when all three are used. Whoever was copying sets next.
 - Each missed copy gives a hint: first the spin of the shot that the page found, and then its strength.
@@ -45,7 +47,7 @@ Where the brief was silent:
 - Each bounce's number stands on its bounce or is joined to it by a line. The numbers keep clear of each other, the hoop, the players' hands and the scoreboards, and only a flying ball passes in front of one. A crowded tag drops its name. The type is at least 11 pixels, except on a picture under 242 pixels wide, where it falls to about 8 so that they all fit.
 - The computer copies by aiming for the shot that the page found, with a shaky hand. So the less room for error a route leaves, the more often it fails.
 - After a reload, or when Back has to catch up with a later save, each player's dials show their last shot in this game, even one that was in the air. Someone who hasn't shot yet has the opening aim. A page that Back returns to with nothing to catch up on is just as it was left.
-- Nothing that a player does while the computer is about to shoot changes its shot, short of starting another game. Its luck comes from a seed that's saved with the game, and from the number of moves so far. So each later shot is a fresh choice, even after a basket that costs no try. Each new game, rematch and link gets a new seed, and a save that has none uses 0.
+- The computer's luck comes from a seed that's saved with the game, and from the number of moves so far. So each later shot is a fresh choice, even after a basket that costs no try. Each new game, rematch and link gets a new seed, and a save that has none uses 0.
 
 ## What's proved, and what's tested
 
@@ -71,6 +73,8 @@ Where the brief was silent:
 
 **Where the proofs stop.** They take a flight's list of touches as given, so they don't say that the physics is right. They read the number of tries, the word, the longest route and the two times from the code, so only tests say that those are three, ROOF, seven, nine seconds and a tenth of one. They're about calls that return. And they end at site/src/rules/, so none says that the page passes the right skyline, roof or shot, stores the moves, or shows the answer.
 
+**Checked by the compiler:** that the computer's turn draws no random number of its own.
+
 **Checked as the page runs:** that a shot is taken only when one is due, that it lands only once, and that a search's result is applied only while a basket is being checked.
 
 **Only tested:**
@@ -80,7 +84,9 @@ Where the brief was silent:
 - The page's use of the rules. Its tests play a round, open a link and start a rematch on each skyline.
 - That the page stores each move as it's made, unless the browser refuses. That's checked after every event of every page test. One test also reloads during and after each kind of shot.
 - That a link asks before it replaces a game, and that a page that Back returns to catches up with the latest save. The tests use a stand-in for Back.
-- The hints, the aiming guide, when a ball is in or out of bounds, and the computer.
+- That the computer takes the same shot after a dialog, a replay, a link, a reload, Back or a key press, that it plays with the chosen skill, and that its games and its later shots differ. Pigeon, Alley Cat and Gargoyle copy the newcomer's shot in about 24, 59 and 93% of games.
+- That a reload or Back puts each player's last shot on their dials.
+- The hints, the aiming guide, and when a ball is in or out of bounds.
 - That every bounce's number has room. test/every_tag.stet lays out each shot with one long challenge, at one of four sizes of picture, so it doesn't try every pairing. The page tests find a few shots' numbers on the canvas, but don't tell one digit from another.
 - The page's words, controls and layout, and sample points of its picture.
 
@@ -92,6 +98,6 @@ Tests check which notes a shot plays, but not how they sound.
 - site/src/art/ draws on a canvas, and has no state. Its tags.stet works out where the bounces' numbers go.
 - In site/src/, session.stet holds the game, playback.stet shows a flight, and rival.stet takes the computer's turn. Most of the rest are views.
 
-Saved games, links and the tests' samples hold only dial settings, so a change to the physics or to a skyline changes what they do. site/src/rules/places.tests and test/every_shot.stet fail when that happens. The script prints the new figures, to put in if the change is meant.
+Saved games, links and the tests' samples hold only dial settings, so a change to the physics or to a skyline would change what they do, and break rule 5. site/src/rules/places.tests and test/every_shot.stet fail if that happens.
 
 The page uses Stet's look, icons, dialog, toasts, tooltips and shortcuts. It leaves out extra/data_table, since the scorecard is a short list with nothing to sort, and extra/zoomable, since a drag on the picture aims.
