@@ -198,10 +198,10 @@ test "a game that was saved without a seed has its score, and the computer stick
 // The kinds of shot that can be due from the computer.
 type Due = to_set | to_set_again | after_refusal | to_copy | to_copy_again
 
-fn game_with(due: Due, skill: Skill) -> Journal {
+fn game_with(due: Due) -> Journal {
   miss = Move.shoot(samples.wild)
   set: List<Move> = [:shoot(samples.left_soda_tank), :accept(samples.right_soda_tank)]
-  journal = Journal { place: :bakery_row, lineup: Lineup.against(skill) }
+  journal = Journal { place: :bakery_row, lineup: Lineup.against(:rookie) }
   match due {
     :to_set => Journal { ..journal, moves: [miss, miss, miss] }
     :to_set_again => Journal { ..journal, first: :right, moves: [miss] }
@@ -218,7 +218,7 @@ fn game_with(due: Due, skill: Skill) -> Journal {
 test "nothing that a player does, at any point in the computer's turn, changes its shot" {
   set_time_limit(3m)
   due = each(Due.all)
-  journal = Journal { ..game_with(due, :rookie), seed: Int(due) }
+  journal = Journal { ..game_with(due), seed: Int(due) }
   tab = open_saved_game(journal)
   left_alone = shot_after(tab, journal.moves.size)
   for how in Interruption.all {

@@ -52,7 +52,12 @@ fn expect_readable(tags: Tags, bounces: [[Bounce]], picture_width: PictureWidth)
   expect clear_numbers(tags).size == tags.all.size
   text_pixels = text_size * tags.zoom * F64(picture_width) / 1000.0
   expect text_pixels >= if picture_width >= 242 { 10.99 } else { 8.4 }
+  town = tags.place.skyline()
   for tag in tags.all {
+    for point in [town.hoop.center, town.hands(:left), town.hands(:right)] {
+      expect are_apart(tag.area, Area { center: point, half: at(radius, 4.0) })
+    }
+
     (top_left, bottom_right) = (tag.area.center - tag.area.half, tag.area.center + tag.area.half)
     expect top_left.x >= 0.0 and top_left.y >= 0.0
     expect bottom_right.x <= 1000.0 and bottom_right.y <= 720.0
