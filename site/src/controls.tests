@@ -172,6 +172,7 @@ test "wherever the focus was, the keys play the game after a button is clicked" 
   set_time_limit(3m)
   for control in game_controls() {
     tab = open_second_challenge()
+    dial_in(tab, Shot { angle: 45, strength: 40, spin: 0 })
     tab.focus(control)
     tab.click("More strength")
     for key in ["up", "space"] { tab.press(key) }
