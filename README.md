@@ -27,13 +27,16 @@ From the owner, and these must always hold:
 
 4. Nothing that a player does while the computer is about to shoot changes its shot, short of starting another game.
 5. The physics and these three skylines are fixed. Every shot flies as it does today, and every saved game and link gives the same result, so they needn't name their physics.
+6. No link, reload or second tab takes back or changes a shot in a game that this browser remembers, unless the player is warned and agrees.
+7. Whoever opens a link to a game gets exactly the sender's game: the same names, letters, scorecard, challenge and hints.
+8. No link can bring in a game that breaks the brief's three rules.
 
 The owner has also settled these:
 
 - A quick double bounce is one touch.
 - A slow rattle that meets the backboard twice is two touches, since it's two without the rim as well.
 - A ball that's still flying at nine seconds is dead, even if it would have dropped in.
-- A game ends with its tab.
+- A game ends with its tab, unless it's played by link.
 
 And the rest:
 
@@ -48,6 +51,19 @@ And the rest:
 - The computer copies by aiming for the shot that the page found, with a shaky hand. So the less room for error a route leaves, the more often it fails.
 - After a reload, or when Back has to catch up with a later save, each player's dials show their last shot in this game, even one that was in the air. Someone who hasn't shot yet has the opening aim. A page that Back returns to with nothing to catch up on is just as it was left.
 - The computer's luck comes from a seed that's saved with the game, and from the number of moves so far. So each later shot is a fresh choice, even after a basket that costs no try. Each new game, rematch and link gets a new seed, and a save that has none uses 0.
+
+In a game by link:
+
+- Whoever starts it has the left roof and sets first. A rematch is a new game with the roofs swapped, and whoever asks for it sets first. If both ask, those are two games.
+- A turn lasts until the ball passes or the game ends, and only then is there a link. It's the same link until the game moves on, and 100 shots fit in 1,000 characters.
+- A link has the game's number, the skyline, the names and the shots. It has no rulings and no matching shots: the page that opens it flies each shot, and searches for each match itself.
+- A link is refused whole if it's cut short or mistyped, if it has a shot after the game's end, or if it doesn't end with a finished turn.
+- A browser that doesn't know the game takes the roof that the link was sent to. One that does keeps its roof, whoever's link it opens.
+- A link with new shots first shows the sender's latest turn. One with nothing new gives the game as it was left. One that differs from what's been seen changes nothing until the player chooses a version, and Escape keeps their own.
+- The browser remembers the 20 games that were played most recently, each from its first shot. A shot or a link that moves a game on counts as playing it, and just looking doesn't. The way back to a game is any of its links.
+- Two tabs on one game keep in step. The second shows what came of a shot at once, without its flight.
+- A link to a game asks before it ends one in which a shot has been taken, unless the browser remembers that one.
+- **Another browser or a private window gives fresh tries,** and so does a browser that has forgotten the game or won't store anything. There, a player's own link gives them their friend's turn. With no server, the page can't prevent that. The friend is warned only if they've already seen another version.
 
 ## What's proved, and what's tested
 
