@@ -47,7 +47,7 @@ view Page() {
       <Masthead/>
       <Turn/>
       <Scorecard/>
-      if session.game.phase != :over { <Controls/> }
+      if session.game.phase != :over and not session.is_shooter_away { <Controls/> }
     </div>
     if @open_dialog == :setup { <Setup on.close={@open_dialog = none}/> }
     if @open_dialog == :help { <Help on.close={@open_dialog = none}/> }

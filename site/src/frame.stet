@@ -66,7 +66,7 @@ fn stance_of(side: Side) -> Stance {
 
   is_shooter = side == session.game.shooter
   match session.game.phase {
-    :setting | :copying(_) if is_shooter => :holding
+    :setting | :copying(_) if is_shooter and not session.is_shooter_away => :holding
     :checking(_) if is_shooter => :cheering
     :over if not is_shooter => :cheering
     else => :waiting

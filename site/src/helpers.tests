@@ -9,8 +9,8 @@ import ./rules/shot { Shot }
 import ./rules/words
 
 // Every frame has to be drawn, so a low rate keeps the tests quick.
-pub fn open_page(address: Str = "/") -> BrowserTab {
-  tab = open_blank_tab()
+pub fn open_page(address: Str = "/", browser: Str = "tab") -> BrowserTab {
+  tab = open_blank_tab(browser: browser)
   tab.set_frame_rate(4)
   tab.visit(address)
   tab
@@ -21,6 +21,14 @@ pub fn open_friends_game(place: Place = :bakery_row) -> BrowserTab {
   tab = open_page()
   for button in ["New game", place.title, "A friend", "Start"] { tab.click(button) }
   tab
+}
+
+// Ann, on the left, starts a game by link with Zoë.
+pub fn start_by_link(tab: BrowserTab) {
+  for button in ["New game", "A friend, by link"] { tab.click(button) }
+  tab.type("Your name", "Ann")
+  tab.type("Your friend’s name", "Zoë")
+  tab.click("Start")
 }
 
 // Opens a game that's under way, as a reload would.

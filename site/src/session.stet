@@ -1,17 +1,20 @@
 // What the page knows about the game that's being played, and all that can happen to it.
+import clock { random_id }
 import storage
 import ./playback
-import ./rules/journal { Journal }
+import ./rules/journal { Journal, Seat }
 import ./rules/ledger { Ledger }
 import ./rules/lineup { Lineup }
+import ./rules/places { Place }
 import ./rules/recording { Recording }
 import ./rules/search { Search }
-import ./rules/shot { Shot }
+import ./rules/shot { Shot, Side }
 import ./rules/tune
 import ./rules/words { Clip, Report }
 import ./sound
 
 const flights_a_frame = 600
+const game_ids = 1 << 53
 const opening_aim = Shot { angle: 45, strength: 40, spin: 0 }
 
 // A newcomer's dials are set for a trick shot, so that their first press shows the whole game.
@@ -65,8 +68,13 @@ pub live lesson = if @report?.ruling == :verdict(:earned_letter) and @shooter.sk
   none
 }
 
-// Who has the ball, if it's time for a shot.
+// In a game by link, whether the shooter is the friend, who plays in another browser.
+pub live is_shooter_away = @journal.seat is some(seat) and seat.roof != @game.shooter
+
+// Who has the ball, if it's time for a shot on this screen.
 pub live holder: Hand? = if playback.flight is not none or @game.phase is :checking(_) | :over {
+  none
+} else if @is_shooter_away {
   none
 } else if @shooter.skill is none {
   :person
@@ -83,6 +91,11 @@ pub live is_under_way =
 pub fn start(fresh: Journal) {
   take_up(seeded(fresh))
   save()
+}
+
+// Whoever starts a game by link sets first.
+pub fn start_by_link(place: Place, lineup: Lineup, roof: Side) {
+  start(Journal { place, lineup, first: roof, seat: Seat { game_id: random_id(game_ids), roof } })
 }
 
 fn seeded(fresh: Journal) -> Journal { Journal { ..fresh, seed: Random.below(1_000_000_000) } }

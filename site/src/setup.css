@@ -52,6 +52,20 @@
   border-radius: 6px;
 }
 
+/* The two friends share a row, above the three computer players. */
+.rivals {
+  grid-auto-flow: row;
+  grid-template-columns: repeat(6, 1fr);
+}
+
+.rivals label {
+  grid-column: span 2;
+}
+
+.rivals .friend {
+  grid-column: span 3;
+}
+
 .names {
   display: grid;
   grid-template-columns: 1fr 1fr;
@@ -72,11 +86,6 @@ footer small {
 }
 
 @media (max-width: 30rem) {
-  .rivals {
-    grid-auto-flow: row;
-    grid-template-columns: 1fr 1fr;
-  }
-
   footer small {
     flex-basis: 100%;
   }

@@ -7,13 +7,15 @@ import ./rules/lineup { Lineup, Player }
 import ./rules/places { Place }
 import ./session
 
+type Opponent = friend_here | friend_by_link | computer(Skill)
+
 // These outlast the dialog, so nobody has to type their name twice.
-var rival: Skill? = :rookie
+var rival = Opponent.computer(:rookie)
 var first_name = ""
 var second_name = ""
 
 fn chosen_lineup() -> Lineup {
-  if @rival is some(skill) { return Lineup.against(skill) }
+  if @rival is :computer(skill) { return Lineup.against(skill) }
   Lineup { left: Player.named(@first_name, "Sunny"), right: Player.named(@second_name, "Sky") }
 }
 
@@ -21,7 +23,12 @@ pub view Setup(on.close) {
   var place = session.game.place
 
   fn start() {
-    session.start(Journal { place: @place, lineup: chosen_lineup() })
+    if @rival == :friend_by_link {
+      session.start_by_link(@place, chosen_lineup(), :left)
+    } else {
+      session.start(Journal { place: @place, lineup: chosen_lineup() })
+    }
+
     on.close()
   }
 
@@ -44,7 +51,8 @@ pub view Setup(on.close) {
         }
       </fieldset>
       <Rivals/>
-      if @rival is none { <Names/> }
+      if @rival == :friend_here { <Names first="Left roof" second="Right roof"/> }
+      if @rival == :friend_by_link { <Names first="Your name" second="Your friend’s name"/> }
       <footer>
         if session.is_under_way { <small>"This ends the game that you’re playing."</small> }
         <button type="button" on.click={on.close()}>"Cancel"</button>
@@ -57,9 +65,10 @@ pub view Setup(on.close) {
 view Rivals() {
   <fieldset class="choices rivals">
     <legend>"Rival"</legend>
-    <Rival skill={none} name="A friend" note="Take turns on this screen"/>
+    <Rival choice={:friend_here} name="A friend" note="Take turns on this screen"/>
+    <Rival choice={:friend_by_link} name="A friend, by link" note="Send each turn in a chat"/>
     for skill in Skill.all {
-      <Rival skill={skill} name={skill.player_name} note={reputation(skill)}/>
+      <Rival choice={:computer(skill)} name={skill.player_name} note={reputation(skill)}/>
     }
   </fieldset>
 }
@@ -70,23 +79,23 @@ table reputation(skill: Skill) -> Str {
   :legend  => "Computer, ruthless"
 }
 
-view Rival(skill: Skill?, name: Str, note: Str) {
-  <label>
+view Rival(choice: Opponent, name: Str, note: Str) {
+  <label class.friend={choice is not :computer(_)}>
     <input
       type="radio"
       name="rival"
       aria-label={name}
-      checked={@rival == skill}
-      on.change={@rival = skill}
+      checked={@rival == choice}
+      on.change={@rival = choice}
     />
     <strong>{name}</strong>
     <small>{note}</small>
   </label>
 }
 
-view Names() {
+view Names(first: Str, second: Str) {
   <div class="names">
-    <label>"Left roof" <input maxlength="12" placeholder="Sunny" value={edit @first_name}/></label>
-    <label>"Right roof" <input maxlength="12" placeholder="Sky" value={edit @second_name}/></label>
+    <label>{first} <input maxlength="12" placeholder="Sunny" value={edit @first_name}/></label>
+    <label>{second} <input maxlength="12" placeholder="Sky" value={edit @second_name}/></label>
   </div>
 }

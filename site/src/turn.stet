@@ -12,6 +12,10 @@ pub view Turn() {
 
   <section class="turn" aria-label="This turn">
     match game.phase {
+      :setting | :copying(_) if session.is_shooter_away => {
+        <h2 aria-live="polite">"Waiting for {player.name}"</h2>
+        if session.challenge is some(challenge) { <Target challenge={challenge}/> }
+      }
       :setting => {
         <Heading title="{player.possessive()} shot to set"/>
         if player.skill is none {

@@ -10,8 +10,13 @@ import ./shot { Shot, Side }
 pub type Move = shoot(Shot) | accept(solution: Shot) | refuse
 pub Move is Json
 
+// Which game by link this is, and which of its roofs is played from this browser.
+pub data Seat { game_id: Int, roof: Side }
+pub Seat is Json
+
 // `opening` is a shot that came in a link, which the computer has to begin with. `seed` is where
 // all of the computer's luck comes from, and a game that was saved without one has the default.
+// Only a game by link has a `seat`.
 pub data Journal {
   place: Place,
   lineup: Lineup,
@@ -19,6 +24,7 @@ pub data Journal {
   opening: Shot? = none,
   moves: List<Move> = [],
   seed: Int = 0,
+  seat: Seat? = none,
 }
 
 pub Journal is Json
