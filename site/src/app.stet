@@ -8,6 +8,7 @@ import ./help { Help }
 import ./keys
 import ./rival
 import ./scorecard { Scorecard }
+import ./sending { ClipboardCopier, Copier }
 import ./session
 import ./setup { Setup }
 import ./sharing
@@ -18,6 +19,8 @@ import ./turn { Turn }
 
 // The site works in any folder.
 const config = site.Config { base: "./" }
+
+with Copier = ClipboardCopier {}
 
 type Dialog = setup | help
 

@@ -105,3 +105,10 @@ pub fn letters(tab: BrowserTab) -> (Text, Text) {
 }
 
 pub fn names(tab: BrowserTab) -> List<Text> { tab.texts(css(".score .name")) }
+
+// Copies the game's link, and gives the part that a tab can visit.
+pub fn copy_game_link(tab: BrowserTab) -> Text {
+  tab.click("Copy link")
+  (_, query) = (tab.copied() else "").cut('?')
+  "/?{query else panic("no link was copied")}"
+}

@@ -2,6 +2,7 @@
 import clock { random_id }
 import storage
 import ./playback
+import ./rules/game_link { GameLink }
 import ./rules/journal { Journal, Seat }
 import ./rules/ledger { Ledger }
 import ./rules/lineup { Lineup }
@@ -70,6 +71,13 @@ pub live lesson = if @report?.ruling == :verdict(:earned_letter) and @shooter.sk
 
 // In a game by link, whether the shooter is the friend, who plays in another browser.
 pub live is_shooter_away = @journal.seat is some(seat) and seat.roof != @game.shooter
+
+// The link to send, once the turn that was played here is over.
+pub live code_to_send = if @is_shooter_away and @game.phase != :over {
+  GameLink.of(@journal)?.code()
+} else {
+  none
+}
 
 // Who has the ball, if it's time for a shot on this screen.
 pub live holder: Hand? = if playback.flight is not none or @game.phase is :checking(_) | :over {

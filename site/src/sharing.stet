@@ -7,11 +7,15 @@ import ./rules/game { Basket }
 import ./rules/link { Link }
 import ./session
 
+pub fn address_with(name: Str, code: Str) -> Text {
+  "{window.location.origin}{window.location.pathname}?{name}={code}"
+}
+
 pub action copy_link(basket: Basket) {
   queue if running
 
   code = Link { place: session.game.place, side: basket.setter, shot: basket.shot }.code()
-  address = "{window.location.origin}{window.location.pathname}?shot={code}"
+  address = address_with("shot", code)
   if await Clipboard.write(address) {
     toasts.show("Link copied. Whoever opens it has to match this shot.", kind: :success)
   } else {

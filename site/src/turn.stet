@@ -4,6 +4,7 @@ import ./playback
 import ./rules/game { Challenge, tries_a_turn, word }
 import ./rules/route { matching_steps }
 import ./rules/words
+import ./sending { CopyLink }
 import ./session
 
 pub view Turn() {
@@ -15,6 +16,9 @@ pub view Turn() {
       :setting | :copying(_) if session.is_shooter_away => {
         <h2 aria-live="polite">"Waiting for {player.name}"</h2>
         if session.challenge is some(challenge) { <Target challenge={challenge}/> }
+        if session.code_to_send is some(code) {
+          <CopyLink key={code} code={code} friend={player.name}/>
+        }
       }
       :setting => {
         <Heading title="{player.possessive()} shot to set"/>

@@ -55,6 +55,10 @@ pub fn Journal.game(self) -> Game {
   game
 }
 
+pub fn Journal.shots(self) -> List<Shot> {
+  @moves.filter_map(move => if move is :shoot(shot) { some(shot) } else { none })
+}
+
 // The latest shot from that roof, even if it's still in the air.
 pub fn Journal.last_shot(self, side: Side) -> Shot? {
   var game = Game(@place, @first), latest: Shot? = none
