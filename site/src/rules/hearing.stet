@@ -1,0 +1,63 @@
+// Puts a link's shots before the referee, and searches for each basket's match just as the sender's
+// page did. That's too much work for one frame, so it's done a slice at a time.
+import ./game_link { GameLink }
+import ./journal { Journal, Seat }
+import ./ledger { Ledger }
+import ./lineup { Lineup, Player }
+import ./search { Search }
+import ./shot { Side }
+
+// `heard` counts the link's shots that the referee has had, and `sender` took the latest of them.
+pub type Hearing {
+  link: GameLink,
+  ledger: Ledger,
+  sender: Side,
+  heard: Int = 0,
+  search: Search? = none,
+}
+
+pub fn Hearing.new(take link: GameLink) -> Hearing {
+  lineup = Lineup { left: Player { name: link.left_name }, right: Player { name: link.right_name } }
+  ledger = Ledger(Journal { place: link.place, lineup, first: link.first })
+  Hearing { ledger, sender: link.first, link }
+}
+
+fn Hearing.has_shot_to_hear(self) -> Bool {
+  @heard < @link.shots.size and @ledger.game.phase is :setting | :copying(_)
+}
+
+pub fn Hearing.is_done(self) -> Bool { @search is none and not @has_shot_to_hear() }
+
+pub fn Hearing.share_done(self) -> F64 {
+  searched = @search?.share_done() else 1.0
+  (F64(@heard) + searched) / F64(@link.shots.size + 1)
+}
+
+// Goes on to the next basket, and flies about that many shots in search of its match.
+pub fn Hearing.work(edit self, flights: Int) {
+  while @has_shot_to_hear() { @hear_shot() }
+  if edit @search is some(search) {
+    search.work(flights)
+    if not search.is_done() { return }
+    _ = @ledger.settle(search.most_forgiving())
+    @search = none
+  }
+}
+
+fn Hearing.hear_shot(edit self) {
+  @sender = @ledger.game.shooter
+  @ledger.launch(@link.shots[@heard])
+  _ = @ledger.land()
+  @heard += 1
+  if @ledger.game.phase is :checking(basket) {
+    @search = Search(@link.place, basket.setter.other(), basket.route)
+  }
+}
+
+// The link's game, from the roof that it was sent to. There's none if it has a shot after the game
+// ended, or if the sender's turn isn't over.
+pub fn Hearing.journal(self) -> Journal? {
+  game = @ledger.game
+  if @heard < @link.shots.size or game.phase != :over and game.shooter == @sender { return none }
+  Journal { ..@ledger.journal, seat: Seat { game_id: @link.game_id, roof: @sender.other() } }
+}

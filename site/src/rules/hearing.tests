@@ -1,0 +1,72 @@
+import random
+import ./places { Place }
+import ./samples { left_chimney, left_soda_tank, wild }
+import ./shot { Shot }
+
+fn link_with(take shots: List<Shot>) -> GameLink {
+  GameLink { game_id: 7, place: :bakery_row, first: :left, left_name: "A", right_name: "Z", shots }
+}
+
+fn heard(link: GameLink) -> Journal? {
+  var hearing = Hearing(link)
+  while not hearing.is_done() { hearing.work(5000) }
+  hearing.journal()
+}
+
+test "a link's rulings and matches are worked out from its shots" {
+  journal = heard(link_with([wild, left_chimney, left_soda_tank])) else panic("it was refused")
+  expect journal.seat == Seat { game_id: 7, roof: :right }
+  expect journal.moves[..4] == [:shoot(wild), :shoot(left_chimney), :refuse, :shoot(left_soda_tank)]
+  expect journal.game().phase is :copying(challenge) and challenge.solution.spin == -3
+}
+
+test "a link that stops in the middle of a turn is refused" {
+  expect heard(link_with([])) is none
+  expect heard(link_with([wild, wild])) is none
+  expect heard(link_with([wild, wild, left_chimney])) is none
+  expect heard(link_with([wild, wild, wild, wild])) is none
+  expect heard(link_with([left_soda_tank, samples.right_soda_tank])) is none
+  expect heard(link_with([left_soda_tank, wild, wild, wild])) is none
+}
+
+test "the loser's link goes to the winner, and is refused if it has one shot more" {
+  set_time_limit(2m)
+  misses = List.filled(3, wild)
+  shots = samples.tricks_on(:bakery_row).flat_map(trick => misses + [trick.right] + misses)
+  journal = heard(link_with(shots)) else panic("it was refused")
+  expect journal.game().winner() == :right and journal.seat?.roof == :right
+  expect heard(link_with(shots + [wild])) is none
+}
+
+// Plays as one page would, with shots of every kind, until the ball passes or the game ends.
+fn play_turn(edit ledger: Ledger, edit rng: random.Rng) {
+  (place, side) = (ledger.game.place, ledger.game.shooter)
+  while ledger.game.shooter == side and ledger.game.phase != :over {
+    ledger.launch(match (rng.below(3), ledger.game.phase) {
+      (0, :copying(challenge)) => challenge.solution
+      (0, _) => samples.tricks_on(place)[rng.below(4)].from(side)
+      else => Shot.nearest(rng.between(-30, 110), rng.between(1, 100), rng.between(-10, 10))
+    })
+
+    _ = ledger.land()
+    :checking(basket) = ledger.game.phase else continue
+    var search = Search(place, side.other(), basket.route)
+    while not search.is_done() { search.work(600) }
+    _ = ledger.settle(search.most_forgiving())
+  }
+}
+
+test "after each turn, the link gives the sender's very game, from the other roof" {
+  set_time_limit(3m)
+  (place, first) = (each(Place.all), each(Side.all))
+  lineup = Lineup { left: Player { name: "Ann" }, right: Player { name: "Zoë" } }
+  var ledger = Ledger(Journal { place, lineup, first, seat: Seat { game_id: 7, roof: first } })
+  var rng = random.new(2 * Int(place) + Int(first))
+  for _ in 0..4 {
+    sender = ledger.game.shooter
+    play_turn(edit ledger, edit rng)
+    code = GameLink.of(ledger.journal)?.code() else panic("it's a game by link")
+    expect heard(GameLink.parse(code) else panic("it was just written"))
+      == Journal { ..ledger.journal, seat: Seat { game_id: 7, roof: sender.other() } }
+  }
+}
