@@ -1,4 +1,5 @@
 import icons { Icon }
+import router
 import site
 import widgets/dialog
 import widgets/toasts
@@ -6,6 +7,7 @@ import widgets/tooltips
 import ./controls { Controls }
 import ./help { Help }
 import ./keys
+import ./receiving { Opening }
 import ./rival
 import ./scorecard { Scorecard }
 import ./sending { ClipboardCopier, Copier }
@@ -26,11 +28,15 @@ type Dialog = setup | help
 
 var open_dialog: Dialog? = none
 
-task greet { sharing.open_link() }
+live is_opening_link = sharing.open_link.running or receiving.open_game.running
+
+task greet {
+  if router.query("game") is some(code) { receiving.open_game(code) } else { sharing.open_link() }
+}
 
 // The computer waits while a dialog hides the picture.
 task play_computer {
-  run while session.holder == :computer and @open_dialog is none and not sharing.open_link.running
+  run while session.holder == :computer and @open_dialog is none and not @is_opening_link
   restart on session.journal
 
   await rival.take_turn()
@@ -54,6 +60,7 @@ view Page() {
     </div>
     if @open_dialog == :setup { <Setup on.close={@open_dialog = none}/> }
     if @open_dialog == :help { <Help on.close={@open_dialog = none}/> }
+    <Opening/>
     <dialog.ConfirmDialog/>
     <tooltips.Tooltips/>
     <toasts.ToastList/>

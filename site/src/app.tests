@@ -2,7 +2,7 @@ import json
 import test_tabs { BrowserTab, becomes_true, css, wait }
 import ./helpers {
   dial_in, friends, heading, letters, lost_game, miss_every_try, names, open_friends_game,
-  open_page, open_saved_game, picture, readings, readings_for, saved_game, ruling, take_shot,
+  open_page, open_saved_game, picture, readings, readings_for, saved_game, ruling, standing, take_shot,
   wait_for_turn,
 }
 import ./rules/journal { Journal }
@@ -70,12 +70,6 @@ test "a reload before any shot has a newcomer's trick, or a new game's plain aim
   expect readings(tab) == ["45°", "40", "none"]
   tab.reload()
   expect readings(tab) == ["45°", "40", "none"]
-}
-
-// All that the page says about how the game stands.
-fn standing(tab: BrowserTab) -> List<Text> {
-  (left, right) = letters(tab)
-  tab.texts(css(".turn, .scorecard")) + names(tab) + [left, right] + readings(tab)
 }
 
 fn shooter_of(tab: BrowserTab) -> Int { tab.count(css(".score.side-right.up")) }

@@ -1,6 +1,7 @@
 // Steps that the page tests share.
 import json
 import test_tabs { BrowserTab, becomes_true, css, open_blank_tab, role }
+import ./rules/game_link { GameLink }
 import ./rules/journal { Journal, Move }
 import ./rules/lineup { Lineup, Player }
 import ./rules/places { Place }
@@ -111,4 +112,49 @@ pub fn copy_game_link(tab: BrowserTab) -> Text {
   tab.click("Copy link")
   (_, query) = (tab.copied() else "").cut('?')
   "/?{query else panic("no link was copied")}"
+}
+
+// The link to a game between Ann, who is on the left and sets first, and Zoë.
+pub fn link_to(shots: [Shot], game_id: Int = 7) -> Text {
+  link = GameLink {
+    game_id,
+    place: :bakery_row,
+    first: :left,
+    left_name: "Ann",
+    right_name: "Zoë",
+    shots,
+  }
+
+  "/?game={link.code()}"
+}
+
+// In link A, Ann sets Soda sign, Water tank. In B, Zoë fails it and sets Laundry roof. In C, she
+// copies it instead, and then loses her turn.
+pub const shots_of_a: List<Shot> = [samples.wild, samples.left_chimney, samples.left_soda_tank]
+
+pub const shots_of_b = shots_of_a + [
+  Shot { angle: 30, strength: 60, spin: -3 },
+  samples.wild,
+  samples.wild,
+  samples.right_soda_tank,
+  Shot { angle: 21, strength: 25, spin: -8 },
+]
+
+pub const shots_of_c = shots_of_a + [samples.right_soda_tank] + List.filled(3, samples.wild)
+
+// Waits until the link has been dealt with, or there's a question about it.
+pub fn wait_for_link(tab: BrowserTab) {
+  expect becomes_true(2m, () => tab.address() == "/" or tab.is_visible(css("dialog .danger")))
+}
+
+pub fn open_link(link: Str, browser: Str) -> BrowserTab {
+  tab = open_page(link, browser: browser)
+  wait_for_link(tab)
+  tab
+}
+
+// All that the page says about how the game stands.
+pub fn standing(tab: BrowserTab) -> List<Text> {
+  (left, right) = letters(tab)
+  tab.texts(css(".turn, .scorecard")) + names(tab) + [left, right] + readings(tab)
 }

@@ -1,0 +1,7 @@
+h2 {
+  outline: none;
+}
+
+progress {
+  width: 100%;
+}

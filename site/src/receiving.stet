@@ -1,0 +1,73 @@
+// Opening a link to a whole game.
+import router
+import widgets/dialog
+import widgets/toasts
+import ./rules/game_link { GameLink }
+import ./rules/hearing { Hearing }
+import ./rules/journal { Journal }
+import ./session
+
+// Nothing that matters is moving meanwhile, so this can be far more than during a game.
+const flights_a_frame = 6000
+
+// How far the referee has got with the link's shots, from 0 to 1.
+var progress: F64? = none
+
+pub action open_game(code: Str) {
+  skip if running
+
+  if GameLink.parse(code) is some(link) and await hear(link) is some(journal) {
+    if session.is_unplayed or await agrees_to_end_game() { session.start(journal) }
+  } else {
+    toasts.show(
+      "That link is cut short, mistyped or against the rules, so nothing has changed."
+        + " Ask your friend to send it again.",
+      kind: :error,
+      duration: 0s,
+    )
+  }
+
+  drop_link()
+}
+
+// Without this, a reload would open the link again.
+fn drop_link() { router.replace("./") }
+
+fn hear(link: GameLink) -> Journal? {
+  var hearing = Hearing(link)
+  while not hearing.is_done() {
+    @progress = hearing.share_done()
+    _ = await Window.next_frame()
+    hearing.work(flights_a_frame)
+  }
+
+  @progress = none
+  hearing.journal()
+}
+
+fn cancel() {
+  open_game.stop()
+  @progress = none
+  drop_link()
+}
+
+fn agrees_to_end_game() -> Bool {
+  await dialog.confirm(
+    "A friend sent you a game",
+    detail: "Opening it ends the game that’s in this tab, and clears its scorecard.",
+    accept: "Open their game",
+    decline: "Keep my game",
+    is_destructive: true,
+  )
+}
+
+pub view Opening() {
+  if @progress is some(share) {
+    <dialog.AlertDialog aria-label="Opening the link" on.close={cancel()}>
+      <h2 tabindex="-1" autofocus>"Opening the link"</h2>
+      <p>"The referee is going through its shots."</p>
+      <progress aria-label="Shots checked" max="1" value={share}></progress>
+      <footer><button on.click={cancel()}>"Cancel"</button></footer>
+    </dialog.AlertDialog>
+  }
+}
