@@ -153,6 +153,34 @@ pub fn open_link(link: Str, browser: Str) -> BrowserTab {
   tab
 }
 
+// Opens a link that has something new, and skips its replay.
+pub fn join(link: Str, browser: Str) -> BrowserTab {
+  tab = open_link(link, browser)
+  tab.click("Skip replay")
+  tab
+}
+
+// Watches a replay to its end. For each shot, it gives the route, the ruling and the letters.
+pub fn watch_replay(tab: BrowserTab) -> List<Text> {
+  var seen = List<Text>(), letters_so_far = letters(tab)
+  while tab.is_visible("Skip replay") {
+    expect becomes_true(10s, () => ruling(tab).starts_with("A replay of"))
+
+    // Nothing is earned, and nobody can shoot, until the ball has landed.
+    expect becomes_true(20s, () => {
+      if not ruling(tab).starts_with("A replay of") { return true }
+      expect letters(tab) == letters_so_far and not tab.is_visible("Shoot")
+      false
+    })
+
+    letters_so_far = letters(tab)
+    (left, right) = letters_so_far
+    seen.push("{written_route(tab).join(", ")} | {ruling(tab)} | {left}-{right}")
+  }
+
+  seen
+}
+
 // All that the page says about how the game stands.
 pub fn standing(tab: BrowserTab) -> List<Text> {
   (left, right) = letters(tab)

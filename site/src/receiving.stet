@@ -5,6 +5,7 @@ import widgets/toasts
 import ./rules/game_link { GameLink }
 import ./rules/hearing { Hearing }
 import ./rules/journal { Journal }
+import ./rules/recap { Scene, latest_turn }
 import ./session
 
 // Nothing that matters is moving meanwhile, so this can be far more than during a game.
@@ -16,8 +17,8 @@ var progress: F64? = none
 pub action open_game(code: Str) {
   skip if running
 
-  if GameLink.parse(code) is some(link) and await hear(link) is some(journal) {
-    if session.is_unplayed or await agrees_to_end_game() { session.start(journal) }
+  if GameLink.parse(code) is some(link) and await hear(link) is some((journal, turn)) {
+    if session.is_unplayed or await agrees_to_end_game() { session.receive(journal, turn) }
   } else {
     toasts.show(
       "That link is cut short, mistyped or against the rules, so nothing has changed."
@@ -33,7 +34,8 @@ pub action open_game(code: Str) {
 // Without this, a reload would open the link again.
 fn drop_link() { router.replace("./") }
 
-fn hear(link: GameLink) -> Journal? {
+// The link's game and its latest turn, unless the referee refuses it.
+fn hear(link: GameLink) -> (Journal, List<Scene>)? {
   var hearing = Hearing(link)
   while not hearing.is_done() {
     @progress = hearing.share_done()
@@ -42,7 +44,8 @@ fn hear(link: GameLink) -> Journal? {
   }
 
   @progress = none
-  hearing.journal()
+  journal = try hearing.journal()
+  (journal, latest_turn(journal, hearing.matches))
 }
 
 fn cancel() {

@@ -1,7 +1,7 @@
-import test_tabs { BrowserTab, css, wait }
+import test_tabs { BrowserTab, becomes_true, css, wait }
 import ./helpers {
   heading, letters, link_to, names, open_link, open_page, readings, ruling, saved_game, shots_of_a,
-  shots_of_b, standing, take_shot, wait_for_link, wait_for_turn,
+  shots_of_b, standing, take_shot, wait_for_link, wait_for_turn, watch_replay, join,
 }
 import ./rules/samples
 import ./rules/shot { Shot }
@@ -10,15 +10,13 @@ with test_tabs
 
 test "a browser that has never seen a game takes the roof that its link was sent to" {
   set_time_limit(2m)
-  zoe = open_link(link_to(shots_of_a), "Zoë")
-  wait_for_turn(zoe)
+  zoe = join(link_to(shots_of_a), "Zoë")
   expect names(zoe) == ["Ann", "Zoë"] and heading(zoe) == "Zoë’s turn to match, Try 1 of 3"
   expect readings(zoe) == ["45°", "40", "none"]
   take_shot(zoe, Shot { angle: 30, strength: 60, spin: -3 })
   expect zoe.texts(css(".hint")) == ["It can be done with backspin 3."]
 
-  ann = open_link(link_to(shots_of_b), "Ann")
-  wait_for_turn(ann)
+  ann = join(link_to(shots_of_b), "Ann")
   expect heading(ann) == "Ann’s turn to match, Try 1 of 3" and letters(ann) == ("", "R")
   expect ann.texts(css(".target li")) == ["Laundry roof"]
   expect readings(ann) == ["44°", "58", "topspin 5"]
@@ -30,8 +28,7 @@ fn everything_stored(tab: BrowserTab) -> List<Text?> { [tab.stored(:tab, "game")
 
 test "a link that's cut short, mistyped or against the rules is refused, and changes nothing" {
   set_time_limit(3m)
-  tab = open_link(link_to(shots_of_a), "Zoë")
-  wait_for_turn(tab)
+  tab = join(link_to(shots_of_a), "Zoë")
   before = (standing(tab), everything_stored(tab))
   b = link_to(shots_of_b)
   middle = b.size - 20
@@ -76,4 +73,53 @@ test "keys don't reach the game while a link is being checked, and canceling cha
   wait(20s)
   expect heading(tab) == "Your shot to set, Try 1 of 3" and ruling(tab) == ""
   expect tab.address() == "/" and tab.stored(:tab, "game") is none
+}
+
+test "a link first shows the sender's shots, each with its route and its ruling" {
+  set_time_limit(2m)
+  zoe = open_link(link_to(shots_of_a), "Zoë")
+  expect heading(zoe) == "Ann’s shot to set, Try 1 of 3" and zoe.count(css(".target")) == 0
+  zoe.press("space")
+  shots = "of the 296,100 shots from the other roof can match it"
+  expect watch_replay(zoe) == [
+    "Out of bounds | No basket. | -",
+    "Chimney, In! | None {shots}, so it’s no challenge. It doesn’t cost a try. | -",
+    "Soda sign, Water tank, In! | Challenge on! 323 {shots}. | -",
+  ]
+  expect heading(zoe) == "Zoë’s turn to match, Try 1 of 3" and zoe.is_enabled("Shoot")
+}
+
+test "a replay has only the latest turn, with a letter once it's earned, and can be skipped" {
+  set_time_limit(2m)
+  ann = open_link(link_to(shots_of_b), "Ann")
+  expect ann.count(css(".rounds")) == 0
+  seen = watch_replay(ann)
+  expect seen.map(shot => shot.cut_last('|').1) == [" -", " -", " -R", " -R", " -R"]
+  expect seen[2].contains("Bounce 1, on Soda sign, never came. Zoë earns the letter R.")
+  expect seen[3].contains("That route has been set already.")
+  expect seen[4].starts_with("Laundry roof, In! | Challenge on!")
+
+  // These skip it in mid-air and between two shots, and a reload skips it too.
+  for (browser, landings) in [("second", 0), ("third", 1)] {
+    tab = open_link(link_to(shots_of_b), browser)
+    if landings > 0 {
+      expect becomes_true(20s, () => ruling(tab).starts_with("Bounce"))
+    }
+
+    tab.click("Skip replay")
+    wait(5s)
+    expect (standing(tab), ruling(tab)) == (standing(ann), ruling(ann)) and tab.is_enabled("Shoot")
+    tab.close()
+  }
+
+  reloaded = open_link(link_to(shots_of_b), "fourth")
+  reloaded.reload()
+  expect standing(reloaded) == standing(ann)
+}
+
+test "a new game ends a replay" {
+  tab = open_link(link_to(shots_of_a), "Zoë")
+  for button in ["New game", "Start"] { tab.click(button) }
+  wait(20s)
+  expect heading(tab) == "Your shot to set, Try 1 of 3" and ruling(tab) == ""
 }

@@ -2,11 +2,13 @@
 import clock { random_id }
 import storage
 import ./playback
+import ./rules/game { Game }
 import ./rules/game_link { GameLink }
 import ./rules/journal { Journal, Seat }
 import ./rules/ledger { Ledger }
 import ./rules/lineup { Lineup }
 import ./rules/places { Place }
+import ./rules/recap { Scene }
 import ./rules/recording { Recording }
 import ./rules/search { Search }
 import ./rules/shot { Shot, Side }
@@ -15,6 +17,7 @@ import ./rules/words { Clip, Report }
 import ./sound
 
 const flights_a_frame = 600
+const time_to_read_ruling = 2500ms
 const game_ids = 1 << 53
 const opening_aim = Shot { angle: 45, strength: 40, spin: 0 }
 
@@ -42,13 +45,20 @@ pub var last_miss: Recording? = none
 // What's being replayed.
 pub var caption: Text? = none
 
+// While a link's latest turn is being shown, `game` is as far as that has got, so that the score
+// doesn't give it away. The ledger has the whole game from the start.
+data Recap { game: Game, last_report: Report }
+
+var recap: Recap? = none
+
 // How far the search for a matching shot has got, from 0 to 1.
 pub var search_progress = 0.0
 
 // Each player's dials stay as they left them.
 var aims = if @saved.found is some(found) { aims_in(found) } else { [showpiece, opening_aim] }
 
-pub live game = @ledger.game
+pub live game = @recap?.game else @ledger.game
+pub live is_recapping = @recap is not none
 pub live journal = @ledger.journal
 pub live lineup = @journal.lineup
 pub live is_unplayed = @journal.moves.is_empty()
@@ -63,7 +73,9 @@ pub live set_shot = @challenge.map(it => Recording(@game.place, it.basket.setter
 pub live shooter = @lineup.on(@game.shooter)
 
 // The challenge that a person has just failed.
-pub live lesson = if @report?.ruling == :verdict(:earned_letter) and @shooter.skill is none {
+pub live lesson = if @is_shooter_away or @is_recapping {
+  none
+} else if @report?.ruling == :verdict(:earned_letter) and @shooter.skill is none {
   @game.rounds.last()?.challenge
 } else {
   none
@@ -73,7 +85,7 @@ pub live lesson = if @report?.ruling == :verdict(:earned_letter) and @shooter.sk
 pub live is_shooter_away = @journal.seat is some(seat) and seat.roof != @game.shooter
 
 // The link to send, once the turn that was played here is over.
-pub live code_to_send = if @is_shooter_away and @game.phase != :over {
+pub live code_to_send = if @is_shooter_away and @game.phase != :over and not @is_recapping {
   GameLink.of(@journal)?.code()
 } else {
   none
@@ -82,7 +94,7 @@ pub live code_to_send = if @is_shooter_away and @game.phase != :over {
 // Who has the ball, if it's time for a shot on this screen.
 pub live holder: Hand? = if playback.flight is not none or @game.phase is :checking(_) | :over {
   none
-} else if @is_shooter_away {
+} else if @is_shooter_away or @is_recapping {
   none
 } else if @shooter.skill is none {
   :person
@@ -91,7 +103,7 @@ pub live holder: Hand? = if playback.flight is not none or @game.phase is :check
 }
 
 pub live can_shoot = @holder == :person
-pub live can_replay = not take_shot.running
+pub live can_replay = not take_shot.running and not @is_recapping
 
 pub live is_under_way =
   @game.phase != :over and (@game.phase != :setting or not @game.rounds.is_empty())
@@ -106,6 +118,13 @@ pub fn start_by_link(place: Place, lineup: Lineup, roof: Side) {
   start(Journal { place, lineup, first: roof, seat: Seat { game_id: random_id(game_ids), roof } })
 }
 
+// Takes up a game that came in a link, and shows the sender's latest turn.
+pub fn receive(sent: Journal, turn: List<Scene>) {
+  take_up(sent)
+  save()
+  show_turn(turn)
+}
+
 fn seeded(fresh: Journal) -> Journal { Journal { ..fresh, seed: Random.below(1_000_000_000) } }
 
 fn catch_up() { take_up(@saved.value) }
@@ -113,6 +132,7 @@ fn catch_up() { take_up(@saved.value) }
 fn take_up(next: Journal) {
   take_shot.stop()
   stop_replay()
+  end_recap()
   playback.stop()
   @ledger = Ledger(next)
   @report = none
@@ -175,6 +195,30 @@ pub fn stop_replay() {
   show_clips.stop()
   playback.stop()
   @caption = none
+}
+
+action show_turn(scenes: List<Scene>) {
+  restart if running
+
+  last_report = scenes.last()?.report else return
+  for i, scene in scenes {
+    if i > 0 { await sleep(time_to_read_ruling) }
+    @recap = Recap { game: scene.before, last_report }
+    @report = none
+    await playback.show(Recording(@game.place, @game.shooter, scene.shot))
+    @recap = Recap { game: scene.after, last_report }
+    @report = scene.report
+    if scene.report.ruling == :verdict(:earned_letter) { sound.play(tune.for_letter) }
+  }
+
+  @recap = none
+}
+
+pub fn end_recap() {
+  @report = @recap?.last_report else return
+  show_turn.stop()
+  playback.stop()
+  @recap = none
 }
 
 task check_basket {

@@ -20,9 +20,13 @@ pub view Ticker() {
         {caption}
       } else if session.report is some(report) {
         {report.sentence(session.game, session.lineup)}
+      } else if session.is_recapping {
+        "A replay of {session.shooter.possessive()} turn."
       }
     </p>
-    if session.caption is not none {
+    if session.is_recapping {
+      <button class="small" on.click={session.end_recap()}>"Skip replay"</button>
+    } else if session.caption is not none {
       <button class="small" on.click={session.stop_replay()}>"Stop replay"</button>
     } else if session.lesson is some(challenge) {
       <button class="small" on.click={session.replay([words.solution(challenge)])}>

@@ -13,16 +13,14 @@ pub view Turn() {
 
   <section class="turn" aria-label="This turn">
     match game.phase {
-      :setting | :copying(_) if session.is_shooter_away => {
+      :setting | :copying(_) if session.code_to_send is some(code) => {
         <h2 aria-live="polite">"Waiting for {player.name}"</h2>
         if session.challenge is some(challenge) { <Target challenge={challenge}/> }
-        if session.code_to_send is some(code) {
-          <CopyLink key={code} code={code} friend={player.name}/>
-        }
+        <CopyLink key={code} code={code} friend={player.name}/>
       }
       :setting => {
         <Heading title="{player.possessive()} shot to set"/>
-        if player.skill is none {
+        if player.skill is none and not session.is_shooter_away {
           <p>"Sink it by a route that hasn’t been set yet."</p>
         } else {
           <p>"Watch where it bounces. You’ll have to do the same."</p>

@@ -8,12 +8,14 @@ import ./search { Search }
 import ./shot { Side }
 
 // `heard` counts the link's shots that the referee has had, and `sender` took the latest of them.
+// `matches` is how many shots the latest search found.
 pub type Hearing {
   link: GameLink,
   ledger: Ledger,
   sender: Side,
   heard: Int = 0,
   search: Search? = none,
+  pub readonly matches: Int = 0,
 }
 
 pub fn Hearing.new(take link: GameLink) -> Hearing {
@@ -40,6 +42,7 @@ pub fn Hearing.work(edit self, flights: Int) {
     search.work(flights)
     if not search.is_done() { return }
     _ = @ledger.settle(search.most_forgiving())
+    @matches = search.matches.size
     @search = none
   }
 }
