@@ -1,0 +1,69 @@
+import ./journal { Move, Seat }
+import ./lineup { Lineup, Player }
+import ./samples { left_bank, left_chimney, wild }
+import ./shot { Shot }
+
+fn game_of(shots: [Shot], game_id: Int = 7) -> Journal {
+  Journal {
+    place: :bakery_row,
+    lineup: Lineup { left: Player { name: "Ann" }, right: Player { name: "Zoë" } },
+    moves: shots.map(shot => Move.shoot(shot)),
+    seat: Seat { game_id, roof: :left },
+  }
+}
+
+test "a version moves a game on only if it has every shot that's been seen, and more" {
+  seen = game_of([wild, left_chimney])
+  expect news_in(game_of([wild, left_chimney, wild]), seen) == :moves_on
+  expect news_in(seen, seen) == :nothing_new and news_in(game_of([wild]), seen) == :nothing_new
+  expect news_in(Journal { ..seen, moves: seen.moves + [Move.refuse] }, seen) == :nothing_new
+  for shots in [[left_bank][..], [wild, left_bank][..], [wild, left_bank, wild][..]] {
+    expect news_in(game_of(shots), seen) == :differs
+  }
+}
+
+test "the same shots are another version if a name, the skyline or the first setter has changed" {
+  (seen, longer) = (game_of([wild]), game_of([wild, wild]))
+  expect news_in(Journal { ..longer, lineup: seen.lineup.swapped() }, seen) == :differs
+  expect news_in(Journal { ..longer, place: :neon_heights }, seen) == :differs
+  expect news_in(Journal { ..longer, first: :right }, seen) == :differs
+}
+
+test "a ruling is added to a game, and a version that hasn't had it yet doesn't take it off" {
+  in_air = game_of([left_chimney])
+  settled = Journal { ..in_air, moves: in_air.moves + [Move.refuse] }
+  var album = Album()
+  for journal in [in_air, settled, in_air] { album.record(journal) }
+  expect album.find(7) == settled
+}
+
+test "only a game by link is remembered, and only from its first shot" {
+  var album = Album()
+  album.record(game_of([]))
+  album.record(Journal { ..game_of([wild]), seat: none })
+  expect album == Album()
+}
+
+test "the 21st game pushes out the one that was played longest ago" {
+  var album = Album()
+  for game_id in 1..=20 { album.record(game_of([wild], game_id: game_id)) }
+  album.record(game_of([wild, wild], game_id: 1))
+  album.record(game_of([wild], game_id: 2))
+  album.record(game_of([wild], game_id: 21))
+  for game_id in 1..=21 { expect (album.find(game_id) is none) == (game_id == 2) }
+}
+
+type GameNumber = Int where 0 <= it < 3
+data Step { game_id: GameNumber, baskets: List<Bool>, is_agreed: Bool }
+
+test "an album agrees with a plain list of each game's shots" (steps: List<Step>) {
+  var album = Album(), model = List.filled(3, List<Shot>())
+  for step in steps {
+    shots = step.baskets.map(is_basket => if is_basket { left_bank } else { wild })
+    journal = game_of(shots, game_id: step.game_id)
+    if step.is_agreed { album.overwrite(journal) } else { album.record(journal) }
+    if step.is_agreed or shots.starts_with(model[step.game_id]) { model[step.game_id] = shots }
+    for game_id, known in model { expect (album.find(game_id)?.shots() else []) == known }
+    expect json.try_decode<Album>(json.encode(album)) == album
+  }
+}
