@@ -2,6 +2,8 @@
 import router
 import widgets/dialog
 import widgets/toasts
+import ./memory
+import ./rules/album { news_in }
 import ./rules/game_link { GameLink }
 import ./rules/hearing { Hearing }
 import ./rules/journal { Journal }
@@ -18,7 +20,9 @@ pub action open_game(code: Str) {
   skip if running
 
   if GameLink.parse(code) is some(link) and await hear(link) is some((journal, turn)) {
-    if session.is_unplayed or await agrees_to_end_game() { session.receive(journal, turn) }
+    if not would_end_game(link.game_id) or await agrees_to_end_game() {
+      await take_in(link.game_id, journal, turn)
+    }
   } else {
     toasts.show(
       "That link is cut short, mistyped or against the rules, so nothing has changed."
@@ -29,6 +33,33 @@ pub action open_game(code: Str) {
   }
 
   drop_link()
+}
+
+fn would_end_game(game_id: Int) -> Bool {
+  not session.is_unplayed and not session.is_remembered and session.journal.seat?.game_id != game_id
+}
+
+fn take_in(game_id: Int, sent: Journal, turn: List<Scene>) {
+  seen = session.seen(game_id) else return session.join(sent, turn: turn)
+
+  // The roof stays the same, so that a player's own link doesn't give them their friend's turn.
+  theirs = Journal { ..sent, seat: seen.seat }
+  match news_in(theirs, seen) {
+    :moves_on => session.join(theirs, turn: turn)
+    :nothing_new => {
+      session.join(seen)
+      toasts.show("That link has nothing new, so here’s the game as you left it.")
+    }
+    :differs => if not await prefers_link() {
+      session.join(session.seen(game_id) else seen)
+    } else if session.seen(game_id)?.shots() == seen.shots() {
+      memory.overwrite(theirs)
+      session.join(theirs, turn: turn)
+    } else {
+      // Another tab has played on meanwhile, and nobody has agreed to lose those shots.
+      await take_in(game_id, sent, turn)
+    }
+  }
 }
 
 // Without this, a reload would open the link again.
@@ -60,6 +91,17 @@ fn agrees_to_end_game() -> Bool {
     detail: "Opening it ends the game that’s in this tab, and clears its scorecard.",
     accept: "Open their game",
     decline: "Keep my game",
+    is_destructive: true,
+  )
+}
+
+fn prefers_link() -> Bool {
+  await dialog.confirm(
+    "This link differs from your game",
+    detail: "It takes back or changes a shot that you’ve seen, as happens if a turn is played again"
+      + " in another browser. Taking the link’s version replaces yours.",
+    accept: "Take the link’s version",
+    decline: "Keep my version",
     is_destructive: true,
   )
 }

@@ -24,7 +24,9 @@ test "a browser that has never seen a game takes the roof that its link was sent
     == ["Soda sign → Water tank", "Zoë took a letter"]
 }
 
-fn everything_stored(tab: BrowserTab) -> List<Text?> { [tab.stored(:tab, "game")] }
+fn everything_stored(tab: BrowserTab) -> List<Text?> {
+  [tab.stored(:tab, "game"), tab.stored(:unsent, "games")]
+}
 
 test "a link that's cut short, mistyped or against the rules is refused, and changes nothing" {
   set_time_limit(3m)

@@ -1,7 +1,9 @@
 // What the page knows about the game that's being played, and all that can happen to it.
 import clock { random_id }
 import storage
+import ./memory
 import ./playback
+import ./rules/album { news_in }
 import ./rules/game { Game }
 import ./rules/game_link { GameLink }
 import ./rules/journal { Journal, Seat }
@@ -62,6 +64,7 @@ pub live is_recapping = @recap is not none
 pub live journal = @ledger.journal
 pub live lineup = @journal.lineup
 pub live is_unplayed = @journal.moves.is_empty()
+pub live is_remembered = memory.has(@journal)
 pub live sent_shot = if @is_unplayed { @journal.opening } else { none }
 pub live aim = @aims[Int(@game.shooter)]
 pub live guide = Recording(@game.place, @game.shooter, @aim)
@@ -118,11 +121,20 @@ pub fn start_by_link(place: Place, lineup: Lineup, roof: Side) {
   start(Journal { place, lineup, first: roof, seat: Seat { game_id: random_id(game_ids), roof } })
 }
 
-// Takes up a game that came in a link, and shows the sender's latest turn.
-pub fn receive(sent: Journal, turn: List<Scene>) {
-  take_up(sent)
+// Takes up a game by link, and first shows that turn of it.
+pub fn join(next: Journal, turn: List<Scene> = []) {
+  take_up(next)
   save()
   show_turn(turn)
+}
+
+// What's been seen of a game by link. That's what the browser remembers, unless this tab has more,
+// as it does if a save was refused.
+pub fn seen(game_id: Int) -> Journal? {
+  known = memory.recall(game_id)
+  if @journal.seat?.game_id != game_id { return known }
+  if known is some(version) and news_in(version, @journal) != :nothing_new { return known }
+  @journal
 }
 
 fn seeded(fresh: Journal) -> Journal { Journal { ..fresh, seed: Random.below(1_000_000_000) } }
@@ -149,7 +161,10 @@ pub fn rematch() {
   start(Journal { place: @game.place, lineup: @lineup.swapped() })
 }
 
-fn save() { @saved.set(@ledger.journal) }
+fn save() {
+  @saved.set(@ledger.journal)
+  memory.record(@ledger.journal)
+}
 
 pub fn set_aim(shot: Shot, by: Hand = :person) {
   if @holder == by { @aims[Int(@game.shooter)] = shot }

@@ -54,7 +54,11 @@ pub view Setup(on.close) {
       if @rival == :friend_here { <Names first="Left roof" second="Right roof"/> }
       if @rival == :friend_by_link { <Names first="Your name" second="Your friend’s name"/> }
       <footer>
-        if session.is_under_way { <small>"This ends the game that you’re playing."</small> }
+        if session.is_remembered {
+          <small>"Any of this game’s links will bring it back."</small>
+        } else if session.is_under_way {
+          <small>"This ends the game that you’re playing."</small>
+        }
         <button type="button" on.click={on.close()}>"Cancel"</button>
         <button class="primary">"Start"</button>
       </footer>

@@ -1,0 +1,26 @@
+// The games by link that this browser remembers, which all of its tabs share.
+import storage
+import ./rules/album { Album, news_in }
+import ./rules/journal { Journal }
+
+// A phone often kills its browser, and only this area keeps the latest saves when it does.
+live stored = storage.slot("games", Album(), area: :unsent)
+
+// Whether the browser has every shot of this game.
+pub fn has(journal: Journal) -> Bool {
+  seat = journal.seat else return false
+  known = @stored.value.find(seat.game_id) else return false
+  not @stored.has_failed and news_in(journal, known) == :nothing_new
+}
+
+// A tab that was asleep may not have heard of another's save, so this reads it afresh.
+pub fn recall(game_id: Int) -> Journal? {
+  @stored.read_again()
+  @stored.value.find(game_id)
+}
+
+pub fn record(journal: Journal) {
+  if journal.seat is not none { @stored.change(it => it.record(journal)) }
+}
+
+pub fn overwrite(journal: Journal) { @stored.change(it => it.overwrite(journal)) }

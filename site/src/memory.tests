@@ -1,0 +1,172 @@
+import test_tabs { BrowserTab, css, wait }
+import ./helpers {
+  copy_game_link, dial_in, heading, join, letters, link_to, miss_every_try, open_link, open_page,
+  readings, ruling, shots_of_a, shots_of_b, shots_of_c, standing, start_by_link, take_shot,
+  wait_for_link, wait_for_turn,
+}
+import ./rules/samples
+import ./rules/shot { Shot }
+
+with test_tabs
+
+const nothing_new = "That link has nothing new, so here’s the game as you left it."
+const warning = "This link differs from your game"
+
+test "a player's own link leaves them waiting, and is the link that they copy again" {
+  set_time_limit(2m)
+  ann = open_page(browser: "Ann")
+  start_by_link(ann)
+  for shot in shots_of_a { take_shot(ann, shot) }
+  a = copy_game_link(ann)
+  ann.close()
+
+  tab = open_link(a, "Ann")
+  expect heading(tab) == "Waiting for Zoë" and tab.is_visible(nothing_new)
+  expect copy_game_link(tab) == a
+}
+
+test "a shot that was in the air when the tab closed counts, and there's no replay" {
+  set_time_limit(2m)
+  zoe = join(link_to(shots_of_a), "Zoë")
+  dial_in(zoe, Shot { angle: 30, strength: 60, spin: -3 })
+  zoe.click("Shoot")
+  zoe.close()
+
+  tab = open_link(link_to(shots_of_a), "Zoë")
+  expect tab.is_visible(nothing_new) and not tab.is_visible("Skip replay")
+  expect heading(tab) == "Zoë’s turn to match, Try 2 of 3"
+  expect readings(tab) == ["30°", "60", "backspin 3"]
+  expect tab.texts(css(".hint")) == ["It can be done with backspin 3."]
+}
+
+test "a basket that was in the air when the tab closed is checked, and becomes the challenge" {
+  set_time_limit(2m)
+  link = link_to(List.filled(3, samples.wild))
+  zoe = join(link, "Zoë")
+  dial_in(zoe, samples.right_bank)
+  zoe.click("Shoot")
+  zoe.close()
+
+  tab = open_link(link, "Zoë")
+  wait(30s)
+  expect heading(tab) == "Waiting for Ann" and tab.texts(css(".target li")) == ["Backboard"]
+}
+
+test "an older link doesn't take a game back" {
+  set_time_limit(2m)
+  ann = join(link_to(shots_of_b), "Ann")
+  before = standing(ann)
+  ann.visit(link_to(shots_of_a))
+  wait_for_link(ann)
+  expect standing(ann) == before and ann.is_visible(nothing_new)
+  expect standing(open_link(link_to(shots_of_a), "Ann")) == before
+  expect heading(ann) == "Ann’s turn to match, Try 1 of 3" and letters(ann) == ("", "R")
+}
+
+test "a player's own link from another browser moves the game on, and keeps their roof" {
+  set_time_limit(2m)
+  join(link_to(shots_of_a), "Zoë").close()
+  tab = join(link_to(shots_of_b), "Zoë")
+  expect heading(tab) == "Waiting for Ann" and letters(tab) == ("", "R")
+}
+
+test "a link that differs changes nothing until the player chooses a version" {
+  set_time_limit(3m)
+  ann = join(link_to(shots_of_b), "Ann")
+  (mine, remembered) = (standing(ann), ann.stored(:unsent, "games"))
+  ann.close()
+
+  for keeps_by_escape in [false, true] {
+    tab = open_link(link_to(shots_of_c), "Ann")
+    expect tab.is_visible(warning) and tab.stored(:unsent, "games") == remembered
+    if keeps_by_escape { tab.press("escape") } else { tab.click("Keep my version") }
+    expect standing(tab) == mine and tab.stored(:unsent, "games") == remembered
+    tab.close()
+  }
+
+  tab = open_link(link_to(shots_of_c), "Ann")
+  tab.click("Take the link’s version")
+  wait_for_turn(tab)
+  expect heading(tab) == "Ann’s shot to set, Try 1 of 3" and letters(tab) == ("", "")
+  expect open_link(link_to(shots_of_b), "Ann").is_visible(warning)
+}
+
+test "a link asks again if another tab has played on while it was asking" {
+  set_time_limit(2m)
+  first = join(link_to(shots_of_b), "Ann")
+  second = open_link(link_to(shots_of_c), "Ann")
+  take_shot(first, samples.wild)
+  second.click("Take the link’s version")
+  second.click("Keep my version")
+  expect heading(second) == "Ann’s turn to match, Try 2 of 3"
+}
+
+// Ann starts a game and loses her turn, and this gives its link.
+fn pass_first_turn(tab: BrowserTab) -> Text {
+  start_by_link(tab)
+  miss_every_try(tab)
+  copy_game_link(tab)
+}
+
+test "two games with the same names and shots stay apart, and neither asks before the other" {
+  set_time_limit(2m)
+  ann = open_page(browser: "Ann")
+  first = pass_first_turn(ann)
+  ann.click("New game")
+  expect ann.is_visible("Any of this game’s links will bring it back.")
+  ann.click("Cancel")
+  second = pass_first_turn(ann)
+  ann.close()
+
+  zoe = join(first, "Zoë")
+  take_shot(zoe, samples.wild)
+  for (link, tries) in [(second, "Try 1 of 3"), (first, "Try 2 of 3")] {
+    zoe.visit(link)
+    wait_for_link(zoe)
+    wait_for_turn(zoe)
+    expect heading(zoe) == "Zoë’s shot to set, {tries}"
+  }
+}
+
+test "the browser remembers 20 games" {
+  set_time_limit(3m)
+  misses = List.filled(3, samples.wild)
+  tab = open_page()
+  for game_id in 1..=21 {
+    tab.visit(link_to(misses, game_id: game_id))
+    wait_for_link(tab)
+  }
+
+  for (game_id, is_remembered) in [(2, true), (1, false)] {
+    tab.visit(link_to(misses, game_id: game_id))
+    wait_for_link(tab)
+    expect tab.is_visible(nothing_new) == is_remembered
+  }
+}
+
+test "a browser that won't store anything still plays a game by its links" {
+  set_time_limit(2m)
+  zoe = open_page(browser: "Zoë")
+  zoe.set_storage_full(true)
+  zoe.visit(link_to(shots_of_a))
+  wait_for_link(zoe)
+  zoe.click("Skip replay")
+  for shot in shots_of_b[3..] { take_shot(zoe, shot) }
+  expect copy_game_link(zoe) == link_to(shots_of_b) and zoe.stored(:unsent, "games") is none
+
+  zoe.visit(link_to(shots_of_b + List.filled(6, samples.wild)))
+  wait_for_link(zoe)
+  wait_for_turn(zoe)
+  expect heading(zoe) == "Zoë’s shot to set, Try 1 of 3" and letters(zoe) == ("R", "R")
+  expect ruling(zoe) == "That’s 3 misses, so the turn passes."
+}
+
+test "a link asks before it ends a game by link that the browser has forgotten" {
+  set_time_limit(2m)
+  zoe = join(link_to(shots_of_a), "Zoë")
+  zoe.store(:unsent, "games", none)
+  zoe.visit(link_to(shots_of_a, game_id: 8))
+  wait_for_link(zoe)
+  zoe.click("Keep my game")
+  expect heading(zoe) == "Zoë’s turn to match, Try 1 of 3"
+}
