@@ -6,10 +6,12 @@ import ./rules/journal { Journal }
 // A phone often kills its browser, and only this area keeps the latest saves when it does.
 live stored = storage.slot("games", Album(), area: :unsent)
 
+pub live games = @stored.value
+
 // Whether the browser has every shot of this game.
 pub fn has(journal: Journal) -> Bool {
   seat = journal.seat else return false
-  known = @stored.value.find(seat.game_id) else return false
+  known = @games.find(seat.game_id) else return false
   not @stored.has_failed and news_in(journal, known) == :nothing_new
 }
 

@@ -1,8 +1,8 @@
 import test_tabs { BrowserTab, css, wait }
 import ./helpers {
   copy_game_link, dial_in, heading, join, letters, link_to, miss_every_try, open_link, open_page,
-  readings, ruling, shots_of_a, shots_of_b, shots_of_c, standing, start_by_link, take_shot,
-  wait_for_link, wait_for_turn,
+  readings, ruling, saved_game, shots_of_a, shots_of_b, shots_of_c, standing, start_by_link,
+  take_shot, wait_for_link, wait_for_turn,
 }
 import ./rules/samples
 import ./rules/shot { Shot }
@@ -169,4 +169,90 @@ test "a link asks before it ends a game by link that the browser has forgotten" 
   wait_for_link(zoe)
   zoe.click("Keep my game")
   expect heading(zoe) == "Zoë’s turn to match, Try 1 of 3"
+}
+
+test "two tabs on one game keep in step, and a tab on another game isn't disturbed" {
+  set_time_limit(3m)
+  other = join(link_to(shots_of_a, game_id: 8), "Zoë")
+  other.hide()
+  first = join(link_to(shots_of_a), "Zoë")
+  take_shot(first, shots_of_b[3])
+  second = open_link(link_to(shots_of_a), "Zoë")
+  take_shot(first, samples.wild)
+  expect heading(second) == "Zoë’s turn to match, Try 3 of 3"
+  take_shot(second, samples.wild)
+  expect letters(first) == ("", "R") and letters(second) == ("", "R")
+  take_shot(second, samples.right_soda_tank)
+  expect ruling(second) == "That route has been set already. It doesn’t cost a try."
+  expect heading(first) == "Zoë’s shot to set, Try 1 of 3"
+
+  // Both tabs check this basket, and the one that shot it still gets to give the ruling.
+  take_shot(second, shots_of_b[7])
+  expect ruling(second).starts_with("Challenge on!")
+  for tab in [first, second] {
+    expect tab.texts(css(".target li")) == ["Laundry roof"]
+    expect copy_game_link(tab) == link_to(shots_of_b)
+  }
+
+  other.show()
+  expect heading(other) == "Zoë’s turn to match, Try 1 of 3"
+}
+
+test "a shot from a second tab, while the first's is in the air, is the next try" {
+  set_time_limit(2m)
+  first = join(link_to(shots_of_a), "Zoë")
+  second = open_link(link_to(shots_of_a), "Zoë")
+  dial_in(first, samples.wild)
+  first.click("Shoot")
+  take_shot(second, samples.right_bank)
+  for tab in [first, second] {
+    expect saved_game(tab).shots() == shots_of_a + [samples.wild, samples.right_bank]
+    expect heading(tab) == "Zoë’s turn to match, Try 3 of 3"
+  }
+}
+
+test "a tab that has missed another's shot catches up, at a reload or before it can shoot" {
+  set_time_limit(2m)
+  elsewhere = join(link_to(shots_of_a), "elsewhere")
+  take_shot(elsewhere, samples.wild)
+  further = elsewhere.stored(:unsent, "games")
+  elsewhere.close()
+
+  for browser in ["reloads", "shoots"] {
+    tab = join(link_to(shots_of_a), browser)
+    tab.store(:unsent, "games", further, is_heard: false)
+    if browser == "reloads" { tab.reload() } else { tab.click("Shoot") }
+    expect heading(tab) == "Zoë’s turn to match, Try 2 of 3" and tab.is_enabled("Shoot")
+    expect tab.stored(:unsent, "games") == further
+    tab.close()
+  }
+}
+
+test "a shot that another tab's save has overwritten, or that wasn't saved, is put back" {
+  set_time_limit(2m)
+  tab = join(link_to(shots_of_a), "Zoë")
+  earlier = tab.stored(:unsent, "games")
+  take_shot(tab, samples.wild)
+  later = tab.stored(:unsent, "games")
+  for is_heard in [true, false] {
+    tab.store(:unsent, "games", earlier, is_heard: is_heard)
+    if not is_heard { tab.reload() }
+    expect heading(tab) == "Zoë’s turn to match, Try 2 of 3"
+    expect tab.stored(:unsent, "games") == later
+  }
+}
+
+test "a link that's opened in one tab moves the other on, or changes it once that's agreed" {
+  set_time_limit(2m)
+  waiting = open_page(browser: "Ann")
+  start_by_link(waiting)
+  for shot in shots_of_a { take_shot(waiting, shot) }
+  game_id = saved_game(waiting).seat?.game_id else panic("it's a game by link")
+  join(link_to(shots_of_b, game_id: game_id), "Ann").close()
+  expect heading(waiting) == "Ann’s turn to match, Try 1 of 3"
+
+  tab = open_link(link_to(shots_of_c, game_id: game_id), "Ann")
+  expect letters(waiting) == ("", "R")
+  tab.click("Take the link’s version")
+  expect heading(waiting) == "Ann’s shot to set, Try 1 of 3" and letters(waiting) == ("", "")
 }

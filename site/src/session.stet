@@ -137,6 +137,25 @@ pub fn seen(game_id: Int) -> Journal? {
   @journal
 }
 
+// Takes up what another tab has done with this game by link, and returns whether there was anything.
+fn follow_other_tabs() -> Bool {
+  known = memory.recall(@journal.seat?.game_id else return false) else return false
+  if news_in(known, @journal) != :nothing_new {
+    join(known)
+    return true
+  }
+
+  // Storage has no lock, so another tab's save can land on top of this one's.
+  if news_in(@journal, known) == :moves_on { memory.record(@journal) }
+  false
+}
+
+task keep_in_step {
+  restart on memory.games, @journal
+
+  _ = follow_other_tabs()
+}
+
 fn seeded(fresh: Journal) -> Journal { Journal { ..fresh, seed: Random.below(1_000_000_000) } }
 
 fn catch_up() { take_up(@saved.value) }
@@ -171,7 +190,8 @@ pub fn set_aim(shot: Shot, by: Hand = :person) {
 }
 
 pub fn shoot(by: Hand = :person) {
-  if @holder == by { take_shot(@aim) }
+  // A tab that has missed another's shot mustn't take that try again.
+  if @holder == by and not follow_other_tabs() { take_shot(@aim) }
 }
 
 action take_shot(shot: Shot) {
