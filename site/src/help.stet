@@ -30,6 +30,11 @@ pub view Help(on.close) {
           " with a hint after each miss. The rim doesn’t count. Then it’s their turn to set."
         </li>
         <li><b>"Don’t spell {word}."</b> " Each failed challenge earns one letter."</li>
+        <li>
+          <b>"Play by link."</b>
+          " In New game, choose “A friend, by link”. When your turn ends, copy the link and send it"
+          " to them, and then open the one that they send back."
+        </li>
       </ul>
       <shortcuts.Sheet commands={keys.commands}/>
     </div>

@@ -87,8 +87,10 @@ pub live lesson = if @is_shooter_away or @is_recapping {
 // In a game by link, whether the shooter is the friend, who plays in another browser.
 pub live is_shooter_away = @journal.seat is some(seat) and seat.roof != @game.shooter
 
-// The link to send, once the turn that was played here is over.
-pub live code_to_send = if @is_shooter_away and @game.phase != :over and not @is_recapping {
+// The link to send, once the turn that was played here is over. The last one goes to the winner.
+pub live code_to_send = if not @is_recapping
+  and @journal.seat is some(seat)
+  and seat.roof != (@game.winner() else @game.shooter) {
   GameLink.of(@journal)?.code()
 } else {
   none
@@ -177,7 +179,11 @@ fn aims_in(journal: Journal) -> [Shot; 2] {
 
 // The roofs aren't equally good, so the players trade them.
 pub fn rematch() {
-  start(Journal { place: @game.place, lineup: @lineup.swapped() })
+  if @journal.seat is some(seat) {
+    start_by_link(@game.place, @lineup.swapped(), seat.roof.other())
+  } else {
+    start(Journal { place: @game.place, lineup: @lineup.swapped() })
+  }
 }
 
 fn save() {

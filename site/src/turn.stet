@@ -50,9 +50,16 @@ pub view Turn() {
         }
       }
       :over => {
-        <h2>"{session.lineup.on(game.shooter.other()).does("win")}!"</h2>
+        winner = session.lineup.on(game.shooter.other())
+        <h2>"{winner.does("win")}!"</h2>
         <p>"{player.does("spell")} {word} after {game.rounds.size} challenges."</p>
-        <button class="primary" on.click={session.rematch()}>"Swap roofs and play again"</button>
+        if session.code_to_send is some(code) {
+          <p>"Waiting for {winner.name} to see how it ended."</p>
+          <CopyLink key={code} code={code} friend={winner.name}/>
+        }
+        <button class.primary={session.code_to_send is none} on.click={session.rematch()}>
+          "Swap roofs and play again"
+        </button>
       }
     }
   </section>
