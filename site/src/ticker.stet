@@ -10,6 +10,8 @@ pub view Ticker() {
       <Steps route={playback.route_so_far} ending={playback.ending} wanted={session.wanted}/>
     } else if session.report is some(report) {
       <Steps route={report.route} ending={report.ending} wanted={report.wanted}/>
+    } else if session.code_to_send is not none {
+      <p class="muted">"Copy the link, and send it to your friend in a chat."</p>
     } else {
       <p class="muted">
         "Drag on the picture or use the dials to aim. Spin kicks the ball at every bounce."

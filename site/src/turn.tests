@@ -1,7 +1,8 @@
-import test_tabs { css, wait }
+import test_tabs { BrowserTab, css, wait }
 import ./helpers {
-  copy_game_link, heading, join, letters, link_to, miss_every_try, open_link, watch_replay, names,
-  open_page, point_at, ruling, saved_game, start_by_link, take_shot,
+  copy_game_link, heading, join, letters, link_to, miss_every_try, open_link, shots_of_b,
+  wait_for_link, shots_of_c, watch_replay, names, open_page, point_at, ruling, saved_game,
+  start_by_link, take_shot,
 }
 import ./rules/samples
 import ./rules/shot { Shot }
@@ -30,6 +31,7 @@ test "a turn by link lasts until the ball passes, and then nobody here can shoot
   expect saved_game(ann) == played and ruling(ann).starts_with("Challenge on!")
   ann.reload()
   expect heading(ann) == "Waiting for Zoë"
+  expect ann.texts(css(".ticker")) == ["Copy the link, and send it to your friend in a chat."]
 }
 
 test "three misses pass the ball to the friend too" {
@@ -89,4 +91,33 @@ test "How to play explains a game by link" {
   tab = open_page()
   tab.click("How to play")
   expect tab.has_text(css(".help"), "When your turn ends, copy the link and send it to them")
+}
+
+fn expect_on_screen(tab: BrowserTab, button: Str, width: Int, height: Int) {
+  box = tab.bounding_box(button)
+  expect box.x >= 0.0 and box.x + box.width <= F64(width)
+  expect box.y >= 0.0 and box.y + box.height <= F64(height)
+  expect not tab.overflows_horizontally(css("html"))
+}
+
+test "a game by link fits a phone, either way up" {
+  set_time_limit(3m)
+  (width, height) = each((360, 740), (640, 360))
+  tab = open_page()
+  tab.resize(width, height)
+  for button in ["New game", "A friend, by link"] { tab.click(button) }
+  expect not tab.overflows_horizontally(css("dialog"))
+  tab.type("Your friend’s name", "W".repeat(12))
+  tab.click("Start")
+  miss_every_try(tab)
+  expect_on_screen(tab, "Copy link", width, height)
+
+  tab.visit(link_to(shots_of_b))
+  wait_for_link(tab)
+  expect_on_screen(tab, "Skip replay", width, height)
+  tab.visit(link_to(shots_of_c))
+  wait_for_link(tab)
+  for button in ["Keep my version", "Take the link’s version"] {
+    expect_on_screen(tab, button, width, height)
+  }
 }
