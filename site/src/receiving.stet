@@ -43,7 +43,7 @@ fn take_in(game_id: Int, sent: Journal, turn: List<Scene>) {
   seen = session.seen(game_id) else return session.join(sent, turn: turn)
 
   // The roof stays the same, so that a player's own link doesn't give them their friend's turn.
-  theirs = Journal { ..sent, seat: seen.seat }
+  theirs = Journal { ..copy sent, seat: seen.seat }
   match news_in(theirs, seen) {
     :moves_on => session.join(theirs, turn: turn)
     :nothing_new => {
@@ -67,7 +67,7 @@ fn drop_link() { router.replace("./") }
 
 // The link's game and its latest turn, unless the referee refuses it.
 fn hear(link: GameLink) -> (Journal, List<Scene>)? {
-  var hearing = Hearing(link)
+  var hearing = Hearing(link, session.seen(link.game_id))
   while not hearing.is_done() {
     @progress = hearing.share_done()
     _ = await Window.next_frame()

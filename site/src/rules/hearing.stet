@@ -1,7 +1,7 @@
 // Puts a link's shots before the referee, and searches for each basket's match just as the sender's
 // page did. That's too much work for one frame, so it's done a slice at a time.
 import ./game_link { GameLink }
-import ./journal { Journal, Seat }
+import ./journal { Journal, Move, Seat }
 import ./ledger { Ledger }
 import ./lineup { Lineup, Player }
 import ./search { Search }
@@ -11,6 +11,7 @@ import ./shot { Side }
 // `matches` is how many shots the latest search found.
 pub type Hearing {
   link: GameLink,
+  seen_moves: List<Move>,
   ledger: Ledger,
   sender: Side,
   heard: Int = 0,
@@ -18,10 +19,16 @@ pub type Hearing {
   pub readonly matches: Int = 0,
 }
 
-pub fn Hearing.new(take link: GameLink) -> Hearing {
+// `seen` is the version of this game that the browser has, whose searches needn't be done again.
+pub fn Hearing.new(take link: GameLink, seen: Journal?) -> Hearing {
+  seen_moves: List<Move> = match seen {
+    some(journal) if journal.place == link.place and journal.first == link.first => journal.moves
+    else => []
+  }
+
   lineup = Lineup { left: Player { name: link.left_name }, right: Player { name: link.right_name } }
   ledger = Ledger(Journal { place: link.place, lineup, first: link.first })
-  Hearing { ledger, sender: link.first, link }
+  Hearing { seen_moves, ledger, sender: link.first, link }
 }
 
 fn Hearing.has_shot_to_hear(self) -> Bool {
@@ -52,9 +59,19 @@ fn Hearing.hear_shot(edit self) {
   @ledger.launch(@link.shots[@heard])
   _ = @ledger.land()
   @heard += 1
-  if @ledger.game.phase is :checking(basket) {
-    @search = Search(@link.place, basket.setter.other(), basket.route)
+  :checking(basket) = @ledger.game.phase else return
+  match @seen_ruling() {
+    some(:accept(solution)) => _ = @ledger.settle(solution)
+    some(:refuse) => _ = @ledger.settle(none)
+    else => @search = Search(@link.place, basket.setter.other(), basket.route)
   }
+}
+
+// The last basket is always searched for, since its ruling is shown with the number of matches.
+fn Hearing.seen_ruling(self) -> Move? {
+  moves = @ledger.journal.moves
+  if @heard == @link.shots.size or not @seen_moves.starts_with(moves) { return none }
+  @seen_moves.get(moves.size)
 }
 
 // The link's game, from the roof that it was sent to. There's none if it has a shot after the game

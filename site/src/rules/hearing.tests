@@ -1,14 +1,15 @@
 import random
 import ./places { Place }
 import ./samples { left_chimney, left_soda_tank, wild }
+import ./search { all_shots }
 import ./shot { Shot }
 
 fn link_with(take shots: List<Shot>) -> GameLink {
   GameLink { game_id: 7, place: :bakery_row, first: :left, left_name: "A", right_name: "Z", shots }
 }
 
-fn heard(link: GameLink) -> Journal? {
-  var hearing = Hearing(link)
+fn heard(link: GameLink, seen: Journal? = none) -> Journal? {
+  var hearing = Hearing(link, seen)
   while not hearing.is_done() { hearing.work(5000) }
   hearing.journal()
 }
@@ -38,6 +39,27 @@ test "the loser's link goes to the winner, and is refused if it has one shot mor
   expect heard(link_with(shots + [wild])) is none
 }
 
+test "only the last basket is searched for again in a game that's been seen" {
+  link = link_with([left_chimney, left_soda_tank] + List.filled(6, wild) + [samples.left_bank])
+  seen = heard(link)
+  var hearing = Hearing(link, seen)
+  hearing.work(all_shots * 2)
+  expect hearing.is_done() and hearing.journal() == seen and hearing.matches == 1581
+}
+
+test "the rulings of another version of a game aren't used where it differs" {
+  link = link_with([samples.left_bank, wild, wild, wild, samples.right_swish])
+  fresh = heard(link) else panic("it was refused")
+  refused_at_once = Journal { ..fresh, moves: [:shoot(samples.left_bank), :refuse] }
+  for seen in [
+    Journal { ..fresh, moves: [:shoot(left_chimney), :refuse] },
+    Journal { ..refused_at_once, place: :neon_heights },
+    Journal { ..refused_at_once, first: :right },
+  ] {
+    expect heard(link, seen: seen) == fresh
+  }
+}
+
 // Plays as one page would, with shots of every kind, until the ball passes or the game ends.
 fn play_turn(edit ledger: Ledger, edit rng: random.Rng) {
   (place, side) = (ledger.game.place, ledger.game.shooter)
@@ -63,10 +85,11 @@ test "after each turn, the link gives the sender's very game, from the other roo
   var ledger = Ledger(Journal { place, lineup, first, seat: Seat { game_id: 7, roof: first } })
   var rng = random.new(2 * Int(place) + Int(first))
   for _ in 0..4 {
-    sender = ledger.game.shooter
+    (sender, seen) = (ledger.game.shooter, copy ledger.journal)
     play_turn(edit ledger, edit rng)
     code = GameLink.of(ledger.journal)?.code() else panic("it's a game by link")
-    expect heard(GameLink.parse(code) else panic("it was just written"))
-      == Journal { ..ledger.journal, seat: Seat { game_id: 7, roof: sender.other() } }
+    link = GameLink.parse(code) else panic("it was just written")
+    sent = Journal { ..ledger.journal, seat: Seat { game_id: 7, roof: sender.other() } }
+    expect heard(link) == sent and heard(link, seen: seen) == sent
   }
 }
