@@ -7,6 +7,7 @@ import widgets/tooltips
 import ./controls { Controls }
 import ./help { Help }
 import ./keys
+import ./memory
 import ./receiving { Opening }
 import ./rival
 import ./scorecard { Scorecard }
@@ -23,6 +24,9 @@ import ./turn { Turn }
 const config = site.Config { base: "./" }
 
 with Copier = ClipboardCopier {}
+
+// Nothing replaces a game that the browser remembers until the player has been warned, and agreed.
+claim before memory.overwrite(_) { receiving.prefers_link returned true }
 
 type Dialog = setup | help
 

@@ -95,7 +95,7 @@ fn agrees_to_end_game() -> Bool {
   )
 }
 
-fn prefers_link() -> Bool {
+pub fn prefers_link() -> Bool {
   await dialog.confirm(
     "This link differs from your game",
     detail: "It takes back or changes a shot that you’ve seen, as happens if a turn is played again"

@@ -89,8 +89,8 @@ pub live is_shooter_away = @journal.seat is some(seat) and seat.roof != @game.sh
 
 // The link to send, once the turn that was played here is over. The last one goes to the winner.
 pub live code_to_send = if not @is_recapping
-  and @journal.seat is some(seat)
-  and seat.roof != (@game.winner() else @game.shooter) {
+    and @journal.seat is some(seat)
+    and seat.roof != (@game.winner() else @game.shooter) {
   GameLink.of(@journal)?.code()
 } else {
   none
@@ -139,7 +139,8 @@ pub fn seen(game_id: Int) -> Journal? {
   @journal
 }
 
-// Takes up what another tab has done with this game by link, and returns whether there was anything.
+// Takes up what another tab has done with this game by link, and returns whether there was
+// anything.
 fn follow_other_tabs() -> Bool {
   known = memory.recall(@journal.seat?.game_id else return false) else return false
   if news_in(known, @journal) != :nothing_new {

@@ -6,6 +6,8 @@ import ./journal { Journal }
 import ./places { Place }
 import ./shot { Angle, Shot, Side, Spin, Strength, lowest_angle, most_spin }
 
+part proofs/game_link
+
 // It has only the shots that were taken. The page that opens it rules on them and searches for
 // their matches, so a link can't give a match away, or claim a ruling that isn't due.
 pub data GameLink {
@@ -54,10 +56,42 @@ pub fn GameLink.parse(code: Str) -> GameLink? {
   if link.code() == code { link } else { none }
 }
 
+pub proof fn reads_back(link: GameLink) {
+  claim GameLink.parse(link.code()) == link
+
+  left = codec.base64_url(link.left_name)
+  right = codec.base64_url(link.right_name)
+  shots = codec.base64_url(packed(link.shots))
+  body = "{link.game_id}.{link.place.name}.{link.first.name}.{left}.{right}.{shots}"
+  sum = crc.crc32(0, body).hex(8)
+  decodes(link.left_name)
+  decodes(link.right_name)
+  decodes(packed(link.shots))
+  unpacks(link.shots)
+  prove not sum.has('.')
+  prove not "{link.game_id}".has('.')
+    and not link.place.name.has('.')
+    and not link.first.name.has('.')
+  splits("{link.game_id}", link.place.name, link.first.name, left, right, shots, sum)
+  prove link.code() == "{body}.{sum}"
+  prove link.code().bytes.parts('.') == [
+    "{link.game_id}".bytes,
+    link.place.name.bytes,
+    link.first.name.bytes,
+    left.bytes,
+    right.bytes,
+    shots.bytes,
+    sum.bytes,
+  ]
+}
+
 fn decoded(text: Str) -> List<u8>? { codec.from_base64_exact(text, codec.base64_url_safe) }
 
 // Each shot has a byte for each dial.
 fn packed(shots: [Shot]) -> List<u8> {
+  claim result.size == 3 * shots.size
+  claim every i in 0..shots.size { is_packed_at(result, i, shots[i]) }
+
   var bytes = List<u8>()
   for shot in shots {
     bytes.extend([u8(shot.angle - lowest_angle), u8(shot.strength), u8(shot.spin + most_spin)])
@@ -67,6 +101,16 @@ fn packed(shots: [Shot]) -> List<u8> {
 }
 
 fn unpacked(bytes: [u8]) -> List<Shot>? {
+  claim if result is some(found) {
+    found.size == bytes.size / 3 and every i in 0..found.size { is_packed_at(bytes, i, found[i]) }
+  }
+
+  claim if result is none {
+    any i in 0..bytes.size / 3 {
+      every shot: Shot { not is_packed_at(bytes, i, shot) }
+    }
+  }
+
   var shots = List<Shot>()
   for i in 0..bytes.size / 3 {
     shots.push(Shot {

@@ -18,9 +18,18 @@ pub type Hearing {
   search: Search? = none,
   pub readonly matches: Int = 0,
 }
+  claim 0 <= @heard <= @link.shots.size and @ledger.journal.shots() == @link.shots[..@heard]
+  claim @ledger.in_air is none and (@search is not none) == (@ledger.game.phase is :checking(_))
+  claim @ledger.journal.place == @link.place and @ledger.journal.first == @link.first
+  claim @ledger.journal.lineup.left == Player { name: @link.left_name }
+  claim @ledger.journal.lineup.right == Player { name: @link.right_name }
+  claim if @ledger.game.phase is :checking(_) | :over { @ledger.game.shooter == @sender }
+  claim every method { @link == old @link }
 
 // `seen` is the version of this game that the browser has, whose searches needn't be done again.
 pub fn Hearing.new(take link: GameLink, seen: Journal?) -> Hearing {
+  claim result.link == link
+
   seen_moves: List<Move> = match seen {
     some(journal) if journal.place == link.place and journal.first == link.first => journal.moves
     else => []
@@ -55,28 +64,45 @@ pub fn Hearing.work(edit self, flights: Int) {
 }
 
 fn Hearing.hear_shot(edit self) {
+  proved require @has_shot_to_hear()
+
+  seen_ruling = @seen_ruling()
   @sender = @ledger.game.shooter
   @ledger.launch(@link.shots[@heard])
   _ = @ledger.land()
   @heard += 1
   :checking(basket) = @ledger.game.phase else return
-  match @seen_ruling() {
+  match seen_ruling {
     some(:accept(solution)) => _ = @ledger.settle(solution)
     some(:refuse) => _ = @ledger.settle(none)
     else => @search = Search(@link.place, basket.setter.other(), basket.route)
   }
 }
 
-// The last basket is always searched for, since its ruling is shown with the number of matches.
+// The move that followed the next shot in the version that's been seen. The link's last basket is
+// always searched for, since its ruling is shown with the number of matches.
 fn Hearing.seen_ruling(self) -> Move? {
-  moves = @ledger.journal.moves
-  if @heard == @link.shots.size or not @seen_moves.starts_with(moves) { return none }
+  moves = @ledger.journal.moves + [Move.shoot(@link.shots[@heard])]
+  if @heard == @link.shots.size - 1 or not @seen_moves.starts_with(moves) { return none }
   @seen_moves.get(moves.size)
 }
 
 // The link's game, from the roof that it was sent to. There's none if it has a shot after the game
 // ended, or if the sender's turn isn't over.
 pub fn Hearing.journal(self) -> Journal? {
+  claim if result is some(journal) {
+    // It has the link's number, skyline, names and shots, and neither player is the computer.
+    GameLink.of(journal) == @link
+      and journal.lineup.left.skill is none
+      and journal.lineup.right.skill is none
+  }
+
+  // Whoever opens it has the ball, or has won.
+  claim if result is some(journal) {
+    journal.game().phase is not :checking(_)
+      and journal.seat?.roof == (journal.game().winner() else journal.game().shooter)
+  }
+
   game = @ledger.game
   if @heard < @link.shots.size or game.phase != :over and game.shooter == @sender { return none }
   Journal { ..@ledger.journal, seat: Seat { game_id: @link.game_id, roof: @sender.other() } }

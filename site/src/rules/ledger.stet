@@ -25,6 +25,7 @@ pub fn Ledger.new(take journal: Journal) -> Ledger {
 pub fn Ledger.launch(edit self, shot: Shot) {
   require @in_air is none and @game.phase is :setting | :copying(_)
   claim @in_air == shot and @game == old @game
+  claim @journal.shots() == (old @journal).shots() + [shot]
   claim @journal == Journal { ..old @journal, moves: @journal.moves }
 
   @journal.moves.push(:shoot(shot))
@@ -50,6 +51,7 @@ pub fn Ledger.settle(edit self, found: Shot?) -> Bool {
   require @game.phase is :checking(_)
   claim result == (@game.phase is :copying(_))
   claim @game == after_move(old @game, move_for(found))
+  claim @journal.shots() == (old @journal).shots()
   claim @journal == Journal { ..old @journal, moves: @journal.moves }
 
   @journal.moves.push(move_for(found))
