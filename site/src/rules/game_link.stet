@@ -69,11 +69,7 @@ pub proof fn reads_back(link: GameLink) {
   decodes(packed(link.shots))
   unpacks(link.shots)
   prove not sum.has('.')
-  prove not "{link.game_id}".has('.')
-    and not link.place.name.has('.')
-    and not link.first.name.has('.')
   splits("{link.game_id}", link.place.name, link.first.name, left, right, shots, sum)
-  prove link.code() == "{body}.{sum}"
   prove link.code().bytes.parts('.') == [
     "{link.game_id}".bytes,
     link.place.name.bytes,

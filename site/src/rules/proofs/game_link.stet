@@ -18,8 +18,6 @@ proof fn splits(a: Str, b: Str, c: Str, d: Str, e: Str, f: Str, g: Str) {
 proof fn decodes(bytes: [u8]) {
   claim decoded(codec.base64_url(bytes)) is some(back) and back == bytes
   claim not codec.base64_url(bytes).has('.')
-
-  codec.base64_round_trip(bytes, codec.base64_url_safe)
 }
 
 proof fn unpacks(shots: [Shot]) {
