@@ -13,7 +13,9 @@ It's a web page written in Stet, whose pages are experimental. It has only been 
 
 Drag on the picture or use the dials to set angle, strength and spin, and press Shoot. On a keyboard, the arrows aim, A and D spin, and Space shoots. The ball is very grippy, so spin kicks it sideways at each bounce. The dotted guide shows two bounces, but never the finish.
 
-**New game** has three skylines, and a choice of a friend on the same screen or three computer players. The scorecard replays each challenge, with one way to match it, and copies a link that dares someone else to try. A link asks before it replaces a game in which a shot has been taken. A game outlasts a reload.
+**New game** has three skylines, and a choice of a friend on the same screen, a friend by link, or three computer players. The scorecard replays each challenge, with one way to match it, and copies a link that dares someone else to try. A link asks before it replaces a game in which a shot has been taken. A game outlasts a reload.
+
+To play **a friend by link**, take your turn, press Copy link, and send it in a chat. They see your turn, take theirs, and send a link back. There's no server or account. A browser that has never seen the game has to go through all of its shots first, which for 100 of them took 5 to 17 seconds on a small computer. After that a link opens in about half a second.
 
 ## The rules
 
@@ -87,7 +89,15 @@ In a game by link:
 - Replaying a game's list of moves gives back that very game, once any shot that's in the air has landed. The list reads back from its saved text unchanged.
 - A link reads back as it was written. It makes a game just when its shot goes in, and that game has the link's skyline, roof and opening shot.
 
-**Where the proofs stop.** They take a flight's list of touches as given, so they don't say that the physics is right. They read the number of tries, the word, the longest route and the two times from the code, so only tests say that those are three, ROOF, seven, nine seconds and a tenth of one. They're about calls that return. And they end at site/src/rules/, so none says that the page passes the right skyline, roof or shot, stores the moves, or shows the answer.
+**Proved** for a game by link:
+
+- Its link reads back as it was written, and the page reads no text but one that it would have written itself, checksum and all.
+- A link that's accepted gives a game with just its number, skyline, names and shots, and no computer player. The roof that it gives has the ball, or has won. The game is the referee's, so all that's proved above holds for it. That the page accepts an honest link, and finds the same matches and hints as the sender's did, is only tested.
+- A link moves a game on only if it has every shot that's been seen, and more. It has nothing new only if all of its shots have been seen. With the same players, roof and skyline, it differs just when neither version has all of the other's shots.
+- Saving a move never takes back or changes a shot in a game that's still remembered, or changes its roof. It forgets only the game that's last in the list, and only when the list is full.
+- The page calls for a remembered game to be replaced only after a yes to its warning, and replacing one changes no other game's shots. This rests on Stet's experimental model of a page.
+
+**Where the proofs stop.** They take a flight's list of touches as given, so they don't say that the physics is right. They read the number of tries, the word, the longest route, the two times and the number of remembered games from the code, so only tests say that those are three, ROOF, seven, nine seconds, a tenth of one and 20. They're about calls that return. And apart from the one about the warning, they end at site/src/rules/, so none says that the page passes the right skyline, roof or shot, stores the moves, or shows the answer.
 
 **Checked by the compiler:** that the computer's turn draws no random number of its own.
 
@@ -100,6 +110,8 @@ In a game by link:
 - The page's use of the rules. Its tests play a round, open a link and start a rematch on each skyline.
 - That the page stores each move as it's made, unless the browser refuses. That's checked after every event of every page test. One test also reloads during and after each kind of shot.
 - That a link asks before it replaces a game, and that a page that Back returns to catches up with the latest save. The tests use a stand-in for Back.
+- That a link to a game is refused if it's cut short, has one character wrong, stops in mid-turn or goes on after the end. Its length, its replay, a rematch by link, and play with no storage or no clipboard.
+- That two tabs keep in step, and that a tab that has missed a shot catches up before it can shoot. A browser's storage has no lock, so if two tabs shoot in one game within a few milliseconds, only one of those shots stands. No test kills the browser.
 - That the computer takes the same shot after a dialog, a replay, a link, a reload, Back or a key press, that it plays with the chosen skill, and that its games and its later shots differ. Pigeon, Alley Cat and Gargoyle copy the newcomer's shot in about 24, 59 and 93% of games.
 - That a reload or Back puts each player's last shot on their dials.
 - The hints, the aiming guide, and when a ball is in or out of bounds.
@@ -110,10 +122,10 @@ Tests check which notes a shot plays, but not how they sound.
 
 ## The code
 
-- site/src/rules/ has the physics, the skylines, the referee, the search and the computer's choices. It knows nothing of the page. Its ledger.stet keeps a game and its saved moves together, and its proofs/ has the lemmas about flights and the search.
+- site/src/rules/ has the physics, the skylines, the referee, the search and the computer's choices. It knows nothing of the page. Its ledger.stet keeps a game and its saved moves together, and its proofs/ has the lemmas about flights, the search and links. For a game by link, game_link.stet is the link's text, hearing.stet puts its shots before the referee, recap.stet finds the turn to replay, and album.stet is the list of remembered games.
 - site/src/art/ draws on a canvas, and has no state. Its tags.stet works out where the bounces' numbers go.
-- In site/src/, session.stet holds the game, playback.stet shows a flight, and rival.stet takes the computer's turn. Most of the rest are views.
+- In site/src/, session.stet holds the game, playback.stet shows a flight, and rival.stet takes the computer's turn. receiving.stet opens a link to a game, and memory.stet stores the album. Most of the rest are views.
 
-Saved games, links and the tests' samples hold only dial settings, so a change to the physics or to a skyline would change what they do, and break rule 5. site/src/rules/places.tests and test/every_shot.stet fail if that happens.
+Saved games, links and the tests' samples hold only dial settings, so a change to the physics or to a skyline would change what they do, and break rule 5. A link to a game also relies on the search, so a change to which match it offers would change that game's hints. site/src/rules/places.tests and test/every_shot.stet fail if that happens.
 
 The page uses Stet's look, icons, dialog, toasts, tooltips and shortcuts. It leaves out extra/data_table, since the scorecard is a short list with nothing to sort, and extra/zoomable, since a drag on the picture aims.
