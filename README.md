@@ -13,7 +13,7 @@ It's a web page written in Stet, whose pages are experimental. It has only been 
 
 Drag on the picture or use the dials to set angle, strength and spin, and press Shoot. On a keyboard, the arrows aim, A and D spin, and Space shoots. The ball is very grippy, so spin kicks it sideways at each bounce. The dotted guide shows two bounces, but never the finish.
 
-**New game** has three skylines, and a choice of a friend on the same screen, a friend by link, or three computer players. The scorecard replays each challenge, with one way to match it, and copies a link that dares someone else to try. A link asks before it replaces a game in which a shot has been taken. A game outlasts a reload.
+**New game** has three skylines, and a choice of a friend on the same screen, a friend by link, or three computer players. The scorecard replays each challenge, with one way to match it, and copies a link that dares someone else to try. That link asks before it replaces a game in which a shot has been taken. A game outlasts a reload.
 
 To play **a friend by link**, take your turn, press Copy link, and send it in a chat. They see your turn, take theirs, and send a link back. There's no server or account. A browser that has never seen the game has to go through all of its shots first, which for 100 of them took 5 to 17 seconds on a small computer. After that a link opens in about half a second.
 
@@ -93,8 +93,8 @@ In a game by link:
 
 - Its link reads back as it was written, and the page reads no text but one that it would have written itself, checksum and all.
 - A link that's accepted gives a game with just its number, skyline, names and shots, and no computer player. The roof that it gives has the ball, or has won. The game is the referee's, so all that's proved above holds for it. That the page accepts an honest link, and finds the same matches and hints as the sender's did, is only tested.
-- A link moves a game on only if it has every shot that's been seen, and more. It has nothing new only if all of its shots have been seen. With the same players, roof and skyline, it differs just when neither version has all of the other's shots.
-- Saving a move never takes back or changes a shot in a game that's still remembered, or changes its roof. It forgets only the game that's last in the list, and only when the list is full.
+- A link moves a game on only if it has every shot that's been seen, and more. It has nothing new only if all of its shots have been seen. With the same players, roof, skyline and first setter, it differs just when neither version has all of the other's shots.
+- Saving a move never takes back or changes a shot in a game that's still remembered, or changes its roof. It forgets only the game that's last in the list, and only when the list is full. That the last is the one played longest ago is only tested.
 - The page calls for a remembered game to be replaced only after a yes to its warning, and replacing one changes no other game's shots. This rests on Stet's experimental model of a page.
 
 **Where the proofs stop.** They take a flight's list of touches as given, so they don't say that the physics is right. They read the number of tries, the word, the longest route, the two times and the number of remembered games from the code, so only tests say that those are three, ROOF, seven, nine seconds, a tenth of one and 20. They're about calls that return. And apart from the one about the warning, they end at site/src/rules/, so none says that the page passes the right skyline, roof or shot, stores the moves, or shows the answer.
