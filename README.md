@@ -15,6 +15,8 @@ Drag on the picture or use the dials to set angle, strength and spin, and press 
 
 **New game** has three skylines, and a choice of a friend on the same screen, a friend by link, or three computer players. The scorecard replays each challenge, with one way to match it, and copies a link that dares someone else to try. That link asks before it replaces a game in which a shot has been taken. A game outlasts a reload.
 
+To **change your name** during a game, press your scoreboard. In a game by link, do that while you have the ball.
+
 To play **a friend by link**, take your turn, press Copy link, and send it in a chat. They see your turn, take theirs, and send a link back. There's no server or account. A browser that has never seen the game has to go through all of its shots first, which for 100 of them took 5 to 17 seconds on a small computer. After that a link opens in about half a second.
 
 ## The rules
@@ -32,6 +34,7 @@ From the owner, and these must always hold:
 6. No link, reload or second tab takes back or changes a shot in a game that this browser remembers, unless the player is warned and agrees.
 7. Whoever opens a link to a game gets exactly the sender's game: the same names, letters, scorecard, challenge and hints.
 8. No link can bring in a game that breaks the brief's three rules.
+9. Changing a name leaves the letters, the try, the challenge and the dials as they were, and never changes the other player's name.
 
 The owner has also settled these:
 
@@ -53,17 +56,21 @@ And the rest:
 - The computer copies by aiming for the shot that the page found, with a shaky hand. So the less room for error a route leaves, the more often it fails.
 - After a reload, or when Back has to catch up with a later save, each player's dials show their last shot in this game, even one that was in the air. Someone who hasn't shot yet has the opening aim. A page that Back returns to with nothing to catch up on is just as it was left.
 - The computer's luck comes from a seed that's saved with the game, and from the number of moves so far. So each later shot is a fresh choice, even after a basket that costs no try. Each new game, rematch and link gets a new seed, and a save that has none uses 0.
+- A person can change their name at any time, except in a game by link. The computer's name is fixed, and it waits while the dialog is open.
+- A name has 12 characters at most, without the spaces round it, and saving a blank one changes nothing. A new name shows at once, outlasts a reload and carries into a rematch, but New game doesn't offer it. Only "You" has its own grammar.
 
 In a game by link:
 
 - Whoever starts it has the left roof and sets first. A rematch is a new game with the roofs swapped, and whoever asks for it sets first. If both ask, those are two games.
 - A turn lasts until the ball passes or the game ends, and only then is there a link. It's the same link until the game moves on, and 100 shots fit in 1,000 characters.
+- You can change only your own name, and only while you have the ball: in your turn, with no shot in the air or being checked. Your next link carries it. A change after that would alter a link that may have been sent, and the reply would then have to undo it or break rule 7.
 - A link has the game's number, the skyline, the names and the shots. It has no rulings and no matching shots: the page that opens it flies each shot, and searches for each match itself.
 - A link is refused whole if it's cut short or mistyped, if it has a shot after the game's end, or if it doesn't end with a finished turn.
 - A browser that doesn't know the game takes the roof that the link was sent to. One that does keeps its roof, whoever's link it opens.
 - A link with new shots first shows the sender's latest turn. One with nothing new gives the game as it was left. One that differs from what's been seen changes nothing until the player chooses a version, and Escape keeps their own.
-- The browser remembers the 20 games that were played most recently, each from its first shot. A shot or a link that moves a game on counts as playing it, and just looking doesn't. The way back to a game is any of its links.
-- Two tabs on one game keep in step. The second shows what came of a shot at once, without its flight.
+- A link with new shots brings its names, and one with nothing new doesn't bring an old name back. A link differs if it renames a player who has taken none of its new shots.
+- The browser remembers the 20 games that were played most recently, each from its first shot. A shot, a change of name or a link that moves a game on counts as playing it, and just looking doesn't. The way back to a game is any of its links.
+- Two tabs on one game keep in step. The second shows what came of a shot at once, without its flight, and takes a new name without moving its dials.
 - A link to a game asks before it ends one in which a shot has been taken, unless the browser remembers that one.
 - **Another browser or a private window gives fresh tries,** and so does a browser that has forgotten the game or won't store anything. There, a player's own link gives them their friend's turn. With no server, the page can't prevent that. The friend is warned only if they've already seen another version.
 
