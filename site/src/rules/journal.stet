@@ -16,7 +16,8 @@ pub Seat is Json
 
 // `opening` is a shot that came in a link, which the computer has to begin with. `seed` is where
 // all of the computer's luck comes from, and a game that was saved without one has the default.
-// Only a game by link has a `seat`.
+// Only a game by link has a `seat`. `renames` counts the changes of name that were made in this
+// browser since it last took a link's version of the game, so that tabs can tell which is later.
 pub data Journal {
   place: Place,
   lineup: Lineup,
@@ -25,6 +26,7 @@ pub data Journal {
   moves: List<Move> = [],
   seed: Int = 0,
   seat: Seat? = none,
+  renames: Int = 0,
 }
 
 pub Journal is Json

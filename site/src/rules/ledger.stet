@@ -1,7 +1,9 @@
 // A game and its journal, which can only change together.
+import unicode
 import ./game { Game, Verdict }
 import ./journal { Journal, Move, after_move, replayed }
-import ./shot { Shot }
+import ./lineup { Player }
+import ./shot { Shot, Side }
 
 // The referee hears of a shot once it has been shown, so that the score doesn't give it away. It's
 // in the journal at once, though, so that a reload can't take back a miss.
@@ -60,4 +62,47 @@ pub fn Ledger.settle(edit self, found: Shot?) -> Bool {
 
 fn move_for(found: Shot?) -> Move {
   if found is some(solution) { :accept(solution) } else { :refuse }
+}
+
+// Whether that roof is played by a person at this screen.
+pub fn Ledger.is_played_here(self, side: Side) -> Bool {
+  @journal.lineup.on(side).skill is none and (@journal.seat is none or @journal.seat?.roof == side)
+}
+
+// By link, a name has to be settled before the shot that ends a turn. From then on the link may
+// have been sent, and the friend's reply would bring the old name back.
+pub fn Ledger.can_rename(self, side: Side) -> Bool {
+  has_ball = @game.shooter == side and @in_air is none and @game.phase is :setting | :copying(_)
+  @is_played_here(side) and (@journal.seat is none or has_ball)
+}
+
+pub fn Ledger.rename(edit self, side: Side, typed: Str) {
+  spec was = old @journal.lineup.on(side)
+  spec name = unicode.trim(typed)
+  claim @journal.lineup.on(side) == Player {
+    ..was,
+    name: if (old self).can_rename(side) and name != "" { name } else { was.name },
+  }
+
+  // The game, its moves, the computer's luck and the other player stay as they were.
+  claim @game == old @game and @in_air == old @in_air
+  claim @journal == Journal { ..old @journal, lineup: @journal.lineup, renames: @journal.renames }
+  claim @journal.lineup.on(side.other()) == old @journal.lineup.on(side.other())
+
+  // Nobody renames the computer or a friend by link, or alters a game whose link may have been
+  // sent.
+  claim if was.skill is not none { self == old self }
+  claim if @journal.seat is some(seat) {
+    spec replayed_game = replayed(Game(@journal.place, @journal.first), @journal.moves)
+    if seat.roof != side or replayed_game.shooter != side or replayed_game.phase == :over {
+      self == old self
+    }
+  }
+
+  if not @can_rename(side) { return }
+  edit player = if side == :left { @journal.lineup.left } else { @journal.lineup.right }
+  renamed = Player.named(typed, player.name)
+  if renamed == player { return }
+  player = renamed
+  @journal.renames += 1
 }

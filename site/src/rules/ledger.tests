@@ -1,4 +1,5 @@
 import json
+import ./journal { Seat }
 import ./lineup { Lineup }
 import ./places { Place }
 import ./samples
@@ -46,4 +47,43 @@ test "a reload at any moment gives back the game that was being played" (
       expect reloaded(ledger) == ledger
     }
   }
+}
+
+const friends = Lineup { left: Player { name: "Ann" }, right: Player { name: "Zoë" } }
+
+fn names_in(ledger: Ledger) -> List<Text> {
+  Side.all.map(side => ledger.journal.lineup.on(side).name)
+}
+
+test "a new name loses the spaces round it, and a blank one or the same one changes nothing" {
+  var ledger = Ledger(Journal { place: :bakery_row, lineup: friends })
+  ledger.rename(:right, " Mary Jo\u{a0}")
+  expect names_in(ledger) == ["Ann", "Mary Jo"]
+  before = copy ledger
+  for typed in ["", "   ", "\u{3000}", "Mary Jo "] { ledger.rename(:right, typed) }
+  expect ledger == before and reloaded(ledger) == ledger
+}
+
+test "the computer can't be renamed, and its rival can be in mid-air" {
+  var ledger = Ledger(Journal { place: :bakery_row, lineup: Lineup.against(:rookie) })
+  ledger.launch(samples.wild)
+  for side in Side.all { ledger.rename(side, "Max") }
+  expect names_in(ledger) == ["Max", "Pigeon"] and ledger.land() == :missed
+}
+
+fn can_rename_each(ledger: Ledger) -> List<Bool> { Side.all.map(side => ledger.can_rename(side)) }
+
+test "by link, only the player who is here can be renamed, and only with the ball in hand" {
+  seat = Seat { game_id: 7, roof: :left }
+  var ledger = Ledger(Journal { place: :bakery_row, lineup: friends, seat })
+  for found in [none, some(samples.right_bank)] {
+    expect can_rename_each(ledger) == [true, false]
+    ledger.launch(samples.left_bank)
+    expect can_rename_each(ledger) == [false, false]
+    _ = ledger.land()
+    expect can_rename_each(ledger) == [false, false]
+    _ = ledger.settle(found)
+  }
+
+  expect can_rename_each(ledger) == [false, false]
 }
