@@ -46,7 +46,7 @@ fn take_in(game_id: Int, sent: Journal, turn: List<Scene>) {
   theirs = Journal { ..copy sent, seat: seen.seat }
   match news_in(theirs, seen) {
     :moves_on => session.join(theirs, turn: turn)
-    :nothing_new => {
+    :nothing_new | :renamed => {
       session.join(seen)
       toasts.show("That link has nothing new, so here’s the game as you left it.")
     }
@@ -98,8 +98,8 @@ fn agrees_to_end_game() -> Bool {
 pub fn prefers_link() -> Bool {
   await dialog.confirm(
     "This link differs from your game",
-    detail: "It takes back or changes a shot that you’ve seen, as happens if a turn is played again"
-      + " in another browser. Taking the link’s version replaces yours.",
+    detail: "It takes back or changes a shot or a name that you’ve seen, as happens if a turn is"
+      + " played again in another browser. Taking the link’s version replaces yours.",
     accept: "Take the link’s version",
     decline: "Keep my version",
     is_destructive: true,

@@ -1,32 +1,62 @@
 // The games by link that a browser remembers, and how two versions of one compare.
 import json { Json }
 import ./journal { Journal }
+import ./shot { Side }
 
 pub const most_games = 20
 
-// What one version of a game has to say to someone who has seen another.
-pub type News = moves_on | nothing_new | differs
+// What one version of a game has to say to someone who has seen another. One that's `renamed`
+// has the same shots, and a later name for the player who is here.
+pub type News = moves_on | renamed | nothing_new | differs
 
-// Only the shots are compared, since the rulings follow from them.
+// The rulings aren't compared, since they follow from the shots.
 pub fn news_in(version: Journal, seen: Journal) -> News {
   spec offered = version.shots()
   spec kept = seen.shots()
   claim if result == :moves_on { offered.starts_with(kept) and offered.size > kept.size }
   claim if result == :nothing_new { kept.starts_with(offered) }
-  claim if Journal { ..version, moves: [], seed: 0 } == Journal { ..seen, moves: [], seed: 0 } {
+  claim if result == :renamed { offered == kept and version.renames > seen.renames }
+  claim if Journal { ..version, moves: [], seed: 0, renames: 0 }
+      == Journal { ..seen, moves: [], seed: 0, renames: 0 } {
     (result == :differs) == (not offered.starts_with(kept) and not kept.starts_with(offered))
   }
 
-  if has_all_of(seen, version) { return :nothing_new }
-  if has_all_of(version, seen) { :moves_on } else { :differs }
+  // A link counts no renames. Unless there's a warning, it renames only a player who has shot
+  // since.
+  claim if result == :moves_on and version.renames == 0 {
+    every side: Side {
+      version.lineup.on(side) == seen.lineup.on(side) or version.shooters()[kept.size..].has(side)
+    }
+  }
+
+  // A change of name in one tab never renames the friend in another.
+  claim if result == :renamed and seen.seat is some(seat) {
+    version.lineup.on(seat.roof.other()) == seen.lineup.on(seat.roof.other())
+  }
+
+  if has_all_of(version, seen) {
+    if version.shots().size > seen.shots().size { return :moves_on }
+    if version.renames > seen.renames { return :renamed }
+  }
+
+  if has_all_of(seen, version) { :nothing_new } else { :differs }
 }
 
 fn has_all_of(whole: Journal, part: Journal) -> Bool {
   whole.seat == part.seat
     and whole.place == part.place
-    and whole.lineup == part.lineup
     and whole.first == part.first
     and whole.shots().starts_with(part.shots())
+    and has_name_from(whole, part, :left)
+    and has_name_from(whole, part, :right)
+}
+
+// A name changes only while its player has the ball. So if it isn't what it was, they've shot
+// since, or else they changed it in this browser.
+fn has_name_from(whole: Journal, part: Journal, side: Side) -> Bool {
+  whole.lineup.on(side) == part.lineup.on(side)
+    or whole.seat?.roof == side and whole.renames > 0
+    or whole.shooters()[part.shots().size..].has(side)
 }
 
 // The game that was played last comes first.
@@ -69,9 +99,17 @@ pub fn Album.record(edit self, journal: Journal) {
     }
   }
 
+  // So is a change of name, and a version with no more moves and an earlier name doesn't undo it.
+  claim if journal.seat is some(seat) and (old self).find(seat.game_id) is some(was) {
+    if journal.moves == was.moves {
+      @find(seat.game_id) == (if news_in(journal, was) == :renamed { journal } else { was })
+    }
+  }
+
   seat = journal.seat else return
   is_further = if @find(seat.game_id) is some(known) {
-    has_all_of(journal, known) and journal.moves.size > known.moves.size
+    has_all_of(journal, known)
+      and (journal.moves.size, journal.renames) > (known.moves.size, known.renames)
   } else {
     not journal.moves.is_empty()
   }

@@ -29,6 +29,49 @@ test "the same shots are another version if a name, the skyline or the first set
   expect news_in(Journal { ..longer, first: :right }, seen) == :differs
 }
 
+fn named(journal: Journal, left: Str, right: Str, renames: Int = 0) -> Journal {
+  lineup = Lineup { left: Player { name: left }, right: Player { name: right } }
+  Journal { ..journal, lineup, renames }
+}
+
+fn after_misses(count: Int) -> Journal { game_of(List.filled(count, wild)) }
+
+test "a link may rename a player who has taken one of its new shots, and nobody else" {
+  sent = after_misses(3)
+  reply = named(after_misses(6), "Ann", "Zo")
+  expect news_in(reply, sent) == :moves_on and news_in(sent, reply) == :nothing_new
+  expect news_in(named(after_misses(9), "Annie", "Zo"), sent) == :moves_on
+  expect news_in(named(after_misses(6), "Annie", "Zo"), sent) == :differs
+  expect news_in(named(after_misses(6), "Ann", "Z"), reply) == :differs
+}
+
+test "of two versions with the same shots, the one that was renamed later is news" {
+  link = after_misses(6)
+  versions = [
+    copy link,
+    named(link, "Annie", "Zoë", renames: 1),
+    named(link, "Ann", "Zoë", renames: 2),
+  ]
+  for i, version in versions {
+    for j, seen in versions {
+      expect news_in(version, seen) == (if i > j { :renamed } else { :nothing_new })
+    }
+  }
+
+  expect news_in(named(link, "Ann", "Zo", renames: 1), link) == :differs
+}
+
+test "a change of name is remembered, and neither an old version nor the count holds a game back" {
+  renamed = named(after_misses(1), "Annie", "Zoë", renames: 1)
+  var album = Album()
+  for journal in [after_misses(1), copy renamed, after_misses(1)] { album.record(journal) }
+  expect album.find(7) == renamed
+
+  reply = named(after_misses(6), "Annie", "Zo")
+  for journal in [copy reply, renamed] { album.record(journal) }
+  expect album.find(7) == reply
+}
+
 test "a ruling is added to a game, and a version that hasn't had it yet doesn't take it off" {
   in_air = game_of([left_chimney])
   settled = Journal { ..in_air, moves: in_air.moves + [Move.refuse] }

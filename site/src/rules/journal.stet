@@ -61,6 +61,19 @@ pub fn Journal.shots(self) -> List<Shot> {
   @moves.filter_map(move => if move is :shoot(shot) { some(shot) } else { none })
 }
 
+// The roof that each shot was taken from.
+pub fn Journal.shooters(self) -> List<Side> {
+  claim result.size == @shots().size
+
+  var game = Game(@place, @first), sides = List<Side>()
+  for move in @moves {
+    if move is :shoot(_) { sides.push(game.shooter) }
+    game = after_move(game, move)
+  }
+
+  sides
+}
+
 // The latest shot from that roof, even if it's still in the air.
 pub fn Journal.last_shot(self, side: Side) -> Shot? {
   var game = Game(@place, @first), latest: Shot? = none
