@@ -9,6 +9,7 @@ import ./help { Help }
 import ./keys
 import ./memory
 import ./receiving { Opening }
+import ./renaming { Renaming }
 import ./rival
 import ./scorecard { Scorecard }
 import ./sending { ClipboardCopier, Copier }
@@ -32,6 +33,7 @@ type Dialog = setup | help
 
 var open_dialog: Dialog? = none
 
+live has_dialog = @open_dialog is not none or session.renaming is not none
 live is_opening_link = sharing.open_link.running or receiving.open_game.running
 
 task greet {
@@ -40,7 +42,7 @@ task greet {
 
 // The computer waits while a dialog hides the picture.
 task play_computer {
-  run while session.holder == :computer and @open_dialog is none and not @is_opening_link
+  run while session.holder == :computer and not @has_dialog and not @is_opening_link
   restart on session.journal
 
   await rival.take_turn()
@@ -64,6 +66,7 @@ view Page() {
     </div>
     if @open_dialog == :setup { <Setup on.close={@open_dialog = none}/> }
     if @open_dialog == :help { <Help on.close={@open_dialog = none}/> }
+    if session.renaming is some(roof) { <Renaming side={roof}/> }
     <Opening/>
     <dialog.ConfirmDialog/>
     <tooltips.Tooltips/>

@@ -31,6 +31,10 @@ pub view Help(on.close) {
         </li>
         <li><b>"Don’t spell {word}."</b> " Each failed challenge earns one letter."</li>
         <li>
+          <b>"Change your name."</b>
+          " Press your scoreboard when you have the ball."
+        </li>
+        <li>
           <b>"Play by link."</b>
           " In New game, choose “A friend, by link”. When your turn ends, copy the link and send it"
           " to them, and then open the one that they send back."

@@ -6,7 +6,7 @@ import ./rules/journal { Journal, Move }
 import ./rules/lineup { Lineup, Player }
 import ./rules/places { Place }
 import ./rules/samples
-import ./rules/shot { Shot }
+import ./rules/shot { Shot, Side }
 import ./rules/words
 
 // Every frame has to be drawn, so a low rate keeps the tests quick.
@@ -185,4 +185,12 @@ pub fn watch_replay(tab: BrowserTab) -> List<Text> {
 pub fn standing(tab: BrowserTab) -> List<Text> {
   (left, right) = letters(tab)
   tab.texts(css(".turn, .scorecard")) + names(tab) + [left, right] + readings(tab)
+}
+
+pub fn scoreboard(side: Side) -> Text { css(".score.side-{side.name}") }
+
+pub fn rename(tab: BrowserTab, side: Side, name: Str) {
+  tab.click(scoreboard(side))
+  tab.type("Name", name)
+  tab.click("Save")
 }

@@ -2,7 +2,7 @@ import json
 import test_tabs { BrowserTab, becomes_true, css, wait }
 import ./helpers {
   dial_in, heading, letters, lost_game, names, open_page, open_saved_game, picture, readings,
-  readings_for, saved_game, ruling, take_shot, wait_for_turn, written_route,
+  readings_for, rename, saved_game, scoreboard, ruling, take_shot, wait_for_turn, written_route,
 }
 import ./rules/journal { Journal, Move }
 import ./rules/lineup { Lineup }
@@ -74,6 +74,16 @@ test "the computer waits for a dialog, and leaves the next game alone" {
   expect heading(tab) == "Your shot to set, Try 1 of 3" and written_route(tab) == []
 }
 
+test "the computer waits while a name is being changed" {
+  tab = open_page()
+  pass_turn(tab)
+  tab.click(scoreboard(:left))
+  wait(20s)
+  expect saved_game(tab).moves.size == 3
+  tab.click("Save")
+  expect becomes_true(20s, () => saved_game(tab).moves.size > 3)
+}
+
 // Waits for the shot that follows that many moves.
 fn shot_after(tab: BrowserTab, moves: Int) -> Shot {
   expect becomes_true(1m, () => saved_game(tab).moves.size > moves)
@@ -97,7 +107,7 @@ fn settled_readings(tab: BrowserTab) -> List<Text> {
   readings(tab)
 }
 
-type Interruption = help | setup | replay | link | reload | back | hiding | keys
+type Interruption = help | setup | replay | link | reload | back | hiding | keys | renaming
 
 fn interrupt(tab: BrowserTab, how: Interruption) {
   match how {
@@ -127,6 +137,7 @@ fn interrupt(tab: BrowserTab, how: Interruption) {
       tab.click(css(picture))
       for key in ["up", "right", "d", "space"] { tab.press(key) }
     }
+    :renaming => rename(tab, saved_game(tab).game().shooter.other(), "Max")
   }
 }
 

@@ -11,6 +11,21 @@
   transition: box-shadow 0.3s;
 }
 
+button.score {
+  cursor: pointer;
+  pointer-events: auto;
+}
+
+button.score:hover {
+  background: var(--accent);
+}
+
+button.score[aria-disabled="true"] {
+  background: #130e2499;
+  cursor: default;
+  opacity: 1;
+}
+
 .side-left {
   left: 0.8em;
 }
@@ -22,6 +37,27 @@
 
 .up {
   box-shadow: 0 0 0 2px var(--player);
+}
+
+.title {
+  display: flex;
+  align-items: center;
+  justify-content: space-between;
+  gap: 0.3em;
+}
+
+.side-right .title {
+  flex-direction: row-reverse;
+}
+
+.title :global(svg) {
+  width: 1.1em;
+  height: 1.1em;
+  color: var(--chalk);
+}
+
+[aria-disabled="true"] :global(svg) {
+  opacity: 0.3;
 }
 
 .name {

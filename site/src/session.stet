@@ -53,6 +53,9 @@ data Recap { game: Game, last_report: Report }
 
 var recap: Recap? = none
 
+// Whose name is being edited. Another game, or another version of this one, puts an end to that.
+pub var renaming: Side? = none
+
 // How far the search for a matching shot has got, from 0 to 1.
 pub var search_progress = 0.0
 
@@ -171,6 +174,7 @@ fn take_up(next: Journal) {
   @ledger = Ledger(next)
   @report = none
   @last_miss = none
+  @renaming = none
   @aims = aims_in(next)
 }
 
@@ -190,6 +194,20 @@ pub fn rematch() {
 fn save() {
   @saved.set(@ledger.journal)
   memory.record(@ledger.journal)
+}
+
+pub fn is_played_here(side: Side) -> Bool { @ledger.is_played_here(side) }
+pub fn can_rename(side: Side) -> Bool { @ledger.can_rename(side) }
+
+pub fn start_renaming(side: Side) {
+  if can_rename(side) { @renaming = side }
+}
+
+pub fn stop_renaming() { @renaming = none }
+
+pub fn rename(side: Side, typed: Str) {
+  @ledger.rename(side, typed)
+  save()
 }
 
 pub fn set_aim(shot: Shot, by: Hand = :person) {

@@ -3,7 +3,7 @@ import widgets/dialog
 import ./postcard { Postcard }
 import ./rules/computer { Skill }
 import ./rules/journal { Journal }
-import ./rules/lineup { Lineup, Player }
+import ./rules/lineup { Lineup, Player, longest_name }
 import ./rules/places { Place }
 import ./session
 
@@ -99,7 +99,13 @@ view Rival(choice: Opponent, name: Str, note: Str) {
 
 view Names(first: Str, second: Str) {
   <div class="names">
-    <label>{first} <input maxlength="12" placeholder="Sunny" value={edit @first_name}/></label>
-    <label>{second} <input maxlength="12" placeholder="Sky" value={edit @second_name}/></label>
+    <label>
+      {first}
+      <input maxlength={longest_name} placeholder="Sunny" value={edit @first_name}/>
+    </label>
+    <label>
+      {second}
+      <input maxlength={longest_name} placeholder="Sky" value={edit @second_name}/>
+    </label>
   </div>
 }

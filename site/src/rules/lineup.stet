@@ -4,6 +4,8 @@ import unicode
 import ./computer { Skill }
 import ./shot { Side }
 
+pub const longest_name = 12
+
 // A player who has a skill is the computer.
 pub data Player { name: Text, skill: Skill? = none }
 pub Player is Json

@@ -1,0 +1,3 @@
+.renaming {
+  width: min(20rem, 100vw - 1.5rem);
+}
