@@ -1,7 +1,7 @@
-import test_tabs { BrowserTab, becomes_true, css, role, wait }
+import test_tabs { BrowserTab, becomes_true, css, role }
 import ./helpers {
-  dial_in, heading, letters, miss_every_try, names, open_friends_game, open_page, picture, point_at,
-  readings, rename, ruling, saved_game, scoreboard, standing, take_shot, wait_for_turn,
+  dial_in, heading, letters, lost_game, open_saved_game, miss_every_try, names, open_friends_game,
+  open_page, point_at, readings, rename, ruling, scoreboard, take_shot, wait_for_turn,
 }
 import ./rules/samples
 import ./rules/shot { Shot, Side }
@@ -114,6 +114,19 @@ test "a name can change while a shot is in the air or being checked, and dials t
   expect heading(tab) == "Cy’s turn to match, Try 1 of 3" and names(tab) == ["Ada", "Cy"]
   expect ruling(tab).starts_with("Challenge on! 323")
   expect tab.texts(css(".target li")) == ["Soda sign", "Water tank"]
+}
+
+test "a new name shows at once in a replay's caption, and in the winner's banner" {
+  tab = open_saved_game(lost_game(:bakery_row))
+  tab.click("Replay challenge 1")
+  expect ruling(tab) == "Sky’s shot again."
+  rename(tab, :right, "Bo")
+  expect ruling(tab) == "Bo’s shot again."
+  tab.click("Stop replay")
+  rename(tab, :right, "You")
+  rename(tab, :left, "Ada")
+  expect tab.texts(css(".banner")) == ["You win!"]
+  expect tab.texts(css(".rounds small")) == List<Text>.filled(4, "Ada took a letter")
 }
 
 test "a drag that starts on the picture aims over a scoreboard too, and can end there" {

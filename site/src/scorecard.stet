@@ -40,10 +40,7 @@ view Row(number: Int, round: Round) {
       aria-label="Replay challenge {number}"
       data-tip="Replay it, and see how it can be matched"
       aria-disabled={not session.can_replay}
-      on.click={session.replay([
-        words.replay(basket, session.lineup),
-        words.solution(round.challenge),
-      ])}
+      on.click={session.replay([words.replay(basket), words.solution(round.challenge)])}
     >
       <Icon name={icons.play}/>
     </button>

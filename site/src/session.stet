@@ -45,7 +45,7 @@ pub var report: Report? = none
 pub var last_miss: Recording? = none
 
 // What's being replayed.
-pub var caption: Text? = none
+var clip: Clip? = none
 
 // While a link's latest turn is being shown, `game` is as far as that has got, so that the score
 // doesn't give it away. The ledger has the whole game from the start.
@@ -66,6 +66,7 @@ pub live game = @recap?.game else @ledger.game
 pub live is_recapping = @recap is not none
 pub live journal = @ledger.journal
 pub live lineup = @journal.lineup
+pub live caption = @clip?.caption(@lineup)
 pub live is_unplayed = @journal.moves.is_empty()
 pub live is_remembered = memory.has(@journal)
 pub live sent_shot = if @is_unplayed { @journal.opening } else { none }
@@ -242,19 +243,19 @@ pub fn replay(clips: List<Clip>) {
 action show_clips(clips: List<Clip>) {
   restart if running
 
-  for clip in clips {
-    @caption = clip.caption
-    await playback.show(Recording(@game.place, clip.side, clip.shot))
+  for next in clips {
+    @clip = next
+    await playback.show(Recording(@game.place, next.side, next.shot))
   }
 
-  @caption = none
+  @clip = none
 }
 
 pub fn stop_replay() {
-  if @caption is none { return }
+  if @clip is none { return }
   show_clips.stop()
   playback.stop()
-  @caption = none
+  @clip = none
 }
 
 action show_turn(scenes: List<Scene>) {

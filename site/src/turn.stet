@@ -40,7 +40,7 @@ pub view Turn() {
             aria-label="Watch it again"
             data-tip="Watch it again"
             aria-disabled={not session.can_replay}
-            on.click={session.replay([words.replay(challenge.basket, session.lineup)])}
+            on.click={session.replay([words.replay(challenge.basket)])}
           >
             <Icon name={icons.play}/>
           </button>

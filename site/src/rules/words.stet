@@ -106,16 +106,18 @@ pub fn hint(challenge: Challenge, misses: Int) -> Text? {
   }
 }
 
-// A shot to show again, with its caption.
-pub data Clip { side: Side, shot: Shot, caption: Text }
+// A shot to show again: the one that set a challenge, or the one that was found to match it.
+pub data Clip { side: Side, shot: Shot, is_solution: Bool }
 
-pub fn replay(basket: Basket, lineup: Lineup) -> Clip {
-  caption = "{lineup.on(basket.setter).possessive()} shot again."
-  Clip { side: basket.setter, shot: basket.shot, caption }
+pub fn replay(basket: Basket) -> Clip {
+  Clip { side: basket.setter, shot: basket.shot, is_solution: false }
 }
 
 pub fn solution(challenge: Challenge) -> Clip {
-  shot = challenge.solution
-  caption = "One way to match it: {shot.angle}°, strength {shot.strength} and {spin_of(shot)}."
-  Clip { side: challenge.basket.setter.other(), shot, caption }
+  Clip { side: challenge.basket.setter.other(), shot: challenge.solution, is_solution: true }
+}
+
+pub fn Clip.caption(self, lineup: Lineup) -> Text {
+  if not @is_solution { return "{lineup.on(@side).possessive()} shot again." }
+  "One way to match it: {@shot.angle}°, strength {@shot.strength} and {spin_of(@shot)}."
 }
