@@ -54,7 +54,7 @@ And the rest:
 - The written route ends with "Too many bounces" at an eighth surface, and with "Out of time" at nine seconds. Shots are shown slower than life, so How to play calls that about ten.
 - Each bounce's number stands on its bounce or is joined to it by a line. The numbers keep clear of each other, the hoop, the players' hands and the scoreboards, and only a flying ball passes in front of one. A crowded tag drops its name. The type is at least 11 pixels, except on a picture under 242 pixels wide, where it falls to about 8 so that they all fit.
 - The computer copies by aiming for the shot that the page found, with a shaky hand. So the less room for error a route leaves, the more often it fails.
-- After a reload, or when Back has to catch up with a later save, each player's dials show their last shot in this game, even one that was in the air. Someone who hasn't shot yet has the opening aim. A page that Back returns to with nothing to catch up on is just as it was left.
+- After a reload, or when Back has to catch up with a later save, each player's dials show their last shot in this game, even one that was in the air. Someone who hasn't shot yet has the opening aim, which for a newcomer is a trick shot. A page that Back returns to with nothing to catch up on is just as it was left.
 - The computer's luck comes from a seed that's saved with the game, and from the number of moves so far. So each later shot is a fresh choice, even after a basket that costs no try. Each new game, rematch and link gets a new seed, and a save that has none uses 0.
 - A person can change their name at any time, except in a game by link. The computer's name is fixed, and it waits while the dialog is open.
 - A name has 12 characters at most, without the spaces round it, and saving a blank one changes nothing. A new name shows at once, outlasts a reload and carries into a rematch, but New game doesn't offer it. Only "You" has its own grammar.

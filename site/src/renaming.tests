@@ -71,8 +71,11 @@ test "Cancel, Escape and a blank name change nothing, and a long name stops at 1
 test "a newcomer can stop being You, but can't rename the computer" {
   tab = open_page()
   rename(tab, :left, "Max")
-  expect heading(tab) == "Max’s shot to set, Try 1 of 3"
-  expect readings(tab) == ["44°", "58", "topspin 5"]
+  for is_reloaded in [false, true] {
+    if is_reloaded { tab.reload() }
+    expect heading(tab) == "Max’s shot to set, Try 1 of 3"
+    expect readings(tab) == ["44°", "58", "topspin 5"]
+  }
 
   point_at(tab, 950.0, 40.0)
   tab.pointer_down()

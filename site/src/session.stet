@@ -28,7 +28,7 @@ const showpiece = Shot { angle: 44, strength: 58, spin: 5 }
 
 pub type Hand = person | computer
 
-var first_game = seeded(Journal { place: :bakery_row, lineup: Lineup.against(:rookie) })
+var first_game = seeded(Journal { place: :bakery_row, lineup: Lineup.against(:rookie), is_first_visit: true })
 
 // Each tab has a game of its own, which outlasts a reload. Back can wake this page after a later
 // one in the same tab has played on, and it then has to catch up.
@@ -60,7 +60,7 @@ pub var renaming: Side? = none
 pub var search_progress = 0.0
 
 // Each player's dials stay as they left them.
-var aims = if @saved.found is some(found) { aims_in(found) } else { [showpiece, opening_aim] }
+var aims = aims_in(@saved.value)
 
 pub live game = @recap?.game else @ledger.game
 pub live is_recapping = @recap is not none
@@ -180,7 +180,8 @@ fn take_up(next: Journal) {
 }
 
 fn aims_in(journal: Journal) -> [Shot; 2] {
-  [journal.last_shot(:left) else opening_aim, journal.last_shot(:right) else opening_aim]
+  first_aim = if journal.is_first_visit { showpiece } else { opening_aim }
+  [journal.last_shot(:left) else first_aim, journal.last_shot(:right) else opening_aim]
 }
 
 // The roofs aren't equally good, so the players trade them.
