@@ -1,6 +1,7 @@
 // The dialog that changes a person's name.
 import browser
 import widgets/dialog
+import widgets/toasts
 import ./rules/lineup { longest_name }
 import ./rules/shot { Side }
 import ./session
@@ -9,7 +10,10 @@ pub view Renaming(side: Side) {
   var name = session.lineup.on(side).name
 
   fn save() {
-    session.rename(side, @name)
+    if not session.rename(side, @name) {
+      toasts.show("The game has moved on in another tab. Change your name when you have the ball.")
+    }
+
     session.stop_renaming()
   }
 

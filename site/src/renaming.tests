@@ -1,7 +1,8 @@
 import test_tabs { BrowserTab, becomes_true, css, role }
 import ./helpers {
-  dial_in, heading, letters, lost_game, open_saved_game, miss_every_try, names, open_friends_game,
-  open_page, point_at, readings, rename, ruling, scoreboard, take_shot, wait_for_turn,
+  copy_game_link, dial_in, heading, join, letters, link_to, lost_game, miss_every_try, names,
+  open_friends_game, open_link, open_page, open_saved_game, pixels_a_unit, point_at, readings,
+  rename, ruling, scoreboard, shots_of_a, start_by_link, take_shot, wait_for_link, wait_for_turn,
 }
 import ./rules/samples
 import ./rules/shot { Shot, Side }
@@ -12,6 +13,16 @@ fn is_asking(tab: BrowserTab) -> Bool { tab.is_visible(role(:dialog, "Change nam
 
 fn press_each(tab: BrowserTab, keys: [Str]) {
   for key in keys { tab.press(key) }
+}
+
+// This presses whatever is there, even if it isn't a button.
+fn opens_dialog(tab: BrowserTab, side: Side) -> Bool {
+  tab.point_at(css(".stage"), (if side == :left { 50.0 } else { 950.0 }) * pixels_a_unit(tab), 40.0)
+  tab.pointer_down()
+  tab.pointer_up()
+  if not is_asking(tab) { return false }
+  tab.click("Cancel")
+  true
 }
 
 test "two friends change their names, which last to the end of the game and into a rematch" {
@@ -77,10 +88,8 @@ test "a newcomer can stop being You, but can't rename the computer" {
     expect readings(tab) == ["44°", "58", "topspin 5"]
   }
 
-  point_at(tab, 950.0, 40.0)
-  tab.pointer_down()
-  tab.pointer_up()
-  expect not is_asking(tab) and tab.count(css("button.score")) == 1
+  expect opens_dialog(tab, :left) and not opens_dialog(tab, :right)
+  expect tab.count(css("button.score")) == 1
 
   rename(tab, :left, "You")
   expect heading(tab) == "Your shot to set, Try 1 of 3"
@@ -163,4 +172,122 @@ test "How to play says how to change a name" {
   tab = open_page()
   tab.click("How to play")
   expect tab.has_text(css(".help"), "Change your name. Press your scoreboard")
+}
+
+test "by link, a player changes their own name while they have the ball, and the link carries it" {
+  set_time_limit(2m)
+  ann = open_page(browser: "Ann")
+  start_by_link(ann)
+  rename(ann, :left, "Annie")
+  ann.reload()
+  expect names(ann) == ["Annie", "Zoë"] and not opens_dialog(ann, :right)
+  dial_in(ann, samples.left_soda_tank)
+  ann.click("Shoot")
+  expect not opens_dialog(ann, :left)
+  expect becomes_true(2m, () => heading(ann) == "Waiting for Zoë")
+  expect not opens_dialog(ann, :left) and not opens_dialog(ann, :right)
+
+  zoe = open_link(copy_game_link(ann), "Zoë")
+  expect names(zoe) == ["Annie", "Zoë"]
+  wait_for_turn(zoe)
+  expect heading(zoe) == "Zoë’s turn to match, Try 1 of 3"
+  expect opens_dialog(zoe, :right) and not opens_dialog(zoe, :left)
+}
+
+const nothing_new = "That link has nothing new, so here’s the game as you left it."
+
+// Opens a link that moves the game on. A warning would leave no replay to skip.
+fn follow(tab: BrowserTab, link: Str) {
+  tab.visit(link)
+  wait_for_link(tab)
+  tab.click("Skip replay")
+}
+
+test "new names reach a friend who knows the game with no warning, and old links don't undo them" {
+  set_time_limit(3m)
+  first = link_to(List.filled(3, samples.wild))
+  zoe = join(first, "Zoë")
+  rename(zoe, :right, "Zo")
+  zoe.close()
+
+  // She has taken no shot since, so only the browser's memory has her new name.
+  zo = open_link(first, "Zoë")
+  expect names(zo) == ["Ann", "Zo"] and zo.is_visible(nothing_new)
+  miss_every_try(zo)
+  second = copy_game_link(zo)
+  ann = join(second, "Ann")
+  expect names(ann) == ["Ann", "Zo"]
+  rename(ann, :left, "Annie")
+  miss_every_try(ann)
+
+  follow(zo, copy_game_link(ann))
+  expect names(zo) == ["Annie", "Zo"]
+  rename(zo, :right, "Zed")
+  miss_every_try(zo)
+  follow(ann, copy_game_link(zo))
+  for old_link in [first, second] {
+    ann.visit(old_link)
+    wait_for_link(ann)
+    expect names(ann) == ["Annie", "Zed"] and ann.is_visible(nothing_new)
+    expect heading(ann) == "Annie’s shot to set, Try 1 of 3"
+  }
+}
+
+test "two tabs follow each other's changes of name, and keep their own dials" {
+  set_time_limit(2m)
+  first = join(link_to(shots_of_a), "Zoë")
+  second = open_link(link_to(shots_of_a), "Zoë")
+  dial_in(second, samples.wild)
+  for (tab, name) in [(first, "Zo"), (second, "Zed"), (first, "Zoë"), (first, "Z")] {
+    rename(tab, :right, name)
+    expect names(first) == ["Ann", name] and names(second) == ["Ann", name]
+    expect readings(first) == ["45°", "40", "none"] and readings(second) == ["110°", "100", "none"]
+  }
+
+  // A shot in one tab closes the other's dialog, and one that's in the air outlasts a new name.
+  first.click(scoreboard(:right))
+  second.click("Shoot")
+  expect not is_asking(first)
+  rename(first, :right, "Zo")
+  wait_for_turn(second)
+  expect ruling(second) == "Bounce 1, on Soda sign, never came."
+  for tab in [first, second] { expect heading(tab) == "Zo’s turn to match, Try 2 of 3" }
+}
+
+test "a tab that has missed a new name shoots with it, and one that has missed a turn can't rename" {
+  set_time_limit(2m)
+  link = link_to(List.filled(3, samples.wild))
+  elsewhere = join(link, "elsewhere")
+  rename(elsewhere, :right, "Zo")
+  renamed = elsewhere.stored(:unsent, "games")
+  miss_every_try(elsewhere)
+  (finished, sent) = (elsewhere.stored(:unsent, "games"), copy_game_link(elsewhere))
+  elsewhere.close()
+
+  tab = join(link, "Zoë")
+  tab.store(:unsent, "games", renamed, is_heard: false)
+  take_shot(tab, samples.wild)
+  expect heading(tab) == "Zo’s shot to set, Try 2 of 3"
+
+  tab.click(scoreboard(:right))
+  tab.store(:unsent, "games", finished, is_heard: false)
+  tab.type("Name", "Zed")
+  tab.click("Save")
+  expect tab.has_text(css(".toasts"), "The game has moved on in another tab.")
+  expect names(tab) == ["Ann", "Zo"] and copy_game_link(tab) == sent
+}
+
+test "a new name that was overwritten is put back, and one that can't be saved still goes by link" {
+  set_time_limit(2m)
+  tab = join(link_to(List.filled(3, samples.wild)), "Zoë")
+  earlier = tab.stored(:unsent, "games")
+  rename(tab, :right, "Zo")
+  later = tab.stored(:unsent, "games")
+  tab.store(:unsent, "games", earlier)
+  expect names(tab) == ["Ann", "Zo"] and tab.stored(:unsent, "games") == later and later != earlier
+
+  tab.set_storage_full(true)
+  rename(tab, :right, "Zed")
+  miss_every_try(tab)
+  expect names(join(copy_game_link(tab), "Ann")) == ["Ann", "Zed"]
 }

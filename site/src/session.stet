@@ -143,17 +143,24 @@ pub fn seen(game_id: Int) -> Journal? {
   @journal
 }
 
-// Takes up what another tab has done with this game by link, and returns whether there was
-// anything.
+// Takes up what another tab has done with this game by link, and returns whether that was more
+// than a change of name.
 fn follow_other_tabs() -> Bool {
   known = memory.recall(@journal.seat?.game_id else return false) else return false
-  if news_in(known, @journal) != :nothing_new {
-    join(known)
-    return true
+  match news_in(known, @journal) {
+    :moves_on | :differs => {
+      join(known)
+      return true
+    }
+    :renamed => {
+      @ledger.take_names(known)
+      save()
+    }
+
+    // Storage has no lock, so another tab's save can land on top of this one's.
+    :nothing_new => if news_in(@journal, known) is :moves_on | :renamed { memory.record(@journal) }
   }
 
-  // Storage has no lock, so another tab's save can land on top of this one's.
-  if news_in(@journal, known) == :moves_on { memory.record(@journal) }
   false
 }
 
@@ -207,9 +214,13 @@ pub fn start_renaming(side: Side) {
 
 pub fn stop_renaming() { @renaming = none }
 
-pub fn rename(side: Side, typed: Str) {
+// Returns false if it's too late, as it is if this tab has missed the end of a turn in another.
+pub fn rename(side: Side, typed: Str) -> Bool {
+  _ = follow_other_tabs()
+  if not can_rename(side) { return false }
   @ledger.rename(side, typed)
   save()
+  true
 }
 
 pub fn set_aim(shot: Shot, by: Hand = :person) {

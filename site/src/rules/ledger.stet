@@ -106,3 +106,12 @@ pub fn Ledger.rename(edit self, side: Side, typed: Str) {
   player = renamed
   @journal.renames += 1
 }
+
+// Follows a change of name that another tab has made.
+pub fn Ledger.take_names(edit self, version: Journal) {
+  claim @game == old @game and @in_air == old @in_air
+  claim @journal == Journal { ..old @journal, lineup: version.lineup, renames: version.renames }
+
+  @journal.lineup = version.lineup
+  @journal.renames = version.renames
+}
