@@ -1,4 +1,5 @@
 import ./journal { Move, Seat }
+import ./ledger { Ledger }
 import ./lineup { Lineup, Player }
 import ./samples { left_bank, left_chimney, wild }
 import ./shot { Shot }
@@ -108,5 +109,50 @@ test "an album agrees with a plain list of each game's shots" (steps: List<Step>
     if step.is_agreed or shots.starts_with(model[step.game_id]) { model[step.game_id] = shots }
     for game_id, known in model { expect (album.find(game_id)?.shots() else []) == known }
     expect json.try_decode<Album>(json.encode(album)) == album
+  }
+}
+
+type Play = miss | rename(Text)
+
+// Every pair of versions is compared, so a long game would be slow.
+type Plays = List<Play> where it.size <= 24
+
+// The version that a link gives to whoever has that roof.
+fn by_link(journal: Journal, roof: Side) -> Journal {
+  Journal { ..journal, seat: Seat { game_id: 7, roof }, renames: 0 }
+}
+
+test "however names change in an honest game, no version differs, and the later one wins" (
+  plays: Plays,
+) {
+  set_time_limit(2m)
+  var ledger = Ledger(game_of([]))
+  var versions: [List<Journal>; 2] = [[game_of([])], []]
+  for play in plays {
+    (side, before) = (ledger.game.shooter, copy ledger.journal)
+    match play {
+      :miss => {
+        ledger.launch(wild)
+        _ = ledger.land()
+      }
+      :rename(name) => ledger.rename(side, name)
+    }
+
+    if ledger.journal != before { versions[Int(side)].push(ledger.journal) }
+    if ledger.game.shooter == side { continue }
+
+    // The sender's own link is no news to them.
+    expect news_in(by_link(ledger.journal, side), ledger.journal) == :nothing_new
+    ledger = Ledger(by_link(ledger.journal, side.other()))
+    versions[Int(side.other())].push(ledger.journal)
+  }
+
+  for history in versions {
+    for i, later in history {
+      for earlier in history[..i] {
+        expect news_in(later, earlier) is :moves_on | :renamed
+        expect news_in(earlier, later) == :nothing_new
+      }
+    }
   }
 }
