@@ -67,8 +67,8 @@ In a game by link:
 - A link has the game's number, the skyline, the names and the shots. It has no rulings and no matching shots: the page that opens it flies each shot, and searches for each match itself.
 - A link is refused whole if it's cut short or mistyped, if it has a shot after the game's end, or if it doesn't end with a finished turn.
 - A browser that doesn't know the game takes the roof that the link was sent to. One that does keeps its roof, whoever's link it opens.
-- A link with new shots first shows the sender's latest turn. One with nothing new gives the game as it was left. One that differs from what's been seen changes nothing until the player chooses a version, and Escape keeps their own.
-- A link with new shots brings its names, and one with nothing new doesn't bring an old name back. A link differs if it renames a player who has taken none of its new shots.
+- A link with new shots first shows the sender's latest turn. One with nothing new gives the game as it was left, even if a name has changed since. One that differs from what's been seen changes nothing until the player chooses a version, and Escape keeps their own.
+- A link with new shots brings its names. It differs if it renames a player who has taken none of its new shots.
 - The browser remembers the 20 games that were played most recently, each from its first shot. A shot, a change of name or a link that moves a game on counts as playing it, and just looking doesn't. The way back to a game is any of its links.
 - Two tabs on one game keep in step. The second shows what came of a shot at once, without its flight, and takes a new name without moving its dials.
 - A link to a game asks before it ends one in which a shot has been taken, unless the browser remembers that one.
@@ -94,6 +94,7 @@ In a game by link:
 - A shot's recording, which is what the page plays, has the ending and the route that the referee rules on.
 - The verdict that the page is given when a shot lands is the referee's.
 - Replaying a game's list of moves gives back that very game, once any shot that's in the air has landed. The list reads back from its saved text unchanged.
+- Changing a name changes nothing else of a game: not its letters, try, challenge, moves or luck, nor the other player. A person who is due to shoot here can always do it, and gets what they typed without the spaces round it, unless that's blank. The computer can't be renamed, nor can a friend by link, nor anyone in a game by link whose turn has ended.
 - A link reads back as it was written. It makes a game just when its shot goes in, and that game has the link's skyline, roof and opening shot.
 
 **Proved** for a game by link:
@@ -101,6 +102,7 @@ In a game by link:
 - Its link reads back as it was written, and the page reads no text but one that it would have written itself, checksum and all.
 - A link that's accepted gives a game with just its number, skyline, names and shots, and no computer player. The roof that it gives has the ball, or has won. The game is the referee's, so all that's proved above holds for it. That the page accepts an honest link, and finds the same matches and hints as the sender's did, is only tested.
 - A link moves a game on only if it has every shot that's been seen, and more. It has nothing new only if all of its shots have been seen. With the same players, roof, skyline and first setter, it differs just when neither version has all of the other's shots.
+- A link that moves a game on renames only a player who has taken one of its new shots. A change of name that one tab takes from another is never the friend's. A save with no new move replaces a remembered game only if it counts more changes of name. Finding who took each shot is only tested, and so is that honest changes of name are remembered and bring no warning.
 - Saving a move never takes back or changes a shot in a game that's still remembered, or changes its roof. It forgets only the game that's last in the list, and only when the list is full. That the last is the one played longest ago is only tested.
 - The page calls for a remembered game to be replaced only after a yes to its warning, and replacing one changes no other game's shots. This rests on Stet's experimental model of a page.
 
@@ -119,8 +121,9 @@ In a game by link:
 - That a link asks before it replaces a game, and that a page that Back returns to catches up with the latest save. The tests use a stand-in for Back.
 - That a link to a game is refused if it's cut short, has one character wrong, stops in mid-turn or goes on after the end. Its length, its replay, a rematch by link, and play with no storage or no clipboard.
 - That two tabs keep in step, and that a tab that has missed a shot catches up before it can shoot. A browser's storage has no lock, so if two tabs shoot in one game within a few milliseconds, only one of those shots stands. No test kills the browser.
-- That the computer takes the same shot after a dialog, a replay, a link, a reload, Back or a key press, that it plays with the chosen skill, and that its games and its later shots differ. Pigeon, Alley Cat and Gargoyle copy the newcomer's shot in about 24, 59 and 93% of games.
+- That the computer takes the same shot after a dialog, a replay, a link, a reload, Back, a change of name or a key press, that it plays with the chosen skill, and that its games and its later shots differ. Pigeon, Alley Cat and Gargoyle copy the newcomer's shot in about 24, 59 and 93% of games.
 - That a reload or Back puts each player's last shot on their dials.
+- That a new name shows everywhere, stops at 12 characters, leaves the dials alone, and reaches a reload, a rematch, a second tab and the friend, and that keys don't play while its dialog is open.
 - The hints, the aiming guide, and when a ball is in or out of bounds.
 - That every bounce's number has room. test/every_tag.stet lays out each shot with one long challenge, at one of four sizes of picture, so it doesn't try every pairing. The page tests find a few shots' numbers on the canvas, but don't tell one digit from another.
 - The page's words, controls and layout, and sample points of its picture.
@@ -131,7 +134,7 @@ Tests check which notes a shot plays, but not how they sound.
 
 - site/src/rules/ has the physics, the skylines, the referee, the search and the computer's choices. It knows nothing of the page. Its ledger.stet keeps a game and its saved moves together, and its proofs/ has the lemmas about flights, the search and links. For a game by link, game_link.stet is the link's text, hearing.stet puts its shots before the referee, recap.stet finds the turn to replay, and album.stet is the list of remembered games.
 - site/src/art/ draws on a canvas, and has no state. Its tags.stet works out where the bounces' numbers go.
-- In site/src/, session.stet holds the game, playback.stet shows a flight, and rival.stet takes the computer's turn. receiving.stet opens a link to a game, and memory.stet stores the album. Most of the rest are views.
+- In site/src/, session.stet holds the game, playback.stet shows a flight, and rival.stet takes the computer's turn. receiving.stet opens a link to a game, memory.stet stores the album, and renaming.stet is the dialog that changes a name. Most of the rest are views.
 
 Saved games, links and the tests' samples hold only dial settings, so a change to the physics or to a skyline would change what they do, and break rule 5. A link to a game also relies on the search, so a change to which match it offers would change that game's hints. site/src/rules/places.tests and test/every_shot.stet fail if that happens.
 
