@@ -1,6 +1,6 @@
 // Flies every setting of the dials, from each roof of each skyline. Saved games and links hold only
-// those settings, so if this fails, some of them no longer do what they did. The owner has fixed the
-// physics and these skylines, so mend the change, and not the figures.
+// those settings, so if this fails, some of them no longer do what they did. The owner has fixed
+// the physics and these skylines, so mend the change, and not the figures.
 import crc
 import parallel
 import /site/src/rules/flight { outcome_of }

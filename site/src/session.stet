@@ -28,7 +28,8 @@ const showpiece = Shot { angle: 44, strength: 58, spin: 5 }
 
 pub type Hand = person | computer
 
-var first_game = seeded(Journal { place: :bakery_row, lineup: Lineup.against(:rookie), is_first_visit: true })
+var first_game =
+  seeded(Journal { place: :bakery_row, lineup: Lineup.against(:rookie), is_first_visit: true })
 
 // Each tab has a game of its own, which outlasts a reload. Back can wake this page after a later
 // one in the same tab has played on, and it then has to catch up.

@@ -72,7 +72,8 @@ pub fn Ledger.is_played_here(self, side: Side) -> Bool {
 // By link, a name has to be settled before the shot that ends a turn. From then on the link may
 // have been sent, and the friend's reply would bring the old name back.
 pub fn Ledger.can_rename(self, side: Side) -> Bool {
-  // A person who is due to shoot at this screen always can, and so can any person if there's no link.
+  // A person who is due to shoot at this screen always can, and so can any person if there's no
+  // link.
   spec is_person = @journal.lineup.on(side).skill is none
   claim if is_person and @journal.seat is none { result }
   claim if is_person and @journal.seat?.roof == side and @game.shooter == side and @in_air is none {
