@@ -94,17 +94,22 @@ In a game by link:
 - A shot's recording, which is what the page plays, has the ending and the route that the referee rules on.
 - The verdict that the page is given when a shot lands is the referee's.
 - Replaying a game's list of moves gives back that very game, once any shot that's in the air has landed. The list reads back from its saved text unchanged.
-- Changing a name changes nothing else of a game: not its letters, try, challenge, moves or luck, nor the other player. A person who is due to shoot here can always do it, and gets what they typed without the spaces round it, unless that's blank. The computer can't be renamed, nor can a friend by link, nor anyone in a game by link whose turn has ended.
-- A link reads back as it was written. It makes a game just when its shot goes in, and that game has the link's skyline, roof and opening shot.
+- Changing a name changes nothing else of a game: not its letters, try, challenge, moves or luck, nor the other player.
+- A person who is due to shoot on this screen can always change their name. They get what's in the field, without the spaces round it, unless that's blank. The field's limit of 12 is only tested, and it counts those spaces.
+- The computer's name can't be changed. In a game by link, a browser can change only its own player's name, and not once their turn has ended.
+- A link to a single shot reads back as it was written. It makes a game just when its shot goes in, and that game has the link's skyline, roof and opening shot.
 
 **Proved** for a game by link:
 
-- Its link reads back as it was written, and the page reads no text but one that it would have written itself, checksum and all.
-- A link that's accepted gives a game with just its number, skyline, names and shots, and no computer player. The roof that it gives has the ball, or has won. The game is the referee's, so all that's proved above holds for it. That the page accepts an honest link, and finds the same matches and hints as the sender's did, is only tested.
-- A link moves a game on only if it has every shot that's been seen, and more. It has nothing new only if all of its shots have been seen. With the same players, roof, skyline and first setter, it differs just when neither version has all of the other's shots.
-- A link that moves a game on renames only a player who has taken one of its new shots. A change of name that one tab takes from another is never the friend's. A save with no new move replaces a remembered game only if it counts more changes of name. Finding who took each shot is only tested, and so is that honest changes of name are remembered and bring no warning.
+- Its link reads back as it was written, and is read only if its checksum is right.
+- A link that's accepted gives a game with just its number, skyline, names and shots, and no computer player. The roof that it's sent to has the ball, or has won. The game is the referee's, so all that's proved above holds for it. That the page accepts an honest link, and finds the same matches and hints as the sender's did, is only tested.
+- A link moves a game on only if it has every shot that's been seen, and more. It has nothing new only if all of its shots have been seen. If the names, roof, skyline and first setter are the same, it differs just when the two versions disagree about a shot that both have reached.
+- A link that moves a game on renames only a player whose roof has one of its new shots. Two things that this relies on are only tested: finding each shot's roof, and that a link's names aren't taken for changes made in this browser.
+- When a tab takes just a new name from another tab, it's never the friend's. Saving the same moves again changes a remembered game only if the save has had more changes of name. That honest changes of name are remembered, and bring no warning, is only tested.
 - Saving a move never takes back or changes a shot in a game that's still remembered, or changes its roof. It forgets only the game that's last in the list, and only when the list is full. That the last is the one played longest ago is only tested.
-- The page calls for a remembered game to be replaced only after a yes to its warning, and replacing one changes no other game's shots. This rests on Stet's experimental model of a page.
+- The page calls for a remembered game to be replaced only after a yes to its warning. This rests on Stet's experimental model of a page. Replacing one game changes no other's shots, but that it forgets no other is only tested.
+
+**Nothing proves who made a link.** Its checksum catches slips, not cheating. A friend can take your turn in another browser, and their link then brings those shots, and any name that they gave you, with no warning. A hand-made link can also have a name that's blank or too long.
 
 **Where the proofs stop.** They take a flight's list of touches as given, so they don't say that the physics is right. They read the number of tries, the word, the longest route, the two times and the number of remembered games from the code, so only tests say that those are three, ROOF, seven, nine seconds, a tenth of one and 20. They're about calls that return. And apart from the one about the warning, they end at site/src/rules/, so none says that the page passes the right skyline, roof or shot, stores the moves, or shows the answer.
 
