@@ -1,5 +1,7 @@
+import json
 import test_tabs { BrowserTab, becomes_true, css, open_blank_tab }
-import ./helpers { dial_in, picture, ruling, take_shot, wait_for_turn }
+import ./helpers { dial_in, lost_game, picture, take_shot }
+import ./rules/journal { Journal, Move }
 import ./rules/places { Place }
 import ./rules/samples
 import ./rules/shot { Shot }
@@ -22,19 +24,24 @@ fn Phone.start_friends_game(self, place: Place) {
   for button in ["New game", place.title, "A friend", "Start"] { @tab.click(button) }
 }
 
-fn Phone.shows_all_of(self, target: Str) -> Bool {
+fn Phone.shows_all_of(self, target: Str, slack: F64 = 0.0) -> Bool {
   box = @tab.bounding_box(target)
   box.x >= 0.0
-    and box.y >= 0.0
+    and box.y >= -slack
     and box.x + box.width <= F64(@width)
-    and box.y + box.height <= F64(@height)
+    and box.y + box.height <= F64(@height) + slack
+}
+
+// A browser scrolls to the nearest whole pixel.
+fn Phone.shows_beside_picture(self, target: Str) -> Bool {
+  @shows_all_of(target, slack: 0.5)
+    and not @tab.bounding_box(target).overlaps(@tab.bounding_box(css(picture)))
 }
 
 // Scrolls to something, which then has to be on the screen, and clear of the picture.
 fn Phone.reach(self, target: Str) {
   @tab.hover(target)
-  expect @shows_all_of(target)
-  expect not @tab.bounding_box(target).overlaps(@tab.bounding_box(css(picture)))
+  expect @shows_beside_picture(target)
 }
 
 fn Phone.dial_in_view(self, shot: Shot) {
@@ -90,4 +97,75 @@ test "a challenge of seven bounces leaves the whole picture in view" {
   phone.dial_in_view(seven_bounces.right)
   phone.watch("Shoot")
   phone.reach(css(".ruling", text: "A perfect copy, so no letter."))
+}
+
+// Phones from the smallest to the largest, with and without a browser's bars, and two tablets.
+const upright = [
+  (280, 480), (320, 454), (360, 512), (375, 553), (390, 664), (430, 553), (430, 932), (544, 560),
+  (768, 1024),
+]
+
+const sideways = [
+  (454, 240), (480, 320), (544, 280), (568, 232), (568, 320), (667, 331), (844, 340), (932, 430),
+  (1024, 600),
+]
+
+// The page is at its longest with a scorecard, a challenge of seven bounces, both hints, and a miss
+// of eight bounces written out.
+fn open_longest_page() -> BrowserTab {
+  tab = open_phone(375, 553).tab
+  (whole, set) = (lost_game(:cannery_docks), seven_bounces)
+  moves = whole.moves[..24] + [Move.shoot(set.left), :accept(set.right), :shoot(samples.wild)]
+  tab.store(:tab, "game", json.encode(Journal { ..whole, moves }), is_heard: false)
+  tab.reload()
+  take_shot(tab, Shot { angle: 90, strength: 10, spin: 0 })
+  expect tab.count(css(".route li")) == 9
+  tab
+}
+
+fn resized(tab: BrowserTab, width: Int, height: Int) -> Phone {
+  tab.resize(width, height)
+  Phone { tab, width, height }
+}
+
+// So it doesn't matter what starts a flight, or what the player does during it.
+test "no scrolling takes any of the picture off any phone, and the rest stays within reach" {
+  set_time_limit(5m)
+  tab = open_longest_page()
+  for (width, height) in upright[..] + sideways {
+    phone = resized(tab, width, height)
+    expect not tab.overflows_horizontally(css("html"))
+    for (part, further) in [
+      (".hint", 0.0),
+      ("#shoot", 0.0),
+      (".rounds li:last-child", 1000.0),
+      (".target li:last-child", 0.0),
+      (".target li:first-child", 0.0),
+      (".ruling", 1000.0),
+      (".route li:first-child", -1000.0),
+    ] {
+      phone.reach(css(part))
+      expect phone.shows_all_of(css(picture))
+      if further == 0.0 { continue }
+      tab.scroll_by(css(part), 0.0, further)
+      expect phone.shows_all_of(css(picture))
+    }
+  }
+}
+
+test "an upright screen of 375 by 553 or more shows the picture, the dials and Shoot together" {
+  set_time_limit(3m)
+  tab = open_longest_page()
+  for width in [375, 414, 460, 544, 700] {
+    for height in [553, 600, 664, 740, 932] {
+      if height < width { continue }
+      phone = resized(tab, width, height)
+      phone.reach("Shoot")
+      shoot = tab.bounding_box("Shoot")
+      tab.scroll_by("Shoot", 0.0, (shoot.y + shoot.height - F64(height)).ceil())
+      expect phone.shows_all_of(css(picture))
+      expect phone.shows_beside_picture(css(".controls fieldset"))
+      expect phone.shows_beside_picture("Shoot")
+    }
+  }
 }
