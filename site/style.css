@@ -40,7 +40,7 @@ html.dark {
 }
 
 /* The picture is as large as the window allows, with the panel beside it. */
-main {
+html {
   --ticker-height: 4.2rem;
   --panel-width: 22rem;
   --margin: 1rem;
@@ -48,10 +48,16 @@ main {
     100vw - var(--panel-width) - 3 * var(--margin),
     (100dvh - var(--ticker-height) - 2 * var(--margin)) / 0.72
   );
+  --stage-height: calc(0.72 * var(--stage-width));
 
+  /* Whatever gets the focus comes out from under the picture. */
+  scroll-padding-top: calc(var(--stage-height) + 0.2rem);
+}
+
+main {
   display: grid;
   grid-template:
-    "stage  panel" auto
+    "stage  panel" var(--stage-height)
     "ticker panel" auto
     / var(--stage-width) var(--panel-width);
   gap: 0 var(--margin);
@@ -105,17 +111,29 @@ h1 em {
   margin-inline: auto;
 }
 
-/* On a tall screen, it's all one column. */
+/* On a tall screen, it's all one column, and the picture leaves room for the rest to scroll in. */
 @media (max-aspect-ratio: 1), (max-width: 34rem) {
-  main {
+  html {
     --ticker-height: 5.2rem;
+    --page-width: min(100vw, max(26rem, 80dvh));
+    --stage-width: min(var(--page-width) - 0.8rem, 60dvh / 0.72);
+  }
 
+  main {
     display: flex;
     flex-direction: column;
     justify-content: start;
-    max-width: max(26rem, 80dvh);
+    max-width: var(--page-width);
     margin-inline: auto;
     padding: 0.4rem;
+  }
+
+  /* The shadow hides what scrolls past the picture's sides and corners. */
+  main > .stage {
+    align-self: center;
+    width: min(100%, var(--stage-width));
+    box-shadow: 0 0 0 50vw var(--background);
+    clip-path: inset(0 -50vw);
   }
 
   .panel {
@@ -125,6 +143,17 @@ h1 em {
   .masthead {
     order: -1;
     padding: 0 0 0.4rem 0.3rem;
+  }
+
+  /* The title gives way on a narrow phone, or the page would scroll sideways, picture and all. */
+  h1 {
+    min-width: 0;
+    overflow-x: clip;
+    font-size: min(0.85rem, (100vw - 13.2rem) / 11.3);
+  }
+
+  h1 em {
+    font-size: calc(1.2em / 0.85);
   }
 
   .panel > section {
@@ -139,7 +168,7 @@ h1 em {
 
 /* On a phone that's on its side, the controls come before the scorecard, and take less room. */
 @media (max-height: 32rem) {
-  main {
+  html {
     --margin: 0.4rem;
     --ticker-height: 3.8rem;
   }

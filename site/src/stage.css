@@ -1,6 +1,11 @@
+/* The picture stays on the screen, and the rest scrolls under it. It can only move within its own
+   part of the grid, so that takes in the ticker's. */
 .stage {
-  grid-area: stage;
-  position: relative;
+  grid-area: stage / stage / ticker;
+  align-self: start;
+  position: sticky;
+  top: 0;
+  z-index: 1;
   container-type: inline-size;
   aspect-ratio: 1000 / 720;
   overflow: hidden;
