@@ -2,7 +2,7 @@ import test_tabs { BrowserTab, css, wait }
 import ./helpers {
   copy_game_link, dial_in, heading, join, letters, link_to, miss_every_try, open_link, open_page,
   readings, ruling, saved_game, shots_of_a, shots_of_b, shots_of_c, standing, start_by_link,
-  take_shot, wait_for_link, wait_for_turn,
+  take_shot, wait_for_link, wait_for_turn, watch_replay,
 }
 import ./rules/samples
 import ./rules/shot { Shot }
@@ -63,11 +63,38 @@ test "an older link doesn't take a game back" {
   expect heading(ann) == "Ann’s turn to match, Try 1 of 3" and letters(ann) == ("", "R")
 }
 
-test "a player's own link from another browser moves the game on, and keeps their roof" {
+// Ann sets Soda sign, Water tank at once. Zoë misses three times, and sets Laundry roof.
+const first_turn: List<Shot> = [samples.left_soda_tank]
+const second_turn = first_turn + List.filled(3, samples.wild) + [shots_of_b[7]]
+
+test "once they've shot, a player's own link from another browser keeps their roof" {
   set_time_limit(2m)
-  join(link_to(shots_of_a), "Zoë").close()
-  tab = join(link_to(shots_of_b), "Zoë")
+  zoe = join(link_to(first_turn), "Zoë")
+  take_shot(zoe, samples.wild)
+  zoe.close()
+
+  tab = join(link_to(second_turn), "Zoë")
   expect heading(tab) == "Waiting for Ann" and letters(tab) == ("", "R")
+}
+
+test "a look at their own link doesn't lock a player out" {
+  set_time_limit(3m)
+  expect heading(join(link_to(first_turn), "chat")) == "Zoë’s turn to match, Try 1 of 3"
+  ann = open_link(link_to(second_turn), "chat")
+  expect watch_replay(ann).size == 4
+  expect heading(ann) == "Ann’s turn to match, Try 1 of 3" and letters(ann) == ("", "R")
+  expect ann.texts(css(".target li")) == ["Laundry roof"]
+  expect readings(ann) == ["44°", "58", "topspin 5"]
+  before = standing(ann)
+  ann.reload()
+  expect standing(ann) == before
+  ann.visit(link_to(first_turn))
+  wait_for_link(ann)
+  expect standing(ann) == before
+
+  for _ in 0..2 { miss_every_try(ann) }
+  expect letters(ann) == ("R", "R")
+  expect heading(open_link(copy_game_link(ann), "chat")) == "Waiting for Zoë"
 }
 
 test "a link that differs changes nothing until the player chooses a version" {
@@ -89,6 +116,29 @@ test "a link that differs changes nothing until the player chooses a version" {
   wait_for_turn(tab)
   expect heading(tab) == "Ann’s shot to set, Try 1 of 3" and letters(tab) == ("", "")
   expect open_link(link_to(shots_of_b), "Ann").is_visible(warning)
+}
+
+test "a version that's chosen gives the roof that it was sent to, until there's a shot here" {
+  set_time_limit(3m)
+  has_shot = each(false, true)
+  tab = join(link_to(List.filled(3, samples.wild)), "tab")
+  if has_shot { take_shot(tab, samples.wild) }
+
+  // The first of these takes back that shot, and is sent to Zoë too.
+  for (shots, said) in [
+    (first_turn, "Zoë’s turn to match, Try 1 of 3"),
+    (
+      List.filled(6, samples.wild),
+      if has_shot { "Waiting for Ann" } else { "Ann’s shot to set, Try 1 of 3" },
+    ),
+  ] {
+    tab.visit(link_to(shots))
+    wait_for_link(tab)
+    for button in ["Take the link’s version", "Skip replay"] { tab.click(button) }
+    expect heading(tab) == said
+    tab.reload()
+    expect heading(tab) == said
+  }
 }
 
 test "a link asks again if another tab has played on while it was asking" {
