@@ -1,3 +1,4 @@
+import random
 import test_tabs { BrowserTab, css, wait }
 import ./helpers {
   copy_game_link, dial_in, heading, join, letters, link_to, miss_every_try, open_link, open_page,
@@ -5,7 +6,7 @@ import ./helpers {
   take_shot, wait_for_link, wait_for_turn, watch_replay,
 }
 import ./rules/samples
-import ./rules/shot { Shot }
+import ./rules/shot { Shot, Side }
 
 with test_tabs
 
@@ -149,6 +150,51 @@ test "a link asks again if another tab has played on while it was asking" {
   second.click("Take the link’s version")
   second.click("Keep my version")
   expect heading(second) == "Ann’s turn to match, Try 2 of 3"
+}
+
+type Event = shot | next_link | link_after_next | old_link | chosen_version | kept_version
+
+// In a game of nothing but misses, the ball passes at every third.
+fn roof_due(misses: Int) -> Side {
+  if misses / 3 % 2 == 0 { :left } else { :right }
+}
+
+// This is played out beside a plain model of the rule, while another tab looks on.
+test "in any order of links and shots, the roof follows the links until the first shot here" {
+  set_time_limit(3m)
+  var rng = random.new(each(0..8))
+  var miss = samples.wild, misses = 3, roof = Side.right, has_shot = false
+  other = join(link_to(List.filled(misses, miss)), "tab")
+  tab = open_link(link_to(List.filled(misses, miss)), "tab")
+  var events = Event.all.list() + [Event.shot]
+  rng.shuffle(edit events)
+  for event in events {
+    if event == :shot {
+      if roof != roof_due(misses) { continue }
+      take_shot(tab, miss)
+      (misses, has_shot) = (misses + 1, true)
+    } else {
+      sent = 3 * (misses / 3 + (if event == :link_after_next { 2 } else { 1 }))
+      is_different = event is :chosen_version | :kept_version
+      sent_miss = if is_different { miss.nudged(angle: -1) } else { miss }
+      tab.visit(link_to(List.filled(if event == :old_link { 3 } else { sent }, sent_miss)))
+      wait_for_link(tab)
+      if event == :kept_version {
+        tab.click("Keep my version")
+      } else if event != :old_link {
+        if is_different { tab.click("Take the link’s version") }
+        tab.click("Skip replay")
+        (miss, misses) = (sent_miss, sent)
+        if not has_shot { roof = roof_due(misses) }
+      }
+    }
+
+    for each_tab in [tab, other] {
+      expect each_tab.count(css("button.score.side-{roof.name}")) == 1
+      expect each_tab.is_visible("Shoot") == (roof == roof_due(misses))
+      expect saved_game(each_tab).shots().size == misses
+    }
+  }
 }
 
 // Ann starts a game and loses her turn, and this gives its link.
