@@ -36,6 +36,7 @@ From the owner, and these must always hold:
 8. No link can bring in a game that breaks the brief's three rules.
 9. Changing a name leaves the letters, the try, the challenge and the dials as they were, and never changes the other player's name.
 10. Whoever shoots sees the whole flight, on the whole skyline.
+11. Once a player has shot in a game that this browser remembers, no link here gives them their friend's turn.
 
 The owner has also settled these:
 
@@ -68,7 +69,8 @@ In a game by link:
 - You can change only your own name, and only while you have the ball: in your turn, with no shot in the air or being checked. Your next link carries it. A change after that would alter a link that may have been sent, and the reply would then have to undo it or break rule 7.
 - A link has the game's number, the skyline, the names and the shots. It has no rulings and no matching shots: the page that opens it flies each shot, and searches for each match itself.
 - A link is refused whole if it's cut short or mistyped, if it has a shot after the game's end, or if it doesn't end with a finished turn.
-- A browser that doesn't know the game takes the roof that the link was sent to. One that does keeps its roof, whoever's link it opens.
+- A browser that doesn't know the game takes the roof that the link was sent to. Until a shot of that game has been taken there, so does one that opens a link that moves it on, or whose version the player chooses. From the first shot taken there the roof stays, whoever's link it opens, even if that shot is taken back. A game that was remembered before this rule keeps its roof.
+- **The page can't know who's there, and goes only by that first shot.** A player who looks at their own link and then shoots has their friend's roof in that browser from then on. And one who has only looked in this browser, and took their turn in another, gets their friend's turn here from their own link.
 - A link with new shots first shows the sender's latest turn. One with nothing new gives the game as it was left, even if a name has changed since. One that differs from what's been seen changes nothing until the player chooses a version, and Escape keeps their own.
 - A link with new shots brings its names. It differs if it renames a player who has taken none of its new shots.
 - The browser remembers the 20 games that were played most recently, each from its first shot. A shot, a change of name or a link that moves a game on counts as playing it, and just looking doesn't. The way back to a game is any of its links.
@@ -108,7 +110,8 @@ In a game by link:
 - A link moves a game on only if it has every shot that's been seen, and more. It has nothing new only if all of its shots have been seen. If the names, roof, skyline and first setter are the same, it differs just when the two versions disagree about a shot that both have reached.
 - A link that moves a game on renames only a player whose roof has one of its new shots. Two things that this relies on are only tested: finding each shot's roof, and that a link's names aren't taken for changes made in this browser.
 - When a tab takes just a new name from another tab, it's never the friend's. Saving the same moves again changes a remembered game only if the save has had more changes of name. That honest changes of name are remembered, and bring no warning, is only tested.
-- Saving a move never takes back or changes a shot in a game that's still remembered, or changes its roof. It forgets only the game that's last in the list, and only when the list is full. That the last is the one played longest ago is only tested.
+- Saving a move never takes back or changes a shot in a game that's still remembered. It forgets only the game that's last in the list, and only when the list is full. That the last is the one played longest ago is only tested.
+- A shot marks its game as played in this browser. Once that's been saved, nothing changes the roof that's remembered for the game, not even choosing another version, unless the game is forgotten first. That the page plays from the remembered roof, and that the roof follows the links until then, is only tested.
 - The page calls for a remembered game to be replaced only after a yes to its warning. This rests on Stet's experimental model of a page. Replacing one game changes no other's shots, but that it forgets no other is only tested.
 
 **Nothing proves who made a link.** Its checksum catches slips, not cheating. A friend can take your turn in another browser, and their link then brings those shots, and any name that they gave you, with no warning. A hand-made link can also have a name that's blank or too long.

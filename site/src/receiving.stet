@@ -3,7 +3,7 @@ import router
 import widgets/dialog
 import widgets/toasts
 import ./memory
-import ./rules/album { news_in }
+import ./rules/album { news_in, seated }
 import ./rules/game_link { GameLink }
 import ./rules/hearing { Hearing }
 import ./rules/journal { Journal }
@@ -42,8 +42,7 @@ fn would_end_game(game_id: Int) -> Bool {
 fn take_in(game_id: Int, sent: Journal, turn: List<Scene>) {
   seen = session.seen(game_id) else return session.join(sent, turn: turn)
 
-  // The roof stays the same, so that a player's own link doesn't give them their friend's turn.
-  theirs = Journal { ..copy sent, seat: seen.seat }
+  theirs = seated(sent, copy seen)
   match news_in(theirs, seen) {
     :moves_on => session.join(theirs, turn: turn)
     :nothing_new | :renamed => {

@@ -3,7 +3,7 @@ import clock { random_id }
 import storage
 import ./memory
 import ./playback
-import ./rules/album { news_in }
+import ./rules/album { news_in, seated }
 import ./rules/game { Game }
 import ./rules/game_link { GameLink }
 import ./rules/journal { Journal, Seat }
@@ -141,7 +141,7 @@ pub fn seen(game_id: Int) -> Journal? {
   known = memory.recall(game_id)
   if @journal.seat?.game_id != game_id { return known }
   if known is some(version) and news_in(version, @journal) != :nothing_new { return known }
-  @journal
+  seated(@journal, known)
 }
 
 // Takes up what another tab has done with this game by link, and returns whether that was more

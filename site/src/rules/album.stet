@@ -5,6 +5,19 @@ import ./shot { Side }
 
 pub const most_games = 20
 
+// A version of a game, as it's taken up in a browser that has seen another. Nobody can tell who's
+// there until they shoot, and from then on they keep their roof.
+pub fn seated(version: Journal, seen: Journal?) -> Journal {
+  claim Journal { ..result, seat: version.seat, is_onlooker: version.is_onlooker } == version
+  claim if seen is none or seen?.is_onlooker == true { result == version }
+
+  if seen is some(known) and not known.is_onlooker {
+    Journal { ..version, seat: known.seat, is_onlooker: false }
+  } else {
+    version
+  }
+}
+
 // What one version of a game has to say to someone who has seen another. One that's `renamed`
 // has the same shots, and a later name for the player who is here.
 pub type News = moves_on | renamed | nothing_new | differs
@@ -16,8 +29,8 @@ pub fn news_in(version: Journal, seen: Journal) -> News {
   claim if result == :moves_on { offered.starts_with(kept) and offered.size > kept.size }
   claim if result == :nothing_new { kept.starts_with(offered) }
   claim if result == :renamed { offered == kept and version.renames > seen.renames }
-  claim if Journal { ..version, moves: [], seed: 0, renames: 0 }
-      == Journal { ..seen, moves: [], seed: 0, renames: 0 } {
+  claim if Journal { ..version, moves: [], seed: 0, renames: 0, is_onlooker: false }
+      == Journal { ..seen, moves: [], seed: 0, renames: 0, is_onlooker: false } {
     (result == :differs) == (not offered.starts_with(kept) and not kept.starts_with(offered))
   }
 
@@ -43,12 +56,20 @@ pub fn news_in(version: Journal, seen: Journal) -> News {
 }
 
 fn has_all_of(whole: Journal, part: Journal) -> Bool {
-  whole.seat == part.seat
+  has_seat_from(whole, part)
     and whole.place == part.place
     and whole.first == part.first
     and whole.shots().starts_with(part.shots())
     and has_name_from(whole, part, :left)
     and has_name_from(whole, part, :right)
+}
+
+// An onlooker's roof changes with the links that move the game on.
+fn has_seat_from(whole: Journal, part: Journal) -> Bool {
+  whole.seat == part.seat
+    or part.is_onlooker
+      and whole.seat?.game_id == part.seat?.game_id
+      and whole.shots().size > part.shots().size
 }
 
 // A name changes only while its player has the ball. So if it isn't what it was, they've shot
@@ -62,6 +83,14 @@ fn has_name_from(whole: Journal, part: Journal, side: Side) -> Bool {
 // The game that was played last comes first.
 pub type Album { games: List<Journal> = [] }
   claim @games.size <= most_games
+  // Once a shot has been taken here, nothing changes a game's roof for as long as it's remembered.
+  claim every method {
+    every game_id: Int {
+      if (old self).find(game_id) is some(was) and @find(game_id) is some(now) {
+        was.is_onlooker or now.seat == was.seat and not now.is_onlooker
+      }
+    }
+  }
 
 pub Album is Json
 
@@ -73,10 +102,10 @@ pub fn Album.find(self, game_id: Int) -> Journal? {
 
 // Remembers a game by link, unless that would add nothing, or take back or change a shot.
 pub fn Album.record(edit self, journal: Journal) {
-  // A game that's still remembered has every shot that it had, and is played from the same roof.
+  // A game that's still remembered has every shot that it had.
   claim every game_id: Int {
     if (old self).find(game_id) is some(was) and @find(game_id) is some(now) {
-      now.shots().starts_with(was.shots()) and now.seat == was.seat
+      now.shots().starts_with(was.shots())
     }
   }
 
@@ -93,8 +122,8 @@ pub fn Album.record(edit self, journal: Journal) {
       none => @find(seat.game_id) == journal
       some(was) => if journal.moves.starts_with(was.moves)
           and journal.moves != was.moves
-          and journal == Journal { ..was, moves: journal.moves } {
-        @find(seat.game_id) == journal
+          and journal == Journal { ..was, moves: journal.moves, is_onlooker: journal.is_onlooker } {
+        @find(seat.game_id) == seated(journal, was)
       }
     }
   }
@@ -102,7 +131,8 @@ pub fn Album.record(edit self, journal: Journal) {
   // So is a change of name, and a version with no more moves and an earlier name doesn't undo it.
   claim if journal.seat is some(seat) and (old self).find(seat.game_id) is some(was) {
     if journal.moves == was.moves {
-      @find(seat.game_id) == (if news_in(journal, was) == :renamed { journal } else { was })
+      @find(seat.game_id)
+        == (if news_in(journal, was) == :renamed { seated(journal, was) } else { was })
     }
   }
 
@@ -117,9 +147,11 @@ pub fn Album.record(edit self, journal: Journal) {
   if is_further { @overwrite(journal) }
 }
 
-// Remembers this version of a game, whatever the old one had.
+// Remembers this version of a game, whatever shots and names the old one had.
 pub fn Album.overwrite(edit self, journal: Journal) {
-  claim if journal.seat is some(seat) { @find(seat.game_id) == journal }
+  claim if journal.seat is some(seat) {
+    @find(seat.game_id) == seated(journal, (old self).find(seat.game_id))
+  }
 
   // No other game is changed, whatever its names and shots.
   claim every game_id: Int {
@@ -128,7 +160,9 @@ pub fn Album.overwrite(edit self, journal: Journal) {
     }
   }
 
-  @games.retain(game => game.seat?.game_id != journal.seat?.game_id)
-  @games.insert(0, journal)
+  seat = journal.seat else return
+  version = seated(journal, @find(seat.game_id))
+  @games.retain(game => game.seat?.game_id != seat.game_id)
+  @games.insert(0, version)
   @games.truncate(most_games)
 }

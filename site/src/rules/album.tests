@@ -81,6 +81,24 @@ test "a ruling is added to a game, and a version that hasn't had it yet doesn't 
   expect album.find(7) == settled
 }
 
+fn looked_at(misses: Int, roof: Side) -> Journal {
+  Journal { ..after_misses(misses), seat: Seat { game_id: 7, roof }, is_onlooker: true }
+}
+
+test "an onlooker's roof goes with a link that has more shots, and a player's stays" {
+  (first, second) = (looked_at(3, :right), looked_at(6, :left))
+  expect news_in(second, first) == :moves_on and news_in(first, second) == :nothing_new
+  var album = Album()
+  for journal in [copy first, copy second, copy first] { album.record(journal) }
+  expect album.find(7) == second
+
+  played = after_misses(7)
+  for journal in [copy played, looked_at(9, :right)] { album.record(journal) }
+  expect album.find(7) == played
+  album.overwrite(first)
+  expect album.find(7) == after_misses(3)
+}
+
 test "only a game by link is remembered, and only from its first shot" {
   var album = Album()
   album.record(game_of([]))

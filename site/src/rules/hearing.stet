@@ -97,7 +97,8 @@ pub fn Hearing.journal(self) -> Journal? {
       and journal.lineup.right.skill is none
   }
 
-  // Whoever opens it has the ball, or has won.
+  // Whoever opens it has the ball, or has won, and has taken no shot yet.
+  claim if result is some(journal) { journal.is_onlooker }
   claim if result is some(journal) {
     journal.game().phase is not :checking(_)
       and journal.seat?.roof == (journal.game().winner() else journal.game().shooter)
@@ -105,5 +106,6 @@ pub fn Hearing.journal(self) -> Journal? {
 
   game = @ledger.game
   if @heard < @link.shots.size or game.phase != :over and game.shooter == @sender { return none }
-  Journal { ..@ledger.journal, seat: Seat { game_id: @link.game_id, roof: @sender.other() } }
+  seat = Seat { game_id: @link.game_id, roof: @sender.other() }
+  Journal { ..@ledger.journal, seat, is_onlooker: true }
 }

@@ -89,7 +89,8 @@ test "after each turn, the link gives the sender's very game, from the other roo
     play_turn(edit ledger, edit rng)
     code = GameLink.of(ledger.journal)?.code() else panic("it's a game by link")
     link = GameLink.parse(code) else panic("it was just written")
-    sent = Journal { ..ledger.journal, seat: Seat { game_id: 7, roof: sender.other() } }
+    seat = Seat { game_id: 7, roof: sender.other() }
+    sent = Journal { ..ledger.journal, seat, is_onlooker: true }
     expect heard(link) == sent and heard(link, seen: seen) == sent
   }
 }

@@ -18,7 +18,8 @@ pub Seat is Json
 // all of the computer's luck comes from, and a game that was saved without one has the default.
 // Only a game by link has a `seat`. `renames` counts the changes of name that were made in this
 // browser since it last took a link's version of the game, so that tabs can tell which is later.
-// `is_first_visit` marks the game that a newcomer is given.
+// `is_first_visit` marks the game that a newcomer is given. `is_onlooker` marks one that came by
+// link, until a shot of it is taken in this browser.
 pub data Journal {
   place: Place,
   lineup: Lineup,
@@ -29,6 +30,7 @@ pub data Journal {
   seat: Seat? = none,
   renames: Int = 0,
   is_first_visit: Bool = false,
+  is_onlooker: Bool = false,
 }
 
 pub Journal is Json

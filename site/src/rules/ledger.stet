@@ -28,9 +28,10 @@ pub fn Ledger.launch(edit self, shot: Shot) {
   require @in_air is none and @game.phase is :setting | :copying(_)
   claim @in_air == shot and @game == old @game
   claim @journal.shots() == (old @journal).shots() + [shot]
-  claim @journal == Journal { ..old @journal, moves: @journal.moves }
+  claim @journal == Journal { ..old @journal, moves: @journal.moves, is_onlooker: false }
 
   @journal.moves.push(:shoot(shot))
+  @journal.is_onlooker = false
   @in_air = shot
 }
 
