@@ -40,6 +40,15 @@ pub fn open_saved_game(journal: Journal) -> BrowserTab {
   tab
 }
 
+// A tab that's duplicated starts with a copy of the first one's own storage.
+pub fn duplicate(tab: BrowserTab, browser: Str = "tab") -> BrowserTab {
+  twin = open_blank_tab(browser: browser)
+  twin.set_frame_rate(4)
+  twin.store(:tab, "game", tab.stored(:tab, "game"))
+  twin.visit("/")
+  twin
+}
+
 pub fn saved_game(tab: BrowserTab) -> Journal {
   json.try_decode<Journal>(tab.stored(:tab, "game") else "") else panic("no game is saved")
 }
