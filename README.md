@@ -37,6 +37,7 @@ From the owner, and these must always hold:
 9. Changing a name leaves the letters, the try, the challenge and the dials as they were, and never changes the other player's name.
 10. Whoever shoots sees the whole flight, on the whole skyline.
 11. Once a player has shot in a game that this browser remembers, no link here gives them their friend's turn.
+12. A game by link in which the player has shot never leaves their tab without a warning, unless it has a link that brings it back.
 
 The owner has also settled these:
 
@@ -75,7 +76,8 @@ In a game by link:
 - A link with new shots brings its names. It differs if it renames a player who has taken none of its new shots.
 - The browser remembers the 20 games that were played most recently, each from its first shot. A shot, a change of name or a link that moves a game on counts as playing it, and just looking doesn't. The way back to a game is any of its links.
 - Two tabs on one game keep in step. The second shows what came of a shot at once, without its flight, and takes a new name without moving its dials.
-- A link to a game asks before it ends one in which a shot has been taken, unless the browser remembers that one.
+- A link to a game asks before it ends one in which a shot has been taken, unless the browser remembers that one and it has a link.
+- A game, or a rematch, has a link once Copy link has been pressed in it or one of its links has been opened, in any tab of this browser. From its first shot until then, New game says that it ends the game. One that was remembered before this rule has a link if the friend has shot in it.
 - **Another browser or a private window gives fresh tries,** and so does a browser that has forgotten the game or won't store anything. There, a player's own link gives them their friend's turn. With no server, the page can't prevent that. The friend is warned only if they've already seen another version.
 
 ## What's proved, and what's tested
@@ -112,6 +114,7 @@ In a game by link:
 - When a tab takes just a new name from another tab, it's never the friend's. Saving the same moves again changes a remembered game only if the save has had more changes of name. That honest changes of name are remembered, and bring no warning, is only tested.
 - Saving a move never takes back or changes a shot in a game that's still remembered. It forgets only the game that's last in the list, and only when the list is full. That the last is the one played longest ago is only tested.
 - A shot marks its game as played in this browser. Once that's been saved, nothing changes the roof that's remembered for the game, not even choosing another version, unless the game is forgotten first. That the page plays from the remembered roof, and that the roof follows the links until then, is only tested.
+- Saving a move never marks a game as having a link. Marking one changes no game, nor their order, and marks no other.
 - The page calls for a remembered game to be replaced only after a yes to its warning. This rests on Stet's experimental model of a page. Replacing one game changes no other's shots, but that it forgets no other is only tested.
 
 **Nothing proves who made a link.** Its checksum catches slips, not cheating. A friend can take your turn in another browser, and their link then brings those shots, and any name that they gave you, with no warning. A hand-made link can also have a name that's blank or too long.
@@ -129,6 +132,7 @@ In a game by link:
 - The page's use of the rules. Its tests play a round, open a link and start a rematch on each skyline.
 - That the page stores each move as it's made, unless the browser refuses. That's checked after every event of every page test. One test also reloads during and after each kind of shot.
 - That a link asks before it replaces a game, and that a page that Back returns to catches up with the latest save. The tests use a stand-in for Back.
+- That New game and both kinds of link warn before they end a game by link that has no link yet.
 - That a link to a game is refused if it's cut short, has one character wrong, stops in mid-turn or goes on after the end. Its length, its replay, a rematch by link, and play with no storage or no clipboard.
 - That two tabs keep in step, and that a tab that has missed a shot catches up before it can shoot. A browser's storage has no lock, so if two tabs shoot in one game within a few milliseconds, only one of those shots stands. No test kills the browser.
 - That the computer takes the same shot after a dialog, a replay, a link, a reload, Back, a change of name or a key press, that it plays with the chosen skill, and that its games and its later shots differ. Pigeon, Alley Cat and Gargoyle copy the newcomer's shot in about 24, 59 and 93% of games.

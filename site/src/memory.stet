@@ -25,4 +25,6 @@ pub fn record(journal: Journal) {
   if journal.seat is not none { @stored.change(it => it.record(journal)) }
 }
 
+pub fn note_link(game_id: Int) { @stored.change(it => it.note_link(game_id)) }
+
 pub fn overwrite(journal: Journal) { @stored.change(it => it.overwrite(journal)) }

@@ -21,6 +21,7 @@ pub action open_game(code: Str) {
 
   if GameLink.parse(code) is some(link) and await hear(link) is some((journal, turn)) {
     if not would_end_game(link.game_id) or await agrees_to_end_game() {
+      memory.note_link(link.game_id)
       await take_in(link.game_id, journal, turn)
     }
   } else {
@@ -36,7 +37,7 @@ pub action open_game(code: Str) {
 }
 
 fn would_end_game(game_id: Int) -> Bool {
-  not session.is_unplayed and not session.is_remembered and session.journal.seat?.game_id != game_id
+  not session.is_unplayed and not session.has_way_back and session.journal.seat?.game_id != game_id
 }
 
 fn take_in(game_id: Int, sent: Journal, turn: List<Scene>) {

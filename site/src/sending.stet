@@ -2,6 +2,7 @@
 import browser
 import icons { Icon }
 import widgets/toasts
+import ./session
 import ./sharing
 
 // The clipboard is behind a port so that a test can have it refuse.
@@ -23,6 +24,8 @@ pub view CopyLink(code: Str, friend: Str) {
   action copy_address() {
     queue if running
 
+    // If the clipboard refuses the link, it's shown, so the player has it either way.
+    session.note_link()
     address = sharing.address_with("game", code)
     @uncopied = none
     if await Copier.write(address) == :copied {

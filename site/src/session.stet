@@ -69,7 +69,8 @@ pub live journal = @ledger.journal
 pub live lineup = @journal.lineup
 pub live caption = @clip?.caption(@lineup)
 pub live is_unplayed = @journal.moves.is_empty()
-pub live is_remembered = memory.has(@journal)
+pub live lacks_link = @journal.seat is not none and not @is_unplayed and not memory.games.has_link(@journal)
+pub live has_way_back = memory.has(@journal) and not @lacks_link
 pub live sent_shot = if @is_unplayed { @journal.opening } else { none }
 pub live aim = @aims[Int(@game.shooter)]
 pub live guide = Recording(@game.place, @game.shooter, @aim)
@@ -204,6 +205,10 @@ pub fn rematch() {
 fn save() {
   @saved.set(@ledger.journal)
   memory.record(@ledger.journal)
+}
+
+pub fn note_link() {
+  if @journal.seat is some(seat) { memory.note_link(seat.game_id) }
 }
 
 pub fn is_played_here(side: Side) -> Bool { @ledger.is_played_here(side) }

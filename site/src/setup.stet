@@ -54,9 +54,9 @@ pub view Setup(on.close) {
       if @rival == :friend_here { <Names first="Left roof" second="Right roof"/> }
       if @rival == :friend_by_link { <Names first="Your name" second="Your friend’s name"/> }
       <footer>
-        if session.is_remembered {
+        if session.has_way_back {
           <small>"Any of this game’s links will bring it back."</small>
-        } else if session.is_under_way {
+        } else if session.is_under_way or session.lacks_link {
           <small>"This ends the game that you’re playing."</small>
         }
         <button type="button" on.click={on.close()}>"Cancel"</button>

@@ -111,6 +111,7 @@ test "a game by link fits a phone, either way up" {
   tab.click("Start")
   miss_every_try(tab)
   expect_on_screen(tab, "Copy link", width, height)
+  tab.click("Copy link")
 
   tab.visit(link_to(shots_of_b))
   wait_for_link(tab)

@@ -80,8 +80,9 @@ fn has_name_from(whole: Journal, part: Journal, side: Side) -> Bool {
     or whole.shooters()[part.shots().size..].has(side)
 }
 
-// The game that was played last comes first.
-pub type Album { games: List<Journal> = [] }
+// The game that was played last comes first. `linked` has the number of each game whose link has
+// been copied or opened here.
+pub type Album { games: List<Journal> = [], linked: List<Int> = [] }
   claim @games.size <= most_games
   // Once a shot has been taken here, nothing changes a game's roof for as long as it's remembered.
   claim every method {
@@ -100,8 +101,28 @@ pub fn Album.find(self, game_id: Int) -> Journal? {
   @games.first_where(game => game.seat?.game_id == game_id)
 }
 
+// Whether the player has a link to this game. A friend's shot can only have come in one.
+pub fn Album.has_link(self, journal: Journal) -> Bool {
+  seat = journal.seat else return false
+  @linked.has(seat.game_id) or journal.shooters().has(seat.roof.other())
+}
+
+// This doesn't count as playing the game.
+pub fn Album.note_link(edit self, game_id: Int) {
+  claim @games == old @games and @linked.has(game_id)
+
+  // No other game gains a link, and none that's remembered loses one.
+  claim every other in @linked { other == game_id or (old @linked).has(other) }
+  claim every other in old @linked { @linked.has(other) or @find(other) is none }
+
+  if @linked.has(game_id) { return }
+  @linked = @linked.filter(other => @find(other) is not none) + [game_id]
+}
+
 // Remembers a game by link, unless that would add nothing, or take back or change a shot.
 pub fn Album.record(edit self, journal: Journal) {
+  claim @linked == old @linked
+
   // A game that's still remembered has every shot that it had.
   claim every game_id: Int {
     if (old self).find(game_id) is some(was) and @find(game_id) is some(now) {
@@ -149,6 +170,7 @@ pub fn Album.record(edit self, journal: Journal) {
 
 // Remembers this version of a game, whatever shots and names the old one had.
 pub fn Album.overwrite(edit self, journal: Journal) {
+  claim @linked == old @linked
   claim if journal.seat is some(seat) {
     @find(seat.game_id) == seated(journal, (old self).find(seat.game_id))
   }

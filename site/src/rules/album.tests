@@ -115,6 +115,16 @@ test "the 21st game pushes out the one that was played longest ago" {
   for game_id in 1..=21 { expect (album.find(game_id) is none) == (game_id == 2) }
 }
 
+test "copying a link doesn't count as playing, and links are forgotten with their games" {
+  var album = Album()
+  for game_id in 1..=20 { album.record(game_of([wild], game_id: game_id)) }
+  album.note_link(1)
+  expect album.has_link(game_of([wild], game_id: 1)) and not album.has_link(game_of([wild]))
+  album.record(game_of([wild], game_id: 21))
+  album.note_link(21)
+  expect album.find(1) is none and album.linked == [21]
+}
+
 type GameNumber = Int where 0 <= it < 3
 data Step { game_id: GameNumber, baskets: List<Bool>, is_agreed: Bool }
 
