@@ -69,7 +69,10 @@ pub live journal = @ledger.journal
 pub live lineup = @journal.lineup
 pub live caption = @clip?.caption(@lineup)
 pub live is_unplayed = @journal.moves.is_empty()
-pub live lacks_link = @journal.seat is not none and not @is_unplayed and not memory.games.has_link(@journal)
+
+pub live lacks_link =
+  @journal.seat is not none and not @is_unplayed and not memory.games.has_link(@journal)
+
 pub live has_way_back = memory.has(@journal) and not @lacks_link
 pub live sent_shot = if @is_unplayed { @journal.opening } else { none }
 pub live aim = @aims[Int(@game.shooter)]
