@@ -65,9 +65,24 @@ async function until(code, ...values) {
   while (!(await run(code, ...values))) await sleep(100);
 }
 
+const untilShown = words => until(words => document.body.innerText.includes(words), words);
+
 const press = label => run(label => {
-  [...document.querySelectorAll("button")].find(button => button.innerText === label).click();
+  const buttons = [...document.querySelectorAll("button, input")];
+  buttons.find(button => (button.ariaLabel ?? button.innerText) === label).click();
 }, label);
+
+async function shoot(settings, outcome) {
+  await run(async settings => {
+    for (const [i, dial] of document.querySelectorAll(".dial input").entries()) {
+      await new Promise(requestAnimationFrame);
+      dial.value = settings[i];
+      dial.dispatchEvent(new Event("input", { bubbles: true }));
+    }
+  }, settings);
+  await press("Shoot");
+  await untilShown(outcome);
+}
 
 // A checksum of each canvas's pixels. They're read from a copy, since Chromium takes a canvas off
 // the graphics process if it's read often.
@@ -84,32 +99,29 @@ const pictures = () => run(async () => {
 
 const standing = () => run(() => [document.body.innerText, { ...sessionStorage }]);
 
-// Every canvas has to be lost and restored, and then have the very pixels that it had.
-async function expectToOutlastReset(canvases) {
+// Every canvas has to be lost and restored, and then have the very pixels that it had. `around`
+// chooses the moment, and has to leave the page as it found it.
+async function expectToOutlastReset(canvases, around = reset => reset()) {
   const before = { pictures: await pictures(), standing: await standing() };
   assert.equal(before.pictures.filter(sum => sum !== 0).length, canvases);
+  await around(() => resetGraphics(canvases));
+  assert.deepEqual({ pictures: await pictures(), standing: await standing() }, before);
+}
+
+async function resetGraphics(canvases) {
   await run(() => {
     window.restored = new Set();
     document.addEventListener("contextrestored", event => restored.add(event.target), true);
   });
   await send("Browser.crashGpuProcess");
   await until(count => restored.size === count, canvases);
-  assert.deepEqual({ pictures: await pictures(), standing: await standing() }, before);
 }
 
 async function play() {
   const { targetId } = await send("Target.createTarget", { url: process.env.URL });
   session = (await send("Target.attachToTarget", { targetId, flatten: true })).sessionId;
   await until(() => document.querySelector("#shoot") !== null);
-  await run(async settings => {
-    for (const [i, dial] of document.querySelectorAll(".dial input").entries()) {
-      dial.value = settings[i];
-      dial.dispatchEvent(new Event("input", { bubbles: true }));
-      await new Promise(requestAnimationFrame);
-    }
-  }, [110, 100, 0]);
-  await press("Shoot");
-  await until(() => document.body.innerText.includes("Try 2 of 3"));
+  await shoot([110, 100, 0], "Try 2 of 3");
   const dials = await run(() => [...document.querySelectorAll(".reading")].map(it => it.innerText));
   assert.deepEqual(dials, ["110°", "100", "none"]);
 
@@ -117,6 +129,18 @@ async function play() {
   await expectToOutlastReset(2);
   await press("New game");
   await expectToOutlastReset(5);
+
+  // Another skyline has another canvas, which is lost here in the middle of a flight.
+  await run(() => document.querySelector(".places label:last-child input").click());
+  await press("A friend");
+  await press("Start");
+  await shoot([22, 93, -9], "Sky’s turn to match");
+  await expectToOutlastReset(2, async reset => {
+    await press("Watch it again");
+    await untilShown("Stop replay");
+    await reset();
+    await untilShown("Challenge on!");
+  });
 }
 
 const tooLong = sleep(240_000, null, { ref: false }).then(() => assert.fail("this took too long"));
