@@ -57,6 +57,7 @@ And the rest:
 - The written route ends with "Too many bounces" at an eighth surface, and with "Out of time" at nine seconds. Shots are shown slower than life, so How to play calls that about ten.
 - Each bounce's number stands on its bounce or is joined to it by a line. The numbers keep clear of each other, the hoop, the players' hands and the scoreboards, and only a flying ball passes in front of one. A crowded tag drops its name. The type is at least 11 pixels, except on a picture under 242 pixels wide, where it falls to about 8 so that they all fit.
 - The whole picture stays on the screen, and the rest of the page scrolls under it or beside it. An upright screen of 375 by 553 or more has room for the dials and Shoot as well. A dialog or a notice can still cover some of it.
+- If the browser resets its graphics, every picture comes back by itself once the browser has restored them.
 - The computer copies by aiming for the shot that the page found, with a shaky hand. So the less room for error a route leaves, the more often it fails.
 - After a reload, or when Back has to catch up with a later save, each player's dials show their last shot in this game, even one that was in the air. Someone who hasn't shot yet has the opening aim, which for a newcomer is a trick shot. A page that Back returns to with nothing to catch up on is just as it was left.
 - The computer's luck comes from a seed that's saved with the game, and from the number of moves so far. So each later shot is a fresh choice, even after a basket that costs no try. Each new game, rematch and link gets a new seed, and a save that has none uses 0.
@@ -141,6 +142,7 @@ In a game by link:
 - The hints, the aiming guide, and when a ball is in or out of bounds.
 - That every bounce's number has room. test/every_tag.stet lays out each shot with one long challenge, at one of four sizes of picture, so it doesn't try every pairing. The page tests find a few shots' numbers on the canvas, but don't tell one digit from another.
 - That no scrolling takes any of the picture off the screen, and that the route, the hint, the ruling and Shoot can be scrolled to. That's tried at 18 sizes, on an emulated touch screen and not a real phone.
+- That the pictures outlast a reset of the graphics. test/graphics_reset.mjs restarts Chromium's graphics process four times, and compares a checksum of each canvas.
 - The page's words, controls and layout, and sample points of its picture.
 
 Tests check which notes a shot plays, but not how they sound.

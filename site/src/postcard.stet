@@ -9,6 +9,16 @@ pub fn pixel_height(pixel_width: Int) -> Int {
   (F64(pixel_width) * skyline.height / skyline.width).to_int_clamped()
 }
 
+fn paint(canvas: HTMLCanvasElement, place: Place) {
+  if Pen.on(canvas) is some(pen) { draw_scenery(pen, place) }
+}
+
+// A browser that has reset its graphics gives the canvas back blank.
+fn keep_painted(canvas: HTMLCanvasElement, place: Place) {
+  paint(canvas, place)
+  canvas.on_contextrestored(_ => paint(canvas, place))
+}
+
 pub view Postcard(place: Place, pixel_width: Int) {
   <canvas
     class="postcard"
@@ -16,6 +26,6 @@ pub view Postcard(place: Place, pixel_width: Int) {
     width={pixel_width}
     height={pixel_height(pixel_width)}
     aria-hidden="true"
-    on.mount={if Pen.on(element) is some(pen) { draw_scenery(pen, place) }}
+    on.mount={keep_painted(element, place)}
   ></canvas>
 }

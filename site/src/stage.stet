@@ -69,9 +69,9 @@ pub view Stage() {
 }
 
 fn animate(canvas: HTMLCanvasElement) {
-  pen = Pen.on(canvas) else return
   loop {
     now = await Window.next_frame()
+    pen = Pen.on(canvas) else return
     is_calm = Window.matches_media("(prefers-reduced-motion: reduce)")
     draw_frame(pen, F64(canvas.client_width), now / 1000.0, is_calm)
   }

@@ -12,6 +12,8 @@ const typeface = `"Avenir Next", "Trebuchet MS", "Liberation Sans", sans-serif`
 // `scale` is how many of the canvas's pixels there are to a unit.
 pub type Pen { context: CanvasRenderingContext2D, scale: F64 }
 
+// A canvas forgets these settings if the browser resets its graphics, so take a new pen for each
+// picture.
 pub fn Pen.on(canvas: HTMLCanvasElement) -> Pen? {
   context = try canvas.get_context("2d")
   scale = F64(canvas.width) / skyline.width
