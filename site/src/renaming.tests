@@ -1,8 +1,9 @@
 import test_tabs { BrowserTab, becomes_true, css, role }
 import ./helpers {
-  copy_game_link, dial_in, heading, join, letters, link_to, lost_game, miss_every_try, names,
-  open_friends_game, open_link, open_page, open_saved_game, pixels_a_unit, point_at, readings,
-  rename, ruling, scoreboard, shots_of_a, start_by_link, take_shot, wait_for_link, wait_for_turn,
+  copy_game_link, dial_in, duplicate, heading, join, letters, link_to, lost_game, miss_every_try,
+  names, open_friends_game, open_link, open_page, open_saved_game, pixels_a_unit, point_at,
+  readings, rename, ruling, scoreboard, shots_of_a, start_by_link, take_shot, wait_for_link,
+  wait_for_turn,
 }
 import ./rules/samples
 import ./rules/shot { Shot, Side }
@@ -290,4 +291,19 @@ test "a new name that was overwritten is put back, and one that can't be saved s
   rename(tab, :right, "Zed")
   miss_every_try(tab)
   expect names(join(copy_game_link(tab), "Ann")) == ["Ann", "Zed"]
+}
+
+test "a tab that was duplicated before any shot takes a new name, and its shot keeps it" {
+  set_time_limit(2m)
+  first = open_page()
+  start_by_link(first)
+  second = duplicate(first)
+  rename(first, :left, "Annie")
+  expect names(second) == ["Annie", "Zoë"]
+  take_shot(second, samples.left_soda_tank)
+  for (tab, browser) in [(first, "Zoë"), (second, "Zoë's other")] {
+    expect becomes_true(2m, () => heading(tab) == "Waiting for Zoë")
+    expect names(tab) == ["Annie", "Zoë"]
+    expect names(join(copy_game_link(tab), browser)) == ["Annie", "Zoë"]
+  }
 }
