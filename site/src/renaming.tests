@@ -1,10 +1,13 @@
+import json
 import test_tabs { BrowserTab, becomes_true, css, role }
 import ./helpers {
-  copy_game_link, dial_in, duplicate, heading, join, letters, link_to, lost_game, miss_every_try,
-  names, open_friends_game, open_link, open_page, open_saved_game, pixels_a_unit, point_at,
-  readings, rename, ruling, scoreboard, shots_of_a, start_by_link, take_shot, wait_for_link,
-  wait_for_turn,
+  copy_game_link, dial_in, duplicate, friends, heading, join, letters, link_to, lost_game,
+  miss_every_try, names, open_friends_game, open_link, open_page, open_saved_game, pixels_a_unit,
+  point_at, readings, rename, ruling, scoreboard, shots_of_a, start_by_link, take_shot,
+  wait_for_link, wait_for_turn,
 }
+import ./rules/album { Album }
+import ./rules/journal { Journal, Seat }
 import ./rules/samples
 import ./rules/shot { Shot, Side }
 
@@ -306,4 +309,49 @@ test "a tab that was duplicated before any shot takes a new name, and its shot k
     expect names(tab) == ["Annie", "Zoë"]
     expect names(join(copy_game_link(tab), browser)) == ["Annie", "Zoë"]
   }
+}
+
+fn remembered_of(tab: BrowserTab, game_ids: Int) -> Int {
+  album = json.try_decode<Album>(tab.stored(:unsent, "games") else "") else return 0
+  List.filled_by(game_ids, id => album.find(id)).count(game => game is not none)
+}
+
+test "at any point of a first turn, both tabs have the latest name, and only a shot takes a place" {
+  set_time_limit(3m)
+  (others, is_rematch) = (each(0, 20), each(false, true))
+  var album = Album()
+  for game_id in 0..others {
+    seat = Seat { game_id, roof: :left }
+    album.record(Journal {
+      place: :bakery_row,
+      lineup: friends,
+      moves: [:shoot(samples.wild)],
+      seat,
+    })
+  }
+
+  first =
+    open_saved_game(Journal { ..lost_game(:bakery_row), seat: Seat { game_id: 99, roof: :right } })
+  first.store(:unsent, "games", json.encode(album))
+  if is_rematch { first.click("Swap roofs and play again") } else { start_by_link(first) }
+  second = duplicate(first)
+
+  // Another game that has no shot doesn't get in the way.
+  bystander = open_page()
+  start_by_link(bystander)
+  for shots in 0..3 {
+    for (tab, name) in [(first, "Annie {shots}"), (second, "Nan {shots}"), (first, "A {shots}")] {
+      rename(tab, :left, name)
+      if shots == 0 { rename(bystander, :left, "Not {name}") }
+      expect names(first)[0] == name and names(second)[0] == name
+    }
+
+    expect remembered_of(first, others) == (if shots == 0 { others } else { min(others, 19) })
+    second.reload()
+    take_shot(second, samples.wild)
+    expect names(first)[0] == "A {shots}" and names(second)[0] == "A {shots}"
+  }
+
+  expect names(bystander) == ["Not A 0", "Zoë"]
+  expect copy_game_link(first) == copy_game_link(second)
 }
