@@ -76,7 +76,7 @@ In a game by link:
 - A link with new shots first shows the sender's latest turn. One with nothing new gives the game as it was left, even if a name has changed since. One that differs from what's been seen changes nothing until the player chooses a version, and Escape keeps their own.
 - A link with new shots brings its names. It differs if it renames a player who has taken none of its new shots.
 - The browser remembers the 20 games that were played most recently, each from its first shot. A shot, a change of name or a link that moves a game on counts as playing it, and just looking doesn't. The way back to a game is any of its links.
-- Two tabs on one game keep in step. The second shows what came of a shot at once, without its flight, and takes a new name without moving its dials.
+- Two tabs on one game keep in step. The second shows what came of a shot at once, without its flight, and takes a new name without moving its dials. That holds before the first shot too: the latest 20 games to have a change of name and no shot are kept apart, and never push out one that's remembered.
 - A link to a game asks before it ends one in which a shot has been taken, unless the browser remembers that one and it has a link.
 - A game, or a rematch, has a link once Copy link has been pressed in it or one of its links has been opened, in any tab of this browser. From its first shot until then, New game says that it ends the game. One that was remembered before this rule has a link if the friend has shot in it.
 - **Another browser or a private window gives fresh tries,** and so does a browser that has forgotten the game or won't store anything. There, a player's own link gives them their friend's turn. With no server, the page can't prevent that. The friend is warned only if they've already seen another version.
@@ -115,6 +115,7 @@ In a game by link:
 - When a tab takes just a new name from another tab, it's never the friend's. Saving the same moves again changes a remembered game only if the save has had more changes of name. That honest changes of name are remembered, and bring no warning, is only tested.
 - Saving a move never takes back or changes a shot in a game that's still remembered. It forgets only the game that's last in the list, and only when the list is full. That the last is the one played longest ago is only tested.
 - A shot marks its game as played in this browser. Once that's been saved, nothing changes the roof that's remembered for the game, not even choosing another version, unless the game is forgotten first. That the page plays from the remembered roof, and that the roof follows the links until then, is only tested.
+- Before a game's first shot, saving a change of name keeps whichever version has had more of them, and leaves the remembered games as they were. That the other tab then takes it is only tested.
 - Saving a move never marks a game as having a link. Marking one changes no game, nor their order, and marks no other.
 - The page calls for a remembered game to be replaced only after a yes to its warning. This rests on Stet's experimental model of a page. Replacing one game changes no other's shots, but that it forgets no other is only tested.
 

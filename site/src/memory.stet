@@ -18,7 +18,7 @@ pub fn has(journal: Journal) -> Bool {
 // A tab that was asleep may not have heard of another's save, so this reads it afresh.
 pub fn recall(game_id: Int) -> Journal? {
   @stored.read_again()
-  @stored.value.find(game_id)
+  @stored.value.latest(game_id)
 }
 
 pub fn record(journal: Journal) {

@@ -81,8 +81,9 @@ fn has_name_from(whole: Journal, part: Journal, side: Side) -> Bool {
 }
 
 // The game that was played last comes first. `linked` has the number of each game whose link has
-// been copied or opened here.
-pub type Album { games: List<Journal> = [], linked: List<Int> = [] }
+// been copied or opened here. `unplayed` has those whose player has changed their name before the
+// first shot. Other tabs have to hear of that, but it mustn't push out a game that's been played.
+pub type Album { games: List<Journal> = [], linked: List<Int> = [], unplayed: List<Journal> = [] }
   claim @games.size <= most_games
   // Once a shot has been taken here, nothing changes a game's roof for as long as it's remembered.
   claim every method {
@@ -99,6 +100,11 @@ pub fn Album.new() -> Album { Album {} }
 
 pub fn Album.find(self, game_id: Int) -> Journal? {
   @games.first_where(game => game.seat?.game_id == game_id)
+}
+
+// The latest version that any tab has saved, even if it has no shot.
+pub fn Album.latest(self, game_id: Int) -> Journal? {
+  @find(game_id) else @unplayed.first_where(game => game.seat?.game_id == game_id)
 }
 
 // Whether the player has a link to this game. A friend's shot can only have come in one.
@@ -157,15 +163,27 @@ pub fn Album.record(edit self, journal: Journal) {
     }
   }
 
-  seat = journal.seat else return
-  is_further = if @find(seat.game_id) is some(known) {
-    has_all_of(journal, known)
-      and (journal.moves.size, journal.renames) > (known.moves.size, known.renames)
-  } else {
-    not journal.moves.is_empty()
+  // Before the first shot, the later name is kept, and the remembered games stay as they were.
+  claim if journal.seat is some(seat)
+      and journal.moves.is_empty()
+      and (old self).find(seat.game_id) is none {
+    spec was = (old self).latest(seat.game_id)
+    @games == old @games
+      and @latest(seat.game_id)
+        == (if journal.renames > (was?.renames else 0) { some(journal) } else { was })
   }
 
-  if is_further { @overwrite(journal) }
+  seat = journal.seat else return
+  if @find(seat.game_id) is some(known) {
+    is_further = (journal.moves.size, journal.renames) > (known.moves.size, known.renames)
+    if is_further and has_all_of(journal, known) { @overwrite(journal) }
+  } else if not journal.moves.is_empty() {
+    @overwrite(journal)
+  } else if journal.renames > (@latest(seat.game_id)?.renames else 0) {
+    @unplayed.retain(game => game.seat?.game_id != seat.game_id)
+    @unplayed.insert(0, journal)
+    @unplayed.truncate(most_games)
+  }
 }
 
 // Remembers this version of a game, whatever shots and names the old one had.
@@ -184,6 +202,7 @@ pub fn Album.overwrite(edit self, journal: Journal) {
 
   seat = journal.seat else return
   version = seated(journal, @find(seat.game_id))
+  @unplayed.retain(game => game.seat?.game_id != seat.game_id)
   @games.retain(game => game.seat?.game_id != seat.game_id)
   @games.insert(0, version)
   @games.truncate(most_games)

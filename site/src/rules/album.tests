@@ -106,6 +106,21 @@ test "only a game by link is remembered, and only from its first shot" {
   expect album == Album()
 }
 
+test "a name that's changed before any shot is kept apart, for 20 games, until that shot" {
+  var album = Album()
+  album.record(game_of([wild], game_id: 0))
+  for game_id in 1..=21 {
+    for (name, renames) in [("Annie", 2), ("Nan", 1), ("Ann", 0)] {
+      album.record(named(game_of([], game_id: game_id), name, "Zoë", renames: renames))
+    }
+  }
+
+  expect album.games == [game_of([wild], game_id: 0)] and album.latest(1) is none
+  expect album.latest(2)?.lineup.left.name == "Annie"
+  album.record(game_of([wild], game_id: 2))
+  expect album.latest(2) == game_of([wild], game_id: 2) and album.unplayed.size == 19
+}
+
 test "the 21st game pushes out the one that was played longest ago" {
   var album = Album()
   for game_id in 1..=20 { album.record(game_of([wild], game_id: game_id)) }
