@@ -71,8 +71,8 @@ In a game by link:
 - You can change only your own name, and only while you have the ball: in your turn, with no shot in the air or being checked. Your next link carries it. A change after that would alter a link that may have been sent, and the reply would then have to undo it or break rule 7.
 - A link has the game's number, the skyline, the names and the shots. It has no rulings and no matching shots: the page that opens it flies each shot, and searches for each match itself.
 - A link is refused whole if it's cut short or mistyped, if it has a shot after the game's end, or if it doesn't end with a finished turn.
-- A browser that doesn't know the game takes the roof that the link was sent to. Until a shot of that game has been taken there, so does one that opens a link that moves it on, or whose version the player chooses. From the first shot taken there the roof stays, whoever's link it opens, even if that shot is taken back. A game that was remembered before this rule keeps its roof.
-- **The page can't know who's there, and goes only by that first shot.** A player who looks at their own link and then shoots has their friend's roof in that browser from then on. And one who has only looked in this browser, and took their turn in another, gets their friend's turn here from their own link.
+- A browser that doesn't know the game takes the roof that the link was sent to. Until a shot of that game has been taken there, it also takes the roof of each link that moves the game on, or whose version the player chooses. From the first shot taken there the roof stays, whoever's link it opens, even if that shot is taken back. A game that was remembered before this rule keeps its roof.
+- **The page can't know who's there, and goes only by that first shot.** A player who looks at their own link and then shoots has their friend's roof in that browser from then on. And one who has only looked in this browser, and took their turn in another, gets their friend's turn here from their own link. So may one whose shots here were never stored, as when the storage is full.
 - A link with new shots first shows the sender's latest turn. One with nothing new gives the game as it was left, even if a name has changed since. One that differs from what's been seen changes nothing until the player chooses a version, and Escape keeps their own.
 - A link with new shots brings its names. It differs if it renames a player who has taken none of its new shots.
 - The browser remembers the 20 games that were played most recently, each from its first shot. A shot, a change of name or a link that moves a game on counts as playing it, and just looking doesn't. The way back to a game is any of its links.
