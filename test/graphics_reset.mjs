@@ -18,7 +18,8 @@ const server = createServer((request, response) => {
   } catch {
     response.writeHead(404).end();
   }
-}).listen(process.env.PORT, "127.0.0.1");
+}).listen(0, "127.0.0.1");
+await once(server, "listening");
 
 // Only a canvas that's drawn by the graphics process is lost with it, so that has to be in use, and
 // stay in use however often it's restarted.
@@ -118,7 +119,8 @@ async function resetGraphics(canvases) {
 }
 
 async function play() {
-  const { targetId } = await send("Target.createTarget", { url: process.env.URL });
+  const url = `http://127.0.0.1:${server.address().port}/`;
+  const { targetId } = await send("Target.createTarget", { url });
   session = (await send("Target.attachToTarget", { targetId, flatten: true })).sessionId;
   await until(() => document.querySelector("#shoot") !== null);
   await shoot([110, 100, 0], "Try 2 of 3");
