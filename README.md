@@ -143,7 +143,7 @@ In a game by link:
 - The hints, the aiming guide, and when a ball is in or out of bounds.
 - That every bounce's number has room. test/every_tag.stet lays out each shot with one long challenge, at one of four sizes of picture, so it doesn't try every pairing. The page tests find a few shots' numbers on the canvas, but don't tell one digit from another.
 - That no scrolling takes any of the picture off the screen, and that the route, the hint, the ruling and Shoot can be scrolled to. That's tried at 18 sizes, on an emulated touch screen and not a real phone.
-- That the pictures outlast a reset of the graphics. test/graphics_reset.mjs restarts Chromium's graphics process four times, and compares a checksum of each canvas.
+- That the pictures outlast a reset of the graphics. test/graphics_reset.mjs restarts Chromium's graphics process four times, and compares every pixel of each canvas, to within 16 levels in 255.
 - The page's words, controls and layout, and sample points of its picture.
 
 Tests check which notes a shot plays, but not how they sound.

@@ -85,28 +85,39 @@ async function shoot(settings, outcome) {
   await untilShown(outcome);
 }
 
-// A checksum of each canvas's pixels. They're read from a copy, since Chromium takes a canvas off
-// the graphics process if it's read often.
-const pictures = () => run(async () => {
+// Keeps each canvas's pixels in the page, under that name. They're read from a copy, since Chromium
+// takes a canvas off the graphics process if it's read often.
+const keepPictures = name => run(async name => {
   for (let i = 0; i < 3; i++) await new Promise(requestAnimationFrame);
-  return [...document.querySelectorAll("canvas")].map(canvas => {
+  window[name] = [...document.querySelectorAll("canvas")].map(canvas => {
     const { width, height } = canvas;
     const copy = new OffscreenCanvas(width, height).getContext("2d", { willReadFrequently: true });
     copy.drawImage(canvas, 0, 0);
-    const pixels = new Int32Array(copy.getImageData(0, 0, width, height).data.buffer);
-    return pixels.reduce((sum, pixel) => (Math.imul(sum, 31) + pixel) | 0, 0);
+    return copy.getImageData(0, 0, width, height).data;
   });
-});
+}, name);
+
+// Chromium doesn't always round the same drawing the same way, by up to about 10 in 255.
+const rounding = 16;
+
+// For each canvas, how many of its colors have changed.
+const changes = () => run(rounding => before.map((was, canvas) => {
+  const now = after[canvas];
+  return was.reduce((count, level, i) => count + (Math.abs(now[i] - level) > rounding), 0);
+}), rounding);
 
 const standing = () => run(() => [document.body.innerText, { ...sessionStorage }]);
 
-// Every canvas has to be lost and restored, and then have the very pixels that it had. `around`
-// chooses the moment, and has to leave the page as it found it.
+// Every canvas has to be lost and restored, and then have the picture that it had. `around` chooses
+// the moment, and has to leave the page as it found it.
 async function expectToOutlastReset(canvases, around = reset => reset()) {
-  const before = { pictures: await pictures(), standing: await standing() };
-  assert.equal(before.pictures.filter(sum => sum !== 0).length, canvases);
+  await keepPictures("before");
+  const stood = await standing();
+  assert.equal(await run(() => before.filter(pixels => pixels.includes(255)).length), canvases);
   await around(() => resetGraphics(canvases));
-  assert.deepEqual({ pictures: await pictures(), standing: await standing() }, before);
+  await keepPictures("after");
+  assert.deepEqual(await changes(), Array(canvases).fill(0));
+  assert.deepEqual(await standing(), stood);
 }
 
 async function resetGraphics(canvases) {
