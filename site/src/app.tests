@@ -2,7 +2,7 @@ import json
 import test_tabs { BrowserTab, becomes_true, css, wait }
 import ./helpers {
   dial_in, friends, heading, letters, lost_game, miss_every_try, names, open_friends_game,
-  open_page, open_saved_game, picture, readings, readings_for, saved_game, ruling, standing,
+  open_page, open_saved_game, picture, readings, readings_for, ruling, saved_game, standing,
   take_shot, wait_for_turn,
 }
 import ./rules/journal { Journal }

@@ -106,6 +106,8 @@ pub fn heading(tab: BrowserTab) -> Text { tab.texts(css(".turn h2, .tries")).joi
 pub fn ruling(tab: BrowserTab) -> Text { tab.texts(css(".ruling")).join("") }
 pub fn written_route(tab: BrowserTab) -> List<Text> { tab.texts(css(".route li")) }
 
+pub fn banner(tab: BrowserTab) -> List<Text> { tab.texts(css(".banner")) }
+
 // The letters of the player on the left, and of the one on the right.
 pub fn letters(tab: BrowserTab) -> (Text, Text) {
   (
@@ -151,9 +153,21 @@ pub const shots_of_b = shots_of_a + [
 
 pub const shots_of_c = shots_of_a + [samples.right_soda_tank] + List.filled(3, samples.wild)
 
+// The page wrote these, and they have to go on working. In the first, Ann has set Soda sign, Water
+// tank. In the second, Zoë has then failed it and set Laundry roof. The third is another game's.
+pub const soda_tank_link = "/?game=7.bakery_row.left.QW5u.Wm_Dqw.SjoP.c6bf20a8"
+pub const laundry_link = "/?game=7.bakery_row.left.QW5u.Wm_Dqw.SjoPjGQKjGQKjGQKMxkC.a6e5e98a"
+pub const other_game_link = "/?game=8.bakery_row.left.QW5u.Wm_Dqw.jGQKjGQKjGQK.519a9d6b"
+pub const shot_link = "/?shot=neon_heights.left.57.65.7"
+
 // Waits until the link has been dealt with, or there's a question about it.
 pub fn wait_for_link(tab: BrowserTab) {
   expect becomes_true(2m, () => tab.address() == "/" or tab.is_visible(css("dialog .danger")))
+}
+
+pub fn visit_link(tab: BrowserTab, link: Str) {
+  tab.visit(link)
+  wait_for_link(tab)
 }
 
 pub fn open_link(link: Str, browser: Str) -> BrowserTab {

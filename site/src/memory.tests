@@ -1,9 +1,10 @@
 import random
 import test_tabs { BrowserTab, css, wait }
 import ./helpers {
-  copy_game_link, dial_in, heading, join, letters, link_to, miss_every_try, open_link, open_page,
-  readings, ruling, saved_game, shots_of_a, shots_of_b, shots_of_c, standing, start_by_link,
-  take_shot, wait_for_link, wait_for_turn, watch_replay,
+  copy_game_link, dial_in, heading, join, laundry_link, letters, link_to, miss_every_try, names,
+  open_link, open_page, readings, rename, ruling, saved_game, shots_of_a, shots_of_b, shots_of_c,
+  soda_tank_link, standing, start_by_link, take_shot, visit_link, wait_for_link, wait_for_turn,
+  watch_replay,
 }
 import ./rules/samples
 import ./rules/shot { Shot, Side }
@@ -351,4 +352,31 @@ test "a link that's opened in one tab moves the other on, or changes it once tha
   expect letters(waiting) == ("", "R")
   tab.click("Take the link’s version")
   expect heading(waiting) == "Ann’s shot to set, Try 1 of 3" and letters(waiting) == ("", "")
+}
+
+// The page wrote this when someone opened the link to Soda sign, Water tank, and renamed Zoë.
+const stored_album = `{"games":[{"place":"bakery_row","lineup":{"left":{"name":"Ann"},`
+  + `"right":{"name":"Zo"}},"first":"left","moves":[{"shoot":{"angle":44,"strength":58,"spin":5}},`
+  + `{"accept":{"angle":40,"strength":62,"spin":-3}}],"seed":0,"seat":{"game_id":7,"roof":"right"},`
+  + `"renames":1,"is_first_visit":false,"is_onlooker":true}],"linked":[7],"unplayed":[]}`
+
+test "remembered games are written as they always were" {
+  set_time_limit(2m)
+  tab = join(soda_tank_link, "Zoë")
+  rename(tab, :right, "Zo")
+  expect tab.stored(:unsent, "games") == stored_album
+}
+
+test "a remembered game opens with an onlooker's new name, and the next link brings its own" {
+  set_time_limit(2m)
+  tab = open_page()
+  tab.store(:unsent, "games", stored_album, is_heard: false)
+  visit_link(tab, soda_tank_link)
+  expect heading(tab) == "Zo’s turn to match, Try 1 of 3" and not tab.is_visible("Skip replay")
+
+  visit_link(tab, laundry_link)
+  expect watch_replay(tab).size == 4
+  expect heading(tab) == "Ann’s turn to match, Try 1 of 3"
+  expect tab.texts(css(".target li")) == ["Laundry roof"]
+  expect names(tab) == ["Ann", "Zoë"] and letters(tab) == ("", "R")
 }

@@ -1,7 +1,7 @@
 import test_tabs { BrowserTab, becomes_true, css, wait }
 import ./helpers {
-  heading, letters, link_to, names, open_link, open_page, readings, ruling, saved_game, shots_of_a,
-  shots_of_b, standing, take_shot, wait_for_link, wait_for_turn, watch_replay, join,
+  heading, join, letters, link_to, names, open_link, open_page, readings, ruling, saved_game,
+  shots_of_a, shots_of_b, standing, take_shot, wait_for_link, wait_for_turn, watch_replay,
 }
 import ./rules/samples
 import ./rules/shot { Shot }

@@ -2,7 +2,7 @@ import json
 import test_tabs { BrowserTab, becomes_true, css, wait }
 import ./helpers {
   dial_in, heading, letters, lost_game, names, open_page, open_saved_game, picture, readings,
-  readings_for, rename, saved_game, scoreboard, ruling, take_shot, wait_for_turn, written_route,
+  readings_for, rename, ruling, saved_game, scoreboard, take_shot, wait_for_turn, written_route,
 }
 import ./rules/journal { Journal, Move }
 import ./rules/lineup { Lineup }

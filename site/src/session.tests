@@ -60,6 +60,21 @@ test "a basket by the wrong route fails, and the hints lead to the shot that mat
   expect ruling(tab) == "A perfect copy, so no letter." and letters(tab) == ("", "")
 }
 
+test "the hints for a shot that has no spin say so" {
+  set_time_limit(2m)
+  tab = open_friends_game()
+  take_shot(tab, Shot { angle: 78, strength: 93, spin: 1 })
+  expect tab.texts(css(".target li")) == ["Street", "Soda sign"]
+  expect ruling(tab).starts_with("Challenge on! 1 of the")
+  for hint in ["It can be done with no spin.", "It can be done with no spin and strength 99."] {
+    take_shot(tab, samples.wild)
+    expect tab.texts(css(".hint")) == [hint]
+  }
+
+  take_shot(tab, Shot { angle: 78, strength: 99, spin: 0 })
+  expect ruling(tab) == "A perfect copy, so no letter."
+}
+
 test "a dead ball's route says why it's dead, and it costs one try" {
   set_time_limit(2m)
   tab = open_friends_game()

@@ -1,4 +1,4 @@
-import test_tabs { becomes_true, css, wait }
+import test_tabs { BrowserTab, becomes_true, css, wait }
 import ./helpers {
   friends, heading, is_on, lost_game, names, open_friends_game, open_page, open_saved_game, ruling,
   take_shot, wait_for_turn, written_route,
@@ -18,6 +18,23 @@ test "a challenge can be copied as a link" {
   take_shot(tab, samples.right_bank)
   tab.click("Copy a link to challenge 1")
   expect (tab.copied() else "").ends_with("/?shot=bakery_row.left.2.58.-3")
+}
+
+fn copy_soda_tank_link() -> BrowserTab {
+  tab = open_friends_game()
+  for shot in [samples.left_soda_tank, samples.right_soda_tank] { take_shot(tab, shot) }
+  tab.click("Copy a link to challenge 1")
+  tab
+}
+
+const copied_notice = "Link copied. Whoever opens it has to match this shot."
+
+test "a link that's copied brings a notice, which goes by itself" {
+  set_time_limit(2m)
+  tab = copy_soda_tank_link()
+  expect tab.is_visible(copied_notice)
+  wait(15s)
+  expect not tab.is_visible(copied_notice)
 }
 
 // Copies the link to a challenge that was set from that roof, and has a friend open and match it.

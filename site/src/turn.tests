@@ -1,8 +1,8 @@
 import test_tabs { BrowserTab, css, wait }
 import ./helpers {
-  copy_game_link, heading, join, letters, link_to, miss_every_try, open_link, shots_of_b,
-  wait_for_link, shots_of_c, watch_replay, names, open_page, point_at, ruling, saved_game,
-  start_by_link, take_shot,
+  copy_game_link, heading, join, letters, link_to, miss_every_try, names, open_link, open_page,
+  point_at, ruling, saved_game, shots_of_b, shots_of_c, start_by_link, take_shot, wait_for_link,
+  watch_replay,
 }
 import ./rules/samples
 import ./rules/shot { Shot }

@@ -17,6 +17,7 @@ pub const left_street = Shot { angle: 57, strength: 43, spin: 0 }
 pub const left_pie = Shot { angle: 4, strength: 42, spin: 7 }
 pub const right_pie = Shot { angle: 12, strength: 80, spin: -2 }
 pub const right_street = Shot { angle: 28, strength: 39, spin: -5 }
+pub const right_laundry = Shot { angle: 21, strength: 25, spin: -8 }
 
 // Off the chimney alone, which can't be done from the right.
 pub const left_chimney = Shot { angle: 54, strength: 7, spin: 5 }
