@@ -1,4 +1,5 @@
 // Big words across the sky. The ticker says the same in full, so a screen reader skips these.
+import ./rules/words
 import ./session
 
 pub view Banner() {
@@ -7,7 +8,8 @@ pub view Banner() {
     if session.caption is none {
       <p class="banner" aria-hidden="true">"{session.lineup.on(side).does("win")}!"</p>
     }
-  } else if session.report?.headline(session.game) is some(headline) {
+  } else if session.report is some(report)
+      and words.headline(report, session.game) is some(headline) {
     <p class="banner fleeting" aria-hidden="true">{headline}</p>
   }
 }

@@ -1,5 +1,6 @@
 // The challenges so far, with the latest first.
 import icons { Icon }
+import ./rules/clip { Clip }
 import ./rules/game { Round }
 import ./rules/words
 import ./session
@@ -40,7 +41,7 @@ view Row(number: Int, round: Round) {
       aria-label="Replay challenge {number}"
       data-tip="Replay it, and see how it can be matched"
       aria-disabled={not session.can_replay}
-      on.click={session.replay([words.replay(basket), words.solution(round.challenge)])}
+      on.click={session.replay([Clip.of_basket(basket), Clip.of_solution(round.challenge)])}
     >
       <Icon name={icons.play}/>
     </button>

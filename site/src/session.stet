@@ -4,6 +4,7 @@ import storage
 import ./memory
 import ./playback
 import ./rules/album { news_in, seated }
+import ./rules/clip { Clip }
 import ./rules/game { Game }
 import ./rules/game_link { GameLink }
 import ./rules/journal { Journal, Seat }
@@ -12,10 +13,11 @@ import ./rules/lineup { Lineup }
 import ./rules/places { Place }
 import ./rules/recap { Scene }
 import ./rules/recording { Recording }
+import ./rules/report { Report, Ruling }
 import ./rules/search { Search }
 import ./rules/shot { Shot, Side }
 import ./rules/tune
-import ./rules/words { Clip, Report }
+import ./rules/words
 import ./sound
 
 const flights_a_frame = 600
@@ -67,7 +69,7 @@ pub live game = @recap?.game else @ledger.game
 pub live is_recapping = @recap is not none
 pub live journal = @ledger.journal
 pub live lineup = @journal.lineup
-pub live caption = @clip?.caption(@lineup)
+pub live caption = @clip.map(it => words.caption(it, @lineup))
 pub live is_unplayed = @journal.moves.is_empty()
 
 pub live lacks_link =
@@ -244,15 +246,14 @@ pub fn shoot(by: Hand = :person) {
 action take_shot(shot: Shot) {
   skip if running
 
-  (side, target) = (@game.shooter, @wanted)
-  recording = Recording(@game.place, side, shot)
+  before = @game
+  recording = Recording(before.place, before.shooter, shot)
   @report = none
   @ledger.launch(shot)
   save()
   await playback.show(recording)
   verdict = @ledger.land()
-  (route, ending) = (recording.route(), recording.ending)
-  @report = Report { shooter: side, route, ending, wanted: target, ruling: :verdict(verdict) }
+  @report = Report(before, recording.route(), recording.ending, :verdict(verdict))
   @last_miss = if verdict is :missed | :not_a_copy { recording } else { none }
   if verdict == :earned_letter { sound.play(tune.for_letter) }
 }
@@ -307,21 +308,16 @@ task check_basket {
   run while @game.phase is :checking(_)
   restart on @journal
 
-  :checking(basket) = @game.phase else return
-  var search = Search(@game.place, basket.setter.other(), basket.route)
+  before = @game
+  :checking(basket) = before.phase else return
+  var search = Search(before.place, basket.setter.other(), basket.route)
   while not search.is_done() {
     @search_progress = search.share_done()
     _ = await Window.next_frame()
     search.work(flights_a_frame)
   }
 
-  is_accepted = @ledger.settle(search.most_forgiving())
+  _ = @ledger.settle(search.most_forgiving())
   save()
-  @report = Report {
-    shooter: basket.setter,
-    route: basket.route,
-    ending: :basket,
-    wanted: none,
-    ruling: if is_accepted { :accepted(search.matches.size) } else { :refused },
-  }
+  @report = Report(before, basket.route, :basket, Ruling.after_check(@game, search.matches.size))
 }

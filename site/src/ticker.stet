@@ -1,5 +1,6 @@
 // The strip under the picture, which writes out a shot's route as it happens, and then the ruling.
 import ./playback
+import ./rules/clip { Clip }
 import ./rules/route { Ending, matching_steps }
 import ./rules/words
 import ./session
@@ -21,7 +22,7 @@ pub view Ticker() {
       if session.caption is some(caption) {
         {caption}
       } else if session.report is some(report) {
-        {report.sentence(session.game, session.lineup)}
+        {words.sentence(report, session.game, session.lineup)}
       } else if session.is_recapping {
         "A replay of {session.shooter.possessive()} turn."
       }
@@ -31,7 +32,7 @@ pub view Ticker() {
     } else if session.caption is not none {
       <button class="small" on.click={session.stop_replay()}>"Stop replay"</button>
     } else if session.lesson is some(challenge) {
-      <button class="small" on.click={session.replay([words.solution(challenge)])}>
+      <button class="small" on.click={session.replay([Clip.of_solution(challenge)])}>
         "Show me how"
       </button>
     }

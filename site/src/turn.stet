@@ -1,6 +1,7 @@
 // The card that says whose turn it is, and what they have to do.
 import icons { Icon }
 import ./playback
+import ./rules/clip { Clip }
 import ./rules/game { Challenge, tries_a_turn, word }
 import ./rules/route { matching_steps }
 import ./rules/words
@@ -40,7 +41,7 @@ pub view Turn() {
             aria-label="Watch it again"
             data-tip="Watch it again"
             aria-disabled={not session.can_replay}
-            on.click={session.replay([words.replay(challenge.basket)])}
+            on.click={session.replay([Clip.of_basket(challenge.basket)])}
           >
             <Icon name={icons.play}/>
           </button>

@@ -2,8 +2,8 @@
 import ./flight { outcome_of }
 import ./game { Game }
 import ./journal { Journal, after_move }
+import ./report { Report, Ruling }
 import ./shot { Shot }
-import ./words { Report, Ruling }
 
 // A shot, with the game as it stood before it and after the ruling.
 pub data Scene { before: Game, shot: Shot, after: Game, report: Report }
@@ -16,21 +16,16 @@ pub fn latest_turn(journal: Journal, matches: Int) -> List<Scene> {
       if scenes.last()?.before.shooter != game.shooter { scenes.clear() }
       before = copy game
       verdict = game.shoot(shot) else panic("a shot was taken out of turn")
-      report = report_on(before, shot, :verdict(verdict))
+      outcome = outcome_of(before.place, before.shooter, shot)
+      report = Report(before, outcome.route(), outcome.ending, :verdict(verdict))
       scenes.push(Scene { before, shot, after: game, report })
     } else {
       game = after_move(game, move)
       edit basket = scenes[scenes.size - 1]
       basket.after = game
-      basket.report.ruling = if game.phase is :copying(_) { :accepted(matches) } else { :refused }
+      basket.report.ruling = Ruling.after_check(game, matches)
     }
   }
 
   scenes
-}
-
-fn report_on(before: Game, shot: Shot, ruling: Ruling) -> Report {
-  outcome = outcome_of(before.place, before.shooter, shot)
-  wanted = if before.phase is :copying(challenge) { some(challenge.basket.route) } else { none }
-  Report { shooter: before.shooter, route: outcome.route(), ending: outcome.ending, wanted, ruling }
 }

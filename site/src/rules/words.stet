@@ -1,18 +1,15 @@
 // What the page says about a shot.
+import ./clip { Clip }
 import ./flight { longest_route, most_ticks, outcome_of, whole_flight }
-import ./game { Basket, Challenge, Game, Verdict, tries_a_turn, word }
+import ./game { Challenge, Game, tries_a_turn, word }
 import ./lineup { Lineup }
 import ./places { Place }
 import ./recording { Recording }
-import ./route { Ending, Route, matching_steps }
+import ./report { Report }
+import ./route { Ending, matching_steps }
 import ./search { all_shots }
 import ./shot { Shot, Side }
 import ./skyline { Skyline }
-
-pub type Ruling = verdict(Verdict) | accepted(matches: Int) | refused
-
-// What became of the latest shot. `wanted` is the route that it had to take, if it was a copy.
-pub data Report { shooter: Side, route: Route, ending: Ending, wanted: Route?, ruling: Ruling }
 
 pub fn spin(amount: Int) -> Text {
   if amount == 0 { "none" } else if amount > 0 { "topspin {amount}" } else { "backspin {-amount}" }
@@ -51,16 +48,18 @@ pub fn forecast(town: Skyline, guide: Recording) -> Text {
 }
 
 // `game` is the game just after the shot.
-pub fn Report.sentence(self, game: Game, lineup: Lineup) -> Text {
-  (town, player) = (game.place.skyline(), lineup.on(@shooter))
+pub fn sentence(report: Report, game: Game, lineup: Lineup) -> Text {
+  (town, player) = (game.place.skyline(), lineup.on(report.shooter))
   shots = "the {all_shots.with_commas()} shots from the other roof"
-  match @ruling {
+  match report.ruling {
     :verdict(:missed) => "No basket."
     :verdict(:turn_lost) => "That’s {tries_a_turn} misses, so the turn passes."
     :verdict(:already_set) => "That route has been set already. It doesn’t cost a try."
     :verdict(:made) => "Looking for a way to do that from the other roof…"
-    :verdict(:not_a_copy) => @fault(town)
-    :verdict(:earned_letter) => "{@fault(town)} {player.does("earn")} the letter {@letter(game)}."
+    :verdict(:not_a_copy) => fault(report, town)
+    :verdict(:earned_letter) => {
+      "{fault(report, town)} {player.does("earn")} the letter {letter(report, game)}."
+    }
     :verdict(:copied) => "A perfect copy, so no letter."
     :accepted(matches) => "Challenge on! {matches.with_commas()} of {shots} can match it."
     :refused => "None of {shots} can match it, so it’s no challenge. It doesn’t cost a try."
@@ -68,26 +67,26 @@ pub fn Report.sentence(self, game: Game, lineup: Lineup) -> Text {
 }
 
 // A word or two, for the rulings that are worth shouting.
-pub fn Report.headline(self, game: Game) -> Text? {
-  match @ruling {
+pub fn headline(report: Report, game: Game) -> Text? {
+  match report.ruling {
     :accepted(_) => "Match that!"
     :refused => "Too good!"
     :verdict(:already_set) => "Seen it!"
     :verdict(:copied) => "Matched!"
-    :verdict(:earned_letter) => "Letter {@letter(game)}!"
+    :verdict(:earned_letter) => "Letter {letter(report, game)}!"
     :verdict(_) => none
   }
 }
 
-fn Report.letter(self, game: Game) -> Text {
-  earned = game.letters(@shooter)
+fn letter(report: Report, game: Game) -> Text {
+  earned = game.letters(report.shooter)
   word[earned - 1..earned]
 }
 
 // The first way in which a shot wasn't a copy.
-fn Report.fault(self, town: Skyline) -> Text {
-  (taken, wanted) = (town.names(@route), town.names(@wanted else []))
-  step = matching_steps(@route, @wanted else [])
+fn fault(report: Report, town: Skyline) -> Text {
+  (taken, wanted) = (town.names(report.route), town.names(report.wanted else []))
+  step = matching_steps(report.route, report.wanted else [])
   match (taken.get(step), wanted.get(step)) {
     (some(hit), some(needed)) => "Bounce {step + 1} was {hit}, not {needed}."
     (some(hit), none) => "Bounce {step + 1}, on {hit}, was one too many."
@@ -106,18 +105,8 @@ pub fn hint(challenge: Challenge, misses: Int) -> Text? {
   }
 }
 
-// A shot to show again: the one that set a challenge, or the one that was found to match it.
-pub data Clip { side: Side, shot: Shot, is_solution: Bool }
-
-pub fn replay(basket: Basket) -> Clip {
-  Clip { side: basket.setter, shot: basket.shot, is_solution: false }
-}
-
-pub fn solution(challenge: Challenge) -> Clip {
-  Clip { side: challenge.basket.setter.other(), shot: challenge.solution, is_solution: true }
-}
-
-pub fn Clip.caption(self, lineup: Lineup) -> Text {
-  if not @is_solution { return "{lineup.on(@side).possessive()} shot again." }
-  "One way to match it: {@shot.angle}°, strength {@shot.strength} and {spin_of(@shot)}."
+pub fn caption(clip: Clip, lineup: Lineup) -> Text {
+  if not clip.is_solution { return "{lineup.on(clip.side).possessive()} shot again." }
+  shot = clip.shot
+  "One way to match it: {shot.angle}°, strength {shot.strength} and {spin_of(shot)}."
 }

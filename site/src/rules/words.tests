@@ -1,7 +1,10 @@
+import ./report { Ruling }
+import ./route { Route }
+
 fn fault_of(route: Route, wanted: Route) -> Text {
   ruling = Ruling.verdict(:not_a_copy)
   report = Report { shooter: :left, route, ending: :dead_ball, wanted, ruling }
-  report.fault(Game(:bakery_row, :left).place.skyline())
+  fault(report, Game(:bakery_row, :left).place.skyline())
 }
 
 test "a failed copy is told where it first went wrong" {
