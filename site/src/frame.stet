@@ -6,6 +6,7 @@ import ./art/marks { draw_challenge, draw_ghost, draw_tags }
 import ./art/pen { Pen }
 import ./art/sparks { draw_sparks }
 import ./art/tags { Tags }
+import ./clips
 import ./playback
 import ./rules/recording { Recording }
 import ./rules/shot { Side }
@@ -19,7 +20,7 @@ pub fn draw_frame(pen: Pen, picture_pixels: F64, clock: F64, is_calm: Bool) {
   seconds = if is_calm { 0.0 } else { clock }
   var tags = Tags(session.game.place, picture_pixels)
   pen.clear()
-  if session.caption is none and session.set_shot is some(set_shot) {
+  if not clips.is_playing and session.set_shot is some(set_shot) {
     draw_challenge(pen, town, set_shot)
     tags.add_challenge(set_shot)
   }

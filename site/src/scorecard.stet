@@ -1,5 +1,6 @@
 // The challenges so far, with the latest first.
 import icons { Icon }
+import ./clips
 import ./rules/clip { Clip }
 import ./rules/game { Round }
 import ./rules/words
@@ -40,8 +41,8 @@ view Row(number: Int, round: Round) {
       class="icon ghost"
       aria-label="Replay challenge {number}"
       data-tip="Replay it, and see how it can be matched"
-      aria-disabled={not session.can_replay}
-      on.click={session.replay([Clip.of_basket(basket), Clip.of_solution(round.challenge)])}
+      aria-disabled={not clips.can_play}
+      on.click={clips.play([Clip.of_basket(basket), Clip.of_solution(round.challenge)])}
     >
       <Icon name={icons.play}/>
     </button>

@@ -1,11 +1,12 @@
 // What the page knows about the game that's being played, and all that can happen to it.
 import clock { random_id }
 import storage
+import ./clips
+import ./latest
 import ./memory
 import ./playback
+import ./recapping
 import ./rules/album { news_in, seated }
-import ./rules/clip { Clip }
-import ./rules/game { Game }
 import ./rules/game_link { GameLink }
 import ./rules/journal { Journal, Seat }
 import ./rules/ledger { Ledger }
@@ -16,12 +17,8 @@ import ./rules/recording { Recording }
 import ./rules/report { Report, Ruling }
 import ./rules/search { Search }
 import ./rules/shot { Shot, Side }
-import ./rules/tune
-import ./rules/words
-import ./sound
 
 const flights_a_frame = 600
-const time_to_read_ruling = 2500ms
 const game_ids = 1 << 53
 const opening_aim = Shot { angle: 45, strength: 40, spin: 0 }
 
@@ -42,19 +39,8 @@ var ledger = Ledger(@saved.value)
 // Every move is saved as it's made, unless the browser refuses.
 tested claim @saved.has_failed or @saved.value == @ledger.journal
 
-pub var report: Report? = none
-
 // The shooter's latest miss in this turn, which stays on the picture for them to correct.
 pub var last_miss: Recording? = none
-
-// What's being replayed.
-var clip: Clip? = none
-
-// While a link's latest turn is being shown, `game` is as far as that has got, so that the score
-// doesn't give it away. The ledger has the whole game from the start.
-data Recap { game: Game, last_report: Report }
-
-var recap: Recap? = none
 
 // Whose name is being edited. Another game, or another version of this one, puts an end to that.
 pub var renaming: Side? = none
@@ -65,11 +51,12 @@ pub var search_progress = 0.0
 // Each player's dials stay as they left them.
 var aims = aims_in(@saved.value)
 
-pub live game = @recap?.game else @ledger.game
-pub live is_recapping = @recap is not none
+// While a link's latest turn is being replayed, this is as far as that has got, so that the score
+// doesn't give it away. The ledger has the whole game from the start.
+pub live game = recapping.game_so_far else @ledger.game
+pub live is_in_air = @ledger.in_air is not none
 pub live journal = @ledger.journal
 pub live lineup = @journal.lineup
-pub live caption = @clip.map(it => words.caption(it, @lineup))
 pub live is_unplayed = @journal.moves.is_empty()
 
 pub live lacks_link =
@@ -82,24 +69,15 @@ pub live guide = Recording(@game.place, @game.shooter, @aim)
 pub live challenge = if @game.phase is :copying(standing) { standing } else { none }
 
 // The route that a shot is judged against, which a replay isn't.
-pub live wanted = if @caption is none { @challenge?.basket.route } else { none }
+pub live wanted = if clips.is_playing { none } else { @challenge?.basket.route }
 pub live set_shot = @challenge.map(it => Recording(@game.place, it.basket.setter, it.basket.shot))
 pub live shooter = @lineup.on(@game.shooter)
-
-// The challenge that a person has just failed.
-pub live lesson = if @is_shooter_away or @is_recapping {
-  none
-} else if @report?.ruling == :verdict(:earned_letter) and @shooter.skill is none {
-  @game.rounds.last()?.challenge
-} else {
-  none
-}
 
 // In a game by link, whether the shooter is the friend, who plays in another browser.
 pub live is_shooter_away = @journal.seat is some(seat) and seat.roof != @game.shooter
 
 // The link to send, once the turn that was played here is over. The last one goes to the winner.
-pub live code_to_send = if not @is_recapping
+pub live code_to_send = if not recapping.is_playing
     and @journal.seat is some(seat)
     and seat.roof != (@game.winner() else @game.shooter) {
   GameLink.of(@journal)?.code()
@@ -110,7 +88,7 @@ pub live code_to_send = if not @is_recapping
 // Who has the ball, if it's time for a shot on this screen.
 pub live holder: Hand? = if playback.flight is not none or @game.phase is :checking(_) | :over {
   none
-} else if @is_shooter_away or @is_recapping {
+} else if @is_shooter_away or recapping.is_playing {
   none
 } else if @shooter.skill is none {
   :person
@@ -119,7 +97,6 @@ pub live holder: Hand? = if playback.flight is not none or @game.phase is :check
 }
 
 pub live can_shoot = @holder == :person
-pub live can_replay = not take_shot.running and not @is_recapping
 
 pub live is_under_way =
   @game.phase != :over and (@game.phase != :setting or not @game.rounds.is_empty())
@@ -138,7 +115,7 @@ pub fn start_by_link(place: Place, lineup: Lineup, roof: Side) {
 pub fn join(next: Journal, turn: List<Scene> = []) {
   take_up(next)
   save()
-  show_turn(turn)
+  recapping.play(turn)
 }
 
 // What's been seen of a game by link. That's what the browser remembers, unless this tab has more,
@@ -183,11 +160,11 @@ fn catch_up() { take_up(@saved.value) }
 
 fn take_up(next: Journal) {
   take_shot.stop()
-  stop_replay()
-  end_recap()
+  clips.stop()
+  recapping.stop()
   playback.stop()
   @ledger = Ledger(next)
-  @report = none
+  latest.reset()
   @last_miss = none
   @renaming = none
   @aims = aims_in(next)
@@ -248,60 +225,13 @@ action take_shot(shot: Shot) {
 
   before = @game
   recording = Recording(before.place, before.shooter, shot)
-  @report = none
+  latest.reset()
   @ledger.launch(shot)
   save()
   await playback.show(recording)
   verdict = @ledger.land()
-  @report = Report(before, recording.route(), recording.ending, :verdict(verdict))
+  latest.announce(Report(before, recording.route(), recording.ending, :verdict(verdict)))
   @last_miss = if verdict is :missed | :not_a_copy { recording } else { none }
-  if verdict == :earned_letter { sound.play(tune.for_letter) }
-}
-
-pub fn replay(clips: List<Clip>) {
-  if @can_replay { show_clips(clips) }
-}
-
-action show_clips(clips: List<Clip>) {
-  restart if running
-
-  for next in clips {
-    @clip = next
-    await playback.show(Recording(@game.place, next.side, next.shot))
-  }
-
-  @clip = none
-}
-
-pub fn stop_replay() {
-  if @clip is none { return }
-  show_clips.stop()
-  playback.stop()
-  @clip = none
-}
-
-action show_turn(scenes: List<Scene>) {
-  restart if running
-
-  last_report = scenes.last()?.report else return
-  for i, scene in scenes {
-    if i > 0 { await sleep(time_to_read_ruling) }
-    @recap = Recap { game: scene.before, last_report }
-    @report = none
-    await playback.show(Recording(@game.place, @game.shooter, scene.shot))
-    @recap = Recap { game: scene.after, last_report }
-    @report = scene.report
-    if scene.report.ruling == :verdict(:earned_letter) { sound.play(tune.for_letter) }
-  }
-
-  @recap = none
-}
-
-pub fn end_recap() {
-  @report = @recap?.last_report else return
-  show_turn.stop()
-  playback.stop()
-  @recap = none
 }
 
 task check_basket {
@@ -319,5 +249,6 @@ task check_basket {
 
   _ = @ledger.settle(search.most_forgiving())
   save()
-  @report = Report(before, basket.route, :basket, Ruling.after_check(@game, search.matches.size))
+  ruling = Ruling.after_check(@game, search.matches.size)
+  latest.announce(Report(before, basket.route, :basket, ruling))
 }

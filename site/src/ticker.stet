@@ -1,15 +1,27 @@
 // The strip under the picture, which writes out a shot's route as it happens, and then the ruling.
+import ./clips
+import ./latest
 import ./playback
+import ./recapping
 import ./rules/clip { Clip }
 import ./rules/route { Ending, matching_steps }
 import ./rules/words
 import ./session
 
+// The challenge that a person has just failed.
+live lesson = if session.is_shooter_away or recapping.is_playing {
+  none
+} else if latest.report?.ruling == :verdict(:earned_letter) and session.shooter.skill is none {
+  session.game.rounds.last()?.challenge
+} else {
+  none
+}
+
 pub view Ticker() {
   <section class="ticker" aria-label="Latest shot">
     if playback.flight is not none {
       <Steps route={playback.route_so_far} ending={playback.ending} wanted={session.wanted}/>
-    } else if session.report is some(report) {
+    } else if latest.report is some(report) {
       <Steps route={report.route} ending={report.ending} wanted={report.wanted}/>
     } else if session.code_to_send is not none {
       <p class="muted">"Copy the link, and send it to your friend in a chat."</p>
@@ -19,20 +31,20 @@ pub view Ticker() {
       </p>
     }
     <p class="ruling" role="status">
-      if session.caption is some(caption) {
+      if clips.caption is some(caption) {
         {caption}
-      } else if session.report is some(report) {
+      } else if latest.report is some(report) {
         {words.sentence(report, session.game, session.lineup)}
-      } else if session.is_recapping {
+      } else if recapping.is_playing {
         "A replay of {session.shooter.possessive()} turn."
       }
     </p>
-    if session.is_recapping {
-      <button class="small" on.click={session.end_recap()}>"Skip replay"</button>
-    } else if session.caption is not none {
-      <button class="small" on.click={session.stop_replay()}>"Stop replay"</button>
-    } else if session.lesson is some(challenge) {
-      <button class="small" on.click={session.replay([Clip.of_solution(challenge)])}>
+    if recapping.is_playing {
+      <button class="small" on.click={recapping.stop()}>"Skip replay"</button>
+    } else if clips.is_playing {
+      <button class="small" on.click={clips.stop()}>"Stop replay"</button>
+    } else if @lesson is some(challenge) {
+      <button class="small" on.click={clips.play([Clip.of_solution(challenge)])}>
         "Show me how"
       </button>
     }

@@ -1,5 +1,6 @@
 // The card that says whose turn it is, and what they have to do.
 import icons { Icon }
+import ./clips
 import ./playback
 import ./rules/clip { Clip }
 import ./rules/game { Challenge, tries_a_turn, word }
@@ -40,8 +41,8 @@ pub view Turn() {
             class="icon ghost"
             aria-label="Watch it again"
             data-tip="Watch it again"
-            aria-disabled={not session.can_replay}
-            on.click={session.replay([Clip.of_basket(challenge.basket)])}
+            aria-disabled={not clips.can_play}
+            on.click={clips.play([Clip.of_basket(challenge.basket)])}
           >
             <Icon name={icons.play}/>
           </button>
