@@ -1,15 +1,17 @@
 // The dials for angle, strength and spin, and the button that shoots.
 import icons { Icon }
+import ./dials
 import ./rules/shot { Shot, highest_angle, least_strength, lowest_angle, most_spin, most_strength }
 import ./rules/words
 import ./session
+import ./shooting
 
 // None of these is ever really disabled, so that each keeps the focus from one shot to the next.
 pub view Controls() {
-  aim = session.aim
+  aim = dials.aim
 
   <section class="controls" aria-label="Your shot">
-    <p class="forecast">{words.forecast(session.game.place.skyline(), session.guide)}</p>
+    <p class="forecast">{words.forecast(session.game.place.skyline(), dials.guide)}</p>
     <fieldset>
       <Dial
         label="Angle"
@@ -17,7 +19,7 @@ pub view Controls() {
         setting={aim.angle}
         low={lowest_angle}
         high={highest_angle}
-        on.turn={session.set_aim(Shot.nearest(value, aim.strength, aim.spin))}
+        on.turn={dials.set(Shot.nearest(value, aim.strength, aim.spin))}
       />
       <Dial
         label="Strength"
@@ -25,7 +27,7 @@ pub view Controls() {
         setting={aim.strength}
         low={least_strength}
         high={most_strength}
-        on.turn={session.set_aim(Shot.nearest(aim.angle, value, aim.spin))}
+        on.turn={dials.set(Shot.nearest(aim.angle, value, aim.spin))}
       />
       <Dial
         label="Spin"
@@ -33,14 +35,14 @@ pub view Controls() {
         setting={aim.spin}
         low={-most_spin}
         high={most_spin}
-        on.turn={session.set_aim(Shot.nearest(aim.angle, aim.strength, value))}
+        on.turn={dials.set(Shot.nearest(aim.angle, aim.strength, value))}
       />
     </fieldset>
     <button
       id="shoot"
       class="primary"
       aria-disabled={not session.can_shoot}
-      on.click={session.shoot()}
+      on.click={shooting.shoot()}
     >
       "Shoot"
     </button>

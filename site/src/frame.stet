@@ -7,11 +7,17 @@ import ./art/pen { Pen }
 import ./art/sparks { draw_sparks }
 import ./art/tags { Tags }
 import ./clips
+import ./dials
 import ./playback
 import ./rules/recording { Recording }
 import ./rules/shot { Side }
 import ./rules/skyline { Skyline }
 import ./session
+import ./shooting
+
+// The shot that set the challenge. It's flown once, and not at every frame.
+live set_shot =
+  session.challenge.map(it => Recording(session.game.place, it.basket.setter, it.basket.shot))
 
 // `picture_pixels` is how wide the picture is on the screen. When `is_calm`, nothing moves but a
 // shot.
@@ -20,20 +26,20 @@ pub fn draw_frame(pen: Pen, picture_pixels: F64, clock: F64, is_calm: Bool) {
   seconds = if is_calm { 0.0 } else { clock }
   var tags = Tags(session.game.place, picture_pixels)
   pen.clear()
-  if not clips.is_playing and session.set_shot is some(set_shot) {
+  if not clips.is_playing and @set_shot is some(set_shot) {
     draw_challenge(pen, town, set_shot)
     tags.add_challenge(set_shot)
   }
 
   for side in Side.all { draw_player(pen, town, side, stance_of(side), seconds) }
   if playback.flight is some(flight) {
-    tags.add_flight(flight, playback.tick, session.wanted)
+    tags.add_flight(flight, playback.tick, shooting.wanted)
     draw_shot(pen, town, flight, tags, is_calm)
   } else {
     draw_hoop(pen, town.hoop, 0.0)
     if session.holder is not none {
       draw_aim(pen, town, seconds)
-      tags.add_guide(session.guide, session.wanted)
+      tags.add_guide(dials.guide, shooting.wanted)
     }
 
     draw_tags(pen, tags)
@@ -54,9 +60,9 @@ fn draw_shot(pen: Pen, town: Skyline, flight: Recording, tags: Tags, is_calm: Bo
 }
 
 fn draw_aim(pen: Pen, town: Skyline, seconds: F64) {
-  if session.last_miss is some(miss) { draw_ghost(pen, miss) }
-  draw_guide(pen, town, session.guide)
-  draw_held_ball(pen, town, session.game.shooter, session.aim, seconds)
+  if shooting.last_miss is some(miss) { draw_ghost(pen, miss) }
+  draw_guide(pen, town, dials.guide)
+  draw_held_ball(pen, town, session.game.shooter, dials.aim, seconds)
 }
 
 fn stance_of(side: Side) -> Stance {

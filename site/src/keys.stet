@@ -1,7 +1,8 @@
 // Playing from the keyboard.
 import browser
 import widgets/shortcuts { Command }
-import ./session
+import ./dials
+import ./shooting
 
 pub type Order = raise | lower | harder | softer | topspin | backspin | shoot
 
@@ -20,17 +21,17 @@ var listener = shortcuts.Listener()
 pub fn press(event: KeyEvent) {
   if belongs_to_control(event) { return }
   order = @listener.press(event, commands) else return
-  aim = session.aim
+  aim = dials.aim
   match order {
-    :raise => session.set_aim(aim.nudged(angle: 1))
-    :lower => session.set_aim(aim.nudged(angle: -1))
-    :harder => session.set_aim(aim.nudged(strength: 1))
-    :softer => session.set_aim(aim.nudged(strength: -1))
-    :topspin => session.set_aim(aim.nudged(spin: 1))
-    :backspin => session.set_aim(aim.nudged(spin: -1))
+    :raise => dials.set(aim.nudged(angle: 1))
+    :lower => dials.set(aim.nudged(angle: -1))
+    :harder => dials.set(aim.nudged(strength: 1))
+    :softer => dials.set(aim.nudged(strength: -1))
+    :topspin => dials.set(aim.nudged(spin: 1))
+    :backspin => dials.set(aim.nudged(spin: -1))
 
     // A key that's held down mustn't use up every try.
-    :shoot => if not event.repeat { session.shoot() }
+    :shoot => if not event.repeat { shooting.shoot() }
   }
 }
 

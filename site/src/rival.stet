@@ -1,8 +1,10 @@
 // The computer's turn: it thinks, turns the dials where everyone can see, and shoots.
 import random { Rng }
+import ./dials
 import ./rules/computer { Ideas, Skill, copying_attempt, setting_attempt }
 import ./rules/shot { Shot }
 import ./session
+import ./shooting
 
 // This leaves time to read what happened to the shot before.
 const reading_time = 1300ms
@@ -16,7 +18,7 @@ pub fn take_turn() {
   skill = session.shooter.skill else return
   var rng = session.journal.luck()
   await sleep(reading_time)
-  shot = if session.sent_shot is some(sent) {
+  shot = if session.is_unplayed and session.journal.opening is some(sent) {
     sent
   } else if session.challenge is some(challenge) {
     copying_attempt(challenge, session.game.misses, skill, edit rng)
@@ -28,8 +30,8 @@ pub fn take_turn() {
   await sleep(400ms)
 
   // Catching up after Back may have moved the dials.
-  session.set_aim(shot, by: :computer)
-  session.shoot(by: :computer)
+  dials.set(shot, by: :computer)
+  shooting.shoot(by: :computer)
 }
 
 fn think_of_shot(skill: Skill, edit rng: Rng) -> Shot {
@@ -43,11 +45,11 @@ fn think_of_shot(skill: Skill, edit rng: Rng) -> Shot {
 }
 
 fn turn_dials(to: Shot) {
-  from = session.aim
+  from = dials.aim
   start = await Window.next_frame()
   var share = 0.0
   while share < 1.0 {
     share = min((await Window.next_frame() - start) / aiming_milliseconds, 1.0)
-    session.set_aim(from.toward(to, 1.0 - (1.0 - share).powi(3)), by: :computer)
+    dials.set(from.toward(to, 1.0 - (1.0 - share).powi(3)), by: :computer)
   }
 }

@@ -2,28 +2,23 @@
 import clock { random_id }
 import storage
 import ./clips
+import ./dials
 import ./latest
 import ./memory
 import ./playback
 import ./recapping
 import ./rules/album { news_in, seated }
+import ./rules/game { Verdict }
 import ./rules/game_link { GameLink }
 import ./rules/journal { Journal, Seat }
 import ./rules/ledger { Ledger }
 import ./rules/lineup { Lineup }
 import ./rules/places { Place }
 import ./rules/recap { Scene }
-import ./rules/recording { Recording }
-import ./rules/report { Report, Ruling }
-import ./rules/search { Search }
 import ./rules/shot { Shot, Side }
+import ./shooting
 
-const flights_a_frame = 600
 const game_ids = 1 << 53
-const opening_aim = Shot { angle: 45, strength: 40, spin: 0 }
-
-// A newcomer's dials are set for a trick shot, so that their first press shows the whole game.
-const showpiece = Shot { angle: 44, strength: 58, spin: 5 }
 
 pub type Hand = person | computer
 
@@ -39,17 +34,8 @@ var ledger = Ledger(@saved.value)
 // Every move is saved as it's made, unless the browser refuses.
 tested claim @saved.has_failed or @saved.value == @ledger.journal
 
-// The shooter's latest miss in this turn, which stays on the picture for them to correct.
-pub var last_miss: Recording? = none
-
 // Whose name is being edited. Another game, or another version of this one, puts an end to that.
 pub var renaming: Side? = none
-
-// How far the search for a matching shot has got, from 0 to 1.
-pub var search_progress = 0.0
-
-// Each player's dials stay as they left them.
-var aims = aims_in(@saved.value)
 
 // While a link's latest turn is being replayed, this is as far as that has got, so that the score
 // doesn't give it away. The ledger has the whole game from the start.
@@ -63,14 +49,7 @@ pub live lacks_link =
   @journal.seat is not none and not @is_unplayed and not memory.games.has_link(@journal)
 
 pub live has_way_back = memory.has(@journal) and not @lacks_link
-pub live sent_shot = if @is_unplayed { @journal.opening } else { none }
-pub live aim = @aims[Int(@game.shooter)]
-pub live guide = Recording(@game.place, @game.shooter, @aim)
 pub live challenge = if @game.phase is :copying(standing) { standing } else { none }
-
-// The route that a shot is judged against, which a replay isn't.
-pub live wanted = if clips.is_playing { none } else { @challenge?.basket.route }
-pub live set_shot = @challenge.map(it => Recording(@game.place, it.basket.setter, it.basket.shot))
 pub live shooter = @lineup.on(@game.shooter)
 
 // In a game by link, whether the shooter is the friend, who plays in another browser.
@@ -129,7 +108,7 @@ pub fn seen(game_id: Int) -> Journal? {
 
 // Takes up what another tab has done with this game by link, and returns whether that was more
 // than a change of name.
-fn follow_other_tabs() -> Bool {
+pub fn follow_other_tabs() -> Bool {
   known = memory.recall(@journal.seat?.game_id else return false) else return false
   match news_in(known, @journal) {
     :moves_on | :differs => {
@@ -159,20 +138,13 @@ fn seeded(fresh: Journal) -> Journal { Journal { ..fresh, seed: Random.below(1_0
 fn catch_up() { take_up(@saved.value) }
 
 fn take_up(next: Journal) {
-  take_shot.stop()
+  @ledger = Ledger(next)
+  @renaming = none
+  shooting.reset()
   clips.stop()
   recapping.stop()
-  playback.stop()
-  @ledger = Ledger(next)
   latest.reset()
-  @last_miss = none
-  @renaming = none
-  @aims = aims_in(next)
-}
-
-fn aims_in(journal: Journal) -> [Shot; 2] {
-  first_aim = if journal.is_first_visit { showpiece } else { opening_aim }
-  [journal.last_shot(:left) else first_aim, journal.last_shot(:right) else opening_aim]
+  dials.reset()
 }
 
 // The roofs aren't equally good, so the players trade them.
@@ -187,6 +159,18 @@ pub fn rematch() {
 fn save() {
   @saved.set(@ledger.journal)
   memory.record(@ledger.journal)
+}
+
+pub fn launch(shot: Shot) {
+  @ledger.launch(shot)
+  save()
+}
+
+pub fn land() -> Verdict { @ledger.land() }
+
+pub fn settle(found: Shot?) {
+  _ = @ledger.settle(found)
+  save()
 }
 
 pub fn note_link() {
@@ -209,46 +193,4 @@ pub fn rename(side: Side, typed: Str) -> Bool {
   @ledger.rename(side, typed)
   save()
   true
-}
-
-pub fn set_aim(shot: Shot, by: Hand = :person) {
-  if @holder == by { @aims[Int(@game.shooter)] = shot }
-}
-
-pub fn shoot(by: Hand = :person) {
-  // A tab that has missed another's shot mustn't take that try again.
-  if @holder == by and not follow_other_tabs() { take_shot(@aim) }
-}
-
-action take_shot(shot: Shot) {
-  skip if running
-
-  before = @game
-  recording = Recording(before.place, before.shooter, shot)
-  latest.reset()
-  @ledger.launch(shot)
-  save()
-  await playback.show(recording)
-  verdict = @ledger.land()
-  latest.announce(Report(before, recording.route(), recording.ending, :verdict(verdict)))
-  @last_miss = if verdict is :missed | :not_a_copy { recording } else { none }
-}
-
-task check_basket {
-  run while @game.phase is :checking(_)
-  restart on @journal
-
-  before = @game
-  :checking(basket) = before.phase else return
-  var search = Search(before.place, basket.setter.other(), basket.route)
-  while not search.is_done() {
-    @search_progress = search.share_done()
-    _ = await Window.next_frame()
-    search.work(flights_a_frame)
-  }
-
-  _ = @ledger.settle(search.most_forgiving())
-  save()
-  ruling = Ruling.after_check(@game, search.matches.size)
-  latest.announce(Report(before, basket.route, :basket, ruling))
 }

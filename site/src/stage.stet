@@ -2,6 +2,7 @@
 import browser
 import ./art/pen { Pen }
 import ./banner { Banner }
+import ./dials
 import ./frame { draw_frame }
 import ./postcard { Postcard, pixel_height }
 import ./rules/shot { Shot, Side }
@@ -24,14 +25,14 @@ fn position_of(event: PointerEvent) -> Vector {
 
 fn start_drag(event: PointerEvent) {
   if event.button != 0 or not session.can_shoot or @drag is not none { return }
-  @drag = Drag { pointer: event.id, from: position_of(event), aim: session.aim }
+  @drag = Drag { pointer: event.id, from: position_of(event), aim: dials.aim }
 }
 
 fn follow_drag(event: PointerEvent) {
   held = @drag else return
   if event.id != held.pointer { return }
   aim = held.aim.dragged(session.game.shooter, position_of(event) - held.from)
-  session.set_aim(Shot { ..aim, spin: session.aim.spin })
+  dials.set(Shot { ..aim, spin: dials.aim.spin })
 }
 
 fn end_drag(event: PointerEvent) {

@@ -7,6 +7,7 @@ import ./rules/clip { Clip }
 import ./rules/route { Ending, matching_steps }
 import ./rules/words
 import ./session
+import ./shooting
 
 // The challenge that a person has just failed.
 live lesson = if session.is_shooter_away or recapping.is_playing {
@@ -20,7 +21,7 @@ live lesson = if session.is_shooter_away or recapping.is_playing {
 pub view Ticker() {
   <section class="ticker" aria-label="Latest shot">
     if playback.flight is not none {
-      <Steps route={playback.route_so_far} ending={playback.ending} wanted={session.wanted}/>
+      <Steps route={playback.route_so_far} ending={playback.ending} wanted={shooting.wanted}/>
     } else if latest.report is some(report) {
       <Steps route={report.route} ending={report.ending} wanted={report.wanted}/>
     } else if session.code_to_send is not none {

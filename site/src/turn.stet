@@ -1,5 +1,6 @@
 // The card that says whose turn it is, and what they have to do.
 import icons { Icon }
+import ./checking
 import ./clips
 import ./playback
 import ./rules/clip { Clip }
@@ -8,6 +9,7 @@ import ./rules/route { matching_steps }
 import ./rules/words
 import ./sending { CopyLink }
 import ./session
+import ./shooting
 
 pub view Turn() {
   game = session.game
@@ -31,7 +33,7 @@ pub view Turn() {
       :checking(_) => {
         <h2>"Can it be matched?"</h2>
         <p>"Trying every angle, strength and spin from the other roof."</p>
-        <progress aria-label="Shots tried" max="1" value={session.search_progress}></progress>
+        <progress aria-label="Shots tried" max="1" value={checking.progress}></progress>
       }
       :copying(challenge) => {
         <Heading title="{player.possessive()} turn to match"/>
@@ -77,7 +79,7 @@ view Heading(title: Str) {
 // The surfaces are ticked off as the ball hits them.
 view Target(challenge: Challenge) {
   route = challenge.basket.route
-  done = matching_steps(playback.route_so_far, session.wanted else [])
+  done = matching_steps(playback.route_so_far, shooting.wanted else [])
 
   if route.is_empty() {
     <p>"Straight in, touching nothing but the rim."</p>
