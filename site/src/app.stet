@@ -33,7 +33,7 @@ type Dialog = setup | help
 
 var open_dialog: Dialog? = none
 
-live has_dialog = @open_dialog is not none or session.renaming is not none
+live has_dialog = @open_dialog is not none or renaming.roof is not none
 live is_opening_link = sharing.open_link.running or receiving.open_game.running
 
 task greet {
@@ -66,7 +66,7 @@ view Page() {
     </div>
     if @open_dialog == :setup { <Setup on.close={@open_dialog = none}/> }
     if @open_dialog == :help { <Help on.close={@open_dialog = none}/> }
-    if session.renaming is some(roof) { <Renaming side={roof}/> }
+    if renaming.roof is some(roof) { <Renaming side={roof}/> }
     <Opening/>
     <dialog.ConfirmDialog/>
     <tooltips.Tooltips/>

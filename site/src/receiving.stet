@@ -40,8 +40,17 @@ fn would_end_game(game_id: Int) -> Bool {
   not session.is_unplayed and not session.has_way_back and session.journal.seat?.game_id != game_id
 }
 
+// What's been seen of a game by link. That's what the browser remembers, unless this tab has more,
+// as it does if a save was refused.
+fn seen_of(game_id: Int) -> Journal? {
+  known = memory.recall(game_id)
+  if session.journal.seat?.game_id != game_id { return known }
+  if known is some(version) and news_in(version, session.journal) != :nothing_new { return known }
+  seated(session.journal, known)
+}
+
 fn take_in(game_id: Int, sent: Journal, turn: List<Scene>) {
-  seen = session.seen(game_id) else return session.join(sent, turn: turn)
+  seen = seen_of(game_id) else return session.join(sent, turn: turn)
 
   theirs = seated(sent, copy seen)
   match news_in(theirs, seen) {
@@ -51,8 +60,8 @@ fn take_in(game_id: Int, sent: Journal, turn: List<Scene>) {
       toasts.show("That link has nothing new, so here’s the game as you left it.")
     }
     :differs => if not await prefers_link() {
-      session.join(session.seen(game_id) else seen)
-    } else if session.seen(game_id)?.shots() == seen.shots() {
+      session.join(seen_of(game_id) else seen)
+    } else if seen_of(game_id)?.shots() == seen.shots() {
       memory.overwrite(theirs)
       session.join(theirs, turn: turn)
     } else {
@@ -67,7 +76,7 @@ fn drop_link() { router.replace("./") }
 
 // The link's game and its latest turn, unless the referee refuses it.
 fn hear(link: GameLink) -> (Journal, List<Scene>)? {
-  var hearing = Hearing(link, session.seen(link.game_id))
+  var hearing = Hearing(link, seen_of(link.game_id))
   while not hearing.is_done() {
     @progress = hearing.share_done()
     _ = await Window.next_frame()

@@ -1,5 +1,6 @@
 // Each player's name and letters, above their own roof.
 import icons { Icon }
+import ./renaming
 import ./rules/game { word }
 import ./rules/shot { Side }
 import ./session
@@ -17,7 +18,7 @@ pub view Scoreboard(side: Side) {
       aria-label="{name}, {tally(side)}. Change name"
       aria-disabled={not can_rename}
       data-tip={if can_rename { "Change name" } else { "Change your name when you have the ball" }}
-      on.click={session.start_renaming(side)}
+      on.click={renaming.start(side)}
     >
       <span class="title"><span class="name">{name}</span><Icon name={icons.pencil}/></span>
       <Letters side={side}/>

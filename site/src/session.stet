@@ -7,7 +7,7 @@ import ./latest
 import ./memory
 import ./playback
 import ./recapping
-import ./rules/album { news_in, seated }
+import ./renaming
 import ./rules/game { Verdict }
 import ./rules/game_link { GameLink }
 import ./rules/journal { Journal, Seat }
@@ -27,15 +27,12 @@ var first_game =
 
 // Each tab has a game of its own, which outlasts a reload. Back can wake this page after a later
 // one in the same tab has played on, and it then has to catch up.
-live saved = storage.slot("game", @first_game, area: :tab, on.outside_change: catch_up())
+live saved = storage.slot("game", @first_game, area: :tab, on.outside_change: take_up_saved())
 
 var ledger = Ledger(@saved.value)
 
 // Every move is saved as it's made, unless the browser refuses.
 tested claim @saved.has_failed or @saved.value == @ledger.journal
-
-// Whose name is being edited. Another game, or another version of this one, puts an end to that.
-pub var renaming: Side? = none
 
 // While a link's latest turn is being replayed, this is as far as that has got, so that the score
 // doesn't give it away. The ledger has the whole game from the start.
@@ -97,54 +94,20 @@ pub fn join(next: Journal, turn: List<Scene> = []) {
   recapping.play(turn)
 }
 
-// What's been seen of a game by link. That's what the browser remembers, unless this tab has more,
-// as it does if a save was refused.
-pub fn seen(game_id: Int) -> Journal? {
-  known = memory.recall(game_id)
-  if @journal.seat?.game_id != game_id { return known }
-  if known is some(version) and news_in(version, @journal) != :nothing_new { return known }
-  seated(@journal, known)
-}
-
-// Takes up what another tab has done with this game by link, and returns whether that was more
-// than a change of name.
-pub fn follow_other_tabs() -> Bool {
-  known = memory.recall(@journal.seat?.game_id else return false) else return false
-  match news_in(known, @journal) {
-    :moves_on | :differs => {
-      join(known)
-      return true
-    }
-    :renamed => {
-      @ledger.take_names(known)
-      save()
-    }
-
-    // Storage has no lock, so another tab's save can land on top of this one's.
-    :nothing_new => if news_in(@journal, known) is :moves_on | :renamed { memory.record(@journal) }
-  }
-
-  false
-}
-
-task keep_in_step {
-  restart on memory.games, @journal
-
-  _ = follow_other_tabs()
-}
-
 fn seeded(fresh: Journal) -> Journal { Journal { ..fresh, seed: Random.below(1_000_000_000) } }
 
-fn catch_up() { take_up(@saved.value) }
+fn take_up_saved() { take_up(@saved.value) }
 
+// Each of these files has state of its own, none of which may carry over to another game, or to
+// another version of this one.
 fn take_up(next: Journal) {
   @ledger = Ledger(next)
-  @renaming = none
   shooting.reset()
   clips.stop()
   recapping.stop()
   latest.reset()
   dials.reset()
+  renaming.stop()
 }
 
 // The roofs aren't equally good, so the players trade them.
@@ -180,17 +143,12 @@ pub fn note_link() {
 pub fn is_played_here(side: Side) -> Bool { @ledger.is_played_here(side) }
 pub fn can_rename(side: Side) -> Bool { @ledger.can_rename(side) }
 
-pub fn start_renaming(side: Side) {
-  if can_rename(side) { @renaming = side }
-}
-
-pub fn stop_renaming() { @renaming = none }
-
-// Returns false if it's too late, as it is if this tab has missed the end of a turn in another.
-pub fn rename(side: Side, typed: Str) -> Bool {
-  _ = follow_other_tabs()
-  if not can_rename(side) { return false }
+pub fn rename(side: Side, typed: Str) {
   @ledger.rename(side, typed)
   save()
-  true
+}
+
+pub fn take_names(version: Journal) {
+  @ledger.take_names(version)
+  save()
 }

@@ -2,6 +2,7 @@
 import ./clips
 import ./dials
 import ./latest
+import ./other_tabs
 import ./playback
 import ./rules/recording { Recording }
 import ./rules/report { Report }
@@ -15,8 +16,12 @@ pub var last_miss: Recording? = none
 pub live wanted = if clips.is_playing { none } else { session.challenge?.basket.route }
 
 pub fn shoot(by: Hand = :person) {
+  if session.holder != by { return }
+  gap = other_tabs.find_gap()
+  other_tabs.catch_up(gap)
+
   // A tab that has missed another's shot mustn't take that try again.
-  if session.holder == by and not session.follow_other_tabs() { take_shot(dials.aim) }
+  if gap is not :missed_shots(_) { take_shot(dials.aim) }
 }
 
 action take_shot(shot: Shot) {
