@@ -46,12 +46,12 @@ test "a game that a link brings back is asked about only by a link to one shot" 
   expect link_asks(zoe, shot_link) == shot_question
   zoe.click("Keep my game")
   expect heading(zoe) == "Zoë’s turn to match, Try 1 of 3"
-  expect link_asks(zoe, other_game_link) == [] and saved_game(zoe).seat?.game_id == 8
+  expect link_asks(zoe, other_game_link) == [] and saved_game(zoe).game_id() == 8
 }
 
 test "a game by link that has no shot goes without a warning" {
   ann = open_page(browser: "Ann")
   start_by_link(ann)
   expect new_game_says(ann) == []
-  expect link_asks(ann, other_game_link) == [] and saved_game(ann).seat?.game_id == 8
+  expect link_asks(ann, other_game_link) == [] and saved_game(ann).game_id() == 8
 }

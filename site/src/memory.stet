@@ -1,7 +1,8 @@
 // The games by link that this browser remembers, which all of its tabs share.
 import storage
-import ./rules/album { Album, news_in }
+import ./rules/album { Album }
 import ./rules/journal { Journal }
+import ./rules/versions { news_in }
 
 // A phone often kills its browser, and only this area keeps the latest saves when it does.
 live stored = storage.slot("games", Album(), area: :unsent)

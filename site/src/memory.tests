@@ -344,7 +344,7 @@ test "a link that's opened in one tab moves the other on, or changes it once tha
   waiting = open_page(browser: "Ann")
   start_by_link(waiting)
   for shot in shots_of_a { take_shot(waiting, shot) }
-  game_id = saved_game(waiting).seat?.game_id else panic("it's a game by link")
+  game_id = saved_game(waiting).game_id() else panic("it's a game by link")
   join(link_to(shots_of_b, game_id: game_id), "Ann").close()
   expect heading(waiting) == "Ann’s turn to match, Try 1 of 3"
 

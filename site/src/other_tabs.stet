@@ -1,7 +1,7 @@
 // Keeps a game by link in step with other tabs, through the version that the browser remembers.
 import ./memory
-import ./rules/album { news_in }
 import ./rules/journal { Journal }
+import ./rules/versions { news_in }
 import ./session
 
 // How this tab stands against that version.
@@ -9,7 +9,7 @@ pub type Gap = in_step | ahead | missed_shots(Journal) | missed_name(Journal)
 
 pub fn find_gap() -> Gap {
   here = session.journal
-  known = memory.recall(here.seat?.game_id else return :in_step) else return :in_step
+  known = memory.recall(here.game_id() else return :in_step) else return :in_step
   match news_in(known, here) {
     :moves_on | :differs => :missed_shots(known)
     :renamed => :missed_name(known)

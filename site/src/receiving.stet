@@ -3,11 +3,11 @@ import router
 import widgets/dialog
 import widgets/toasts
 import ./memory
-import ./rules/album { news_in, seated }
 import ./rules/game_link { GameLink }
 import ./rules/hearing { Hearing }
 import ./rules/journal { Journal }
 import ./rules/recap { Scene, latest_turn }
+import ./rules/versions { news_in, seated }
 import ./session
 
 // Nothing that matters is moving meanwhile, so this can be far more than during a game.
@@ -37,14 +37,14 @@ pub action open_game(code: Str) {
 }
 
 fn would_end_game(game_id: Int) -> Bool {
-  not session.is_unplayed and not session.has_way_back and session.journal.seat?.game_id != game_id
+  not session.is_unplayed and not session.has_way_back and session.journal.game_id() != game_id
 }
 
 // What's been seen of a game by link. That's what the browser remembers, unless this tab has more,
 // as it does if a save was refused.
 fn seen_of(game_id: Int) -> Journal? {
   known = memory.recall(game_id)
-  if session.journal.seat?.game_id != game_id { return known }
+  if session.journal.game_id() != game_id { return known }
   if known is some(version) and news_in(version, session.journal) != :nothing_new { return known }
   seated(session.journal, known)
 }

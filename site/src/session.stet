@@ -137,7 +137,7 @@ pub fn settle(found: Shot?) {
 }
 
 pub fn note_link() {
-  if @journal.seat is some(seat) { memory.note_link(seat.game_id) }
+  if @journal.game_id() is some(game_id) { memory.note_link(game_id) }
 }
 
 pub fn is_played_here(side: Side) -> Bool { @ledger.is_played_here(side) }

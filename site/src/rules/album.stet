@@ -1,84 +1,9 @@
-// The games by link that a browser remembers, and how two versions of one compare.
+// The games by link that a browser remembers.
 import json { Json }
 import ./journal { Journal }
-import ./shot { Side }
+import ./versions { news_in, seated, supersedes }
 
 pub const most_games = 20
-
-// A version of a game, as it's taken up in a browser that has seen another. Nobody can tell who's
-// there until they shoot, and from then on they keep their roof.
-pub fn seated(version: Journal, seen: Journal?) -> Journal {
-  claim Journal { ..result, seat: version.seat, is_onlooker: version.is_onlooker } == version
-  claim if seen is none or seen?.is_onlooker == true { result == version }
-
-  if seen is some(known) and not known.is_onlooker {
-    Journal { ..version, seat: known.seat, is_onlooker: false }
-  } else {
-    version
-  }
-}
-
-// What one version of a game has to say to someone who has seen another. One that's `renamed`
-// has the same shots, and a later name for the player who is here.
-pub type News = moves_on | renamed | nothing_new | differs
-
-// The rulings aren't compared, since they follow from the shots.
-pub fn news_in(version: Journal, seen: Journal) -> News {
-  spec offered = version.shots()
-  spec kept = seen.shots()
-  claim if result == :moves_on { offered.starts_with(kept) and offered.size > kept.size }
-  claim if result == :nothing_new { kept.starts_with(offered) }
-  claim if result == :renamed { offered == kept and version.renames > seen.renames }
-  claim if Journal { ..version, moves: [], seed: 0, renames: 0, is_onlooker: false }
-      == Journal { ..seen, moves: [], seed: 0, renames: 0, is_onlooker: false } {
-    (result == :differs) == (not offered.starts_with(kept) and not kept.starts_with(offered))
-  }
-
-  // A link counts no renames. Unless there's a warning, it renames only a player who has shot
-  // since.
-  claim if result == :moves_on and version.renames == 0 {
-    every side: Side {
-      version.lineup.on(side) == seen.lineup.on(side) or version.shooters()[kept.size..].has(side)
-    }
-  }
-
-  // A change of name in one tab never renames the friend in another.
-  claim if result == :renamed and seen.seat is some(seat) {
-    version.lineup.on(seat.roof.other()) == seen.lineup.on(seat.roof.other())
-  }
-
-  if has_all_of(version, seen) {
-    if version.shots().size > seen.shots().size { return :moves_on }
-    if version.renames > seen.renames { return :renamed }
-  }
-
-  if has_all_of(seen, version) { :nothing_new } else { :differs }
-}
-
-fn has_all_of(whole: Journal, part: Journal) -> Bool {
-  has_seat_from(whole, part)
-    and whole.place == part.place
-    and whole.first == part.first
-    and whole.shots().starts_with(part.shots())
-    and has_name_from(whole, part, :left)
-    and has_name_from(whole, part, :right)
-}
-
-// An onlooker's roof changes with the links that move the game on.
-fn has_seat_from(whole: Journal, part: Journal) -> Bool {
-  whole.seat == part.seat
-    or part.is_onlooker
-      and whole.seat?.game_id == part.seat?.game_id
-      and whole.shots().size > part.shots().size
-}
-
-// A name changes only while its player has the ball. So if it isn't what it was, they've shot
-// since, or else they changed it in this browser.
-fn has_name_from(whole: Journal, part: Journal, side: Side) -> Bool {
-  whole.lineup.on(side) == part.lineup.on(side)
-    or whole.seat?.roof == side and whole.renames > 0
-    or whole.shooters()[part.shots().size..].has(side)
-}
 
 // The game that was played last comes first. `linked` has the number of each game whose link has
 // been copied or opened here. `unplayed` has those whose player has changed their name before the
@@ -99,12 +24,12 @@ pub Album is Json
 pub fn Album.new() -> Album { Album {} }
 
 pub fn Album.find(self, game_id: Int) -> Journal? {
-  @games.first_where(game => game.seat?.game_id == game_id)
+  @games.first_where(game => game.game_id() == game_id)
 }
 
 // The latest version that any tab has saved, even if it has no shot.
 pub fn Album.latest(self, game_id: Int) -> Journal? {
-  @find(game_id) else @unplayed.first_where(game => game.seat?.game_id == game_id)
+  @find(game_id) else @unplayed.first_where(game => game.game_id() == game_id)
 }
 
 // Whether the player has a link to this game. A friend's shot can only have come in one.
@@ -175,12 +100,11 @@ pub fn Album.record(edit self, journal: Journal) {
 
   seat = journal.seat else return
   if @find(seat.game_id) is some(known) {
-    is_further = (journal.moves.size, journal.renames) > (known.moves.size, known.renames)
-    if is_further and has_all_of(journal, known) { @overwrite(journal) }
+    if supersedes(journal, known) { @overwrite(journal) }
   } else if not journal.moves.is_empty() {
     @overwrite(journal)
   } else if journal.renames > (@latest(seat.game_id)?.renames else 0) {
-    @unplayed.retain(game => game.seat?.game_id != seat.game_id)
+    @unplayed.retain(game => game.game_id() != seat.game_id)
     @unplayed.insert(0, journal)
     @unplayed.truncate(most_games)
   }
@@ -195,15 +119,15 @@ pub fn Album.overwrite(edit self, journal: Journal) {
 
   // No other game is changed, whatever its names and shots.
   claim every game_id: Int {
-    if journal.seat?.game_id != game_id and @find(game_id) is some(now) {
+    if journal.game_id() != game_id and @find(game_id) is some(now) {
       (old self).find(game_id) == now
     }
   }
 
   seat = journal.seat else return
   version = seated(journal, @find(seat.game_id))
-  @unplayed.retain(game => game.seat?.game_id != seat.game_id)
-  @games.retain(game => game.seat?.game_id != seat.game_id)
+  @unplayed.retain(game => game.game_id() != seat.game_id)
+  @games.retain(game => game.game_id() != seat.game_id)
   @games.insert(0, version)
   @games.truncate(most_games)
 }

@@ -22,7 +22,7 @@ pub data GameLink {
 // There's none unless it's a game by link.
 pub fn GameLink.of(journal: Journal) -> GameLink? {
   GameLink {
-    game_id: try journal.seat?.game_id,
+    game_id: try journal.game_id(),
     place: journal.place,
     first: journal.first,
     left_name: journal.lineup.left.name,

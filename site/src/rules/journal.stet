@@ -14,26 +14,38 @@ pub Move is Json
 pub data Seat { game_id: Int, roof: Side }
 pub Seat is Json
 
-// `opening` is a shot that came in a link, which the computer has to begin with. `seed` is where
-// all of the computer's luck comes from, and a game that was saved without one has the default.
-// Only a game by link has a `seat`. `renames` counts the changes of name that were made in this
-// browser since it last took a link's version of the game, so that tabs can tell which is later.
-// `is_first_visit` marks the game that a newcomer is given. `is_onlooker` marks one that came by
-// link, until a shot of it is taken in this browser.
 pub data Journal {
   place: Place,
   lineup: Lineup,
   first: Side = :left,
+
+  // In a game from a link to one shot, that shot, which the computer has to begin with.
   opening: Shot? = none,
+
+  // In every game, each shot, and after a new basket what came of its check.
   moves: List<Move> = [],
+
+  // In a game against the computer, where all of its luck comes from. An old save has the default.
   seed: Int = 0,
+
+  // A game by link has this, and no other does.
   seat: Seat? = none,
+
+  // The changes of name that were made in this browser since it last took a link's version of the
+  // game. In a game by link, tabs go by this to tell which name is later.
   renames: Int = 0,
+
+  // Marks the game that a newcomer is given, whose dials start on a trick shot.
   is_first_visit: Bool = false,
+
+  // Marks a game that came by link, until a shot of it is taken in this browser.
   is_onlooker: Bool = false,
 }
 
 pub Journal is Json
+
+// Only a game by link has a number.
+pub fn Journal.game_id(self) -> Int? { @seat?.game_id }
 
 pub fn after_move(before: Game, move: Move) -> Game {
   var game = copy before

@@ -1,4 +1,6 @@
-// Shots that the tests share. Those with a name of their own are on Bakery Row.
+// Shots and games that the tests share. A shot with a name of its own is on Bakery Row.
+import ./journal { Journal, Move, Seat }
+import ./lineup { Lineup, Player }
 import ./places { Place }
 import ./shot { Shot, Side }
 
@@ -71,3 +73,22 @@ pub fn tricks_on(place: Place) -> [Trick; 4] {
     ]
   }
 }
+
+pub const ann_and_zoe = Lineup { left: Player { name: "Ann" }, right: Player { name: "Zoë" } }
+
+// A game by link as Ann has it, with no rulings on its baskets.
+pub fn game_of(shots: [Shot], game_id: Int = 7) -> Journal {
+  Journal {
+    place: :bakery_row,
+    lineup: ann_and_zoe,
+    moves: shots.map(shot => Move.shoot(shot)),
+    seat: Seat { game_id, roof: :left },
+  }
+}
+
+pub fn named(journal: Journal, left: Str, right: Str, renames: Int = 0) -> Journal {
+  lineup = Lineup { left: Player { name: left }, right: Player { name: right } }
+  Journal { ..journal, lineup, renames }
+}
+
+pub fn after_misses(count: Int) -> Journal { game_of(List.filled(count, wild)) }
