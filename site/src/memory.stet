@@ -7,19 +7,19 @@ import ./rules/versions { news_in }
 // A phone often kills its browser, and only this area keeps the latest saves when it does.
 live stored = storage.slot("games", Album(), area: :unsent)
 
-pub live games = @stored.value
+pub live album = @stored.value
 
 // Whether the browser has every shot of this game.
 pub fn has(journal: Journal) -> Bool {
-  seat = journal.seat else return false
-  known = @games.find(seat.game_id) else return false
+  game_id = journal.game_id() else return false
+  known = @album.find_played(game_id) else return false
   not @stored.has_failed and news_in(journal, known) == :nothing_new
 }
 
 // A tab that was asleep may not have heard of another's save, so this reads it afresh.
 pub fn recall(game_id: Int) -> Journal? {
   @stored.read_again()
-  @stored.value.latest(game_id)
+  @stored.value.find_played_or_unplayed(game_id)
 }
 
 pub fn record(journal: Journal) {

@@ -26,7 +26,7 @@ pub fn catch_up(gap: Gap) {
 }
 
 task keep_in_step {
-  restart on memory.games, session.journal
+  restart on memory.album, session.journal
 
   // Storage has no lock, so another tab's save can land on top of this one's, which is put back.
   gap = find_gap()

@@ -313,7 +313,7 @@ test "a tab that was duplicated before any shot takes a new name, and its shot k
 
 fn remembered_of(tab: BrowserTab, game_ids: Int) -> Int {
   album = json.try_decode<Album>(tab.stored(:unsent, "games") else "") else return 0
-  List.filled_by(game_ids, id => album.find(id)).count(game => game is not none)
+  List.filled_by(game_ids, id => album.find_played(id)).count(game => game is not none)
 }
 
 test "at any point of a first turn, both tabs have the latest name, and only a shot takes a place" {

@@ -43,7 +43,7 @@ pub live lineup = @journal.lineup
 pub live is_unplayed = @journal.moves.is_empty()
 
 pub live lacks_link =
-  @journal.seat is not none and not @is_unplayed and not memory.games.has_link(@journal)
+  @journal.seat is not none and not @is_unplayed and not memory.album.has_link(@journal)
 
 pub live has_way_back = memory.has(@journal) and not @lacks_link
 pub live challenge = if @game.phase is :copying(standing) { standing } else { none }
