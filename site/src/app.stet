@@ -5,17 +5,17 @@ import widgets/dialog
 import widgets/toasts
 import widgets/tooltips
 import ./controls { Controls }
+import ./game_receiving { Opening }
+import ./game_sending { ClipboardCopier, Copier }
 import ./help { Help }
 import ./keys
 import ./memory
-import ./receiving { Opening }
 import ./renaming { Renaming }
 import ./rival
 import ./scorecard { Scorecard }
-import ./sending { ClipboardCopier, Copier }
 import ./session
 import ./setup { Setup }
-import ./sharing
+import ./shot_sharing
 import ./sound { SoundSwitch }
 import ./stage { Stage }
 import ./ticker { Ticker }
@@ -27,17 +27,21 @@ const config = site.Config { base: "./" }
 with Copier = ClipboardCopier {}
 
 // Nothing replaces a game that the browser remembers until the player has been warned, and agreed.
-claim before memory.overwrite(_) { receiving.prefers_link returned true }
+claim before memory.overwrite(_) { game_receiving.prefers_link returned true }
 
 type Dialog = setup | help
 
 var open_dialog: Dialog? = none
 
 live has_dialog = @open_dialog is not none or renaming.roof is not none
-live is_opening_link = sharing.open_link.running or receiving.open_game.running
+live is_opening_link = shot_sharing.open_link.running or game_receiving.open_game.running
 
 task greet {
-  if router.query("game") is some(code) { receiving.open_game(code) } else { sharing.open_link() }
+  if router.query("game") is some(code) {
+    game_receiving.open_game(code)
+  } else {
+    shot_sharing.open_link()
+  }
 }
 
 // The computer waits while a dialog hides the picture.

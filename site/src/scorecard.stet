@@ -5,7 +5,7 @@ import ./rules/clip { Clip }
 import ./rules/game { Round }
 import ./rules/words
 import ./session
-import ./sharing
+import ./shot_sharing
 
 pub view Scorecard() {
   rounds = session.game.rounds
@@ -50,7 +50,7 @@ view Row(number: Int, round: Round) {
       class="icon ghost"
       aria-label="Copy a link to challenge {number}"
       data-tip="Copy a link that dares a friend to match it"
-      on.click={sharing.copy_link(basket)}
+      on.click={shot_sharing.copy_link(basket)}
     >
       <Icon name={icons.link}/>
     </button>

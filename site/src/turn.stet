@@ -2,12 +2,12 @@
 import icons { Icon }
 import ./checking
 import ./clips
+import ./game_sending { CopyLink }
 import ./playback
 import ./rules/clip { Clip }
 import ./rules/game { Challenge, tries_a_turn, word }
 import ./rules/route { matching_steps }
 import ./rules/words
-import ./sending { CopyLink }
 import ./session
 import ./shooting
 

@@ -3,7 +3,7 @@ import browser
 import icons { Icon }
 import widgets/toasts
 import ./session
-import ./sharing
+import ./shot_sharing
 
 // The clipboard is behind a port so that a test can have it refuse.
 pub port Copier {
@@ -26,7 +26,7 @@ pub view CopyLink(code: Str, friend: Str) {
 
     // If the clipboard refuses the link, it's shown, so the player has it either way.
     session.note_link()
-    address = sharing.address_with("game", code)
+    address = shot_sharing.address_with("game", code)
     @uncopied = none
     if await Copier.write(address) == :copied {
       toasts.show("Link copied. Send it to {friend}.", kind: :success)

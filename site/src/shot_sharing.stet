@@ -1,10 +1,10 @@
-// Sending a shot as a link, and opening one.
+// Sending a link to one shot, and opening one.
 import browser
 import router
 import widgets/dialog
 import widgets/toasts
 import ./rules/game { Basket }
-import ./rules/link { Link }
+import ./rules/shot_link { ShotLink }
 import ./session
 
 pub fn address_with(name: Str, code: Str) -> Text {
@@ -14,7 +14,7 @@ pub fn address_with(name: Str, code: Str) -> Text {
 pub action copy_link(basket: Basket) {
   queue if running
 
-  code = Link { place: session.game.place, side: basket.setter, shot: basket.shot }.code()
+  code = ShotLink { place: session.game.place, side: basket.setter, shot: basket.shot }.code()
   address = address_with("shot", code)
   if await Clipboard.write(address) {
     toasts.show("Link copied. Whoever opens it has to match this shot.", kind: :success)
@@ -27,7 +27,7 @@ pub action open_link() {
   skip if running
 
   code = router.query("shot") else return
-  if Link.parse(code)?.journal() is some(journal) {
+  if ShotLink.parse(code)?.journal() is some(journal) {
     if session.is_unplayed or await agrees_to_end_game() {
       session.start(journal)
       toasts.show("A friend sent you this shot. After it, the computer plays on for them.")

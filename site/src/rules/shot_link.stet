@@ -5,13 +5,13 @@ import ./lineup { Lineup }
 import ./places { Place }
 import ./shot { Angle, Shot, Side, Spin, Strength }
 
-pub data Link { place: Place, side: Side, shot: Shot }
+pub data ShotLink { place: Place, side: Side, shot: Shot }
 
-pub fn Link.code(self) -> Text {
+pub fn ShotLink.code(self) -> Text {
   "{@place.name}.{@side.name}.{@shot.angle}.{@shot.strength}.{@shot.spin}"
 }
 
-pub fn Link.parse(code: Str) -> Link? {
+pub fn ShotLink.parse(code: Str) -> ShotLink? {
   [place, side, angle, strength, spin] = code.split('.').list() else return none
   shot = Shot {
     angle: try Angle.of(try angle.to_int()),
@@ -19,14 +19,14 @@ pub fn Link.parse(code: Str) -> Link? {
     spin: try Spin.of(try spin.to_int()),
   }
 
-  Link { place: try Place.from_name(place), side: try Side.from_name(side), shot }
+  ShotLink { place: try Place.from_name(place), side: try Side.from_name(side), shot }
 }
 
-pub proof fn reads_back(link: Link) { claim Link.parse(link.code()) == link }
+pub proof fn reads_back(link: ShotLink) { claim ShotLink.parse(link.code()) == link }
 
 // A game that opens with this shot, which is checked like any other. The computer then plays on for
 // whoever sent it. There's none if the shot doesn't go in.
-pub fn Link.journal(self) -> Journal? {
+pub fn ShotLink.journal(self) -> Journal? {
   claim (result is none) == (outcome_of(@place, @side, @shot).ending != :basket)
   claim if result is some(journal) {
     journal.place == @place
