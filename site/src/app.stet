@@ -1,12 +1,12 @@
 import icons { Icon }
-import router
 import site
 import widgets/dialog
 import widgets/toasts
 import widgets/tooltips
+import ./address
 import ./controls { Controls }
+import ./copier { ClipboardCopier, Copier }
 import ./game_receiving { Opening }
-import ./game_sending { ClipboardCopier, Copier }
 import ./help { Help }
 import ./keys
 import ./memory
@@ -34,13 +34,14 @@ type Dialog = setup | help
 var open_dialog: Dialog? = none
 
 live has_dialog = @open_dialog is not none or renaming.roof is not none
-live is_opening_link = shot_sharing.open_link.running or game_receiving.open_game.running
+live is_opening_link = shot_sharing.open_link.running or game_receiving.open_link.running
 
+// If the address has both kinds of link, it's the game that's opened.
 task greet {
-  if router.query("game") is some(code) {
-    game_receiving.open_game(code)
-  } else {
-    shot_sharing.open_link()
+  if address.code_of(:game) is some(code) {
+    game_receiving.open_link(code)
+  } else if address.code_of(:shot) is some(code) {
+    shot_sharing.open_link(code)
   }
 }
 

@@ -1,7 +1,7 @@
 // Opening a link to a whole game.
-import router
 import widgets/dialog
 import widgets/toasts
+import ./address
 import ./memory
 import ./rules/game_link { GameLink }
 import ./rules/hearing { Hearing }
@@ -16,7 +16,7 @@ const flights_a_frame = 6000
 // How far the referee has got with the link's shots, from 0 to 1.
 var progress: F64? = none
 
-pub action open_game(code: Str) {
+pub action open_link(code: Str) {
   skip if running
 
   if GameLink.parse(code) is some(link) and await hear(link) is some((journal, turn)) {
@@ -33,7 +33,7 @@ pub action open_game(code: Str) {
     )
   }
 
-  drop_link()
+  address.clear_links()
 }
 
 fn would_end_game(game_id: Int) -> Bool {
@@ -71,9 +71,6 @@ fn take_in(game_id: Int, sent: Journal, turn: List<Scene>) {
   }
 }
 
-// Without this, a reload would open the link again.
-fn drop_link() { router.replace("./") }
-
 // The link's game and its latest turn, unless the referee refuses it.
 fn hear(link: GameLink) -> (Journal, List<Scene>)? {
   var hearing = Hearing(link, seen_of(link.game_id))
@@ -89,9 +86,9 @@ fn hear(link: GameLink) -> (Journal, List<Scene>)? {
 }
 
 fn cancel() {
-  open_game.stop()
+  open_link.stop()
   @progress = none
-  drop_link()
+  address.clear_links()
 }
 
 fn agrees_to_end_game() -> Bool {

@@ -1,7 +1,7 @@
 import test_tabs { BrowserTab, css }
 import ./helpers {
-  copy_game_link, dial_in, duplicate, heading, link_to, lost_game, miss_every_try, open_link,
-  open_page, open_saved_game, saved_game, start_by_link, take_shot, wait_for_link,
+  RefusingCopier, copy_game_link, dial_in, duplicate, heading, link_to, lost_game, miss_every_try,
+  open_link, open_page, open_saved_game, saved_game, start_by_link, take_shot, wait_for_link,
 }
 import ./rules/game_link { GameLink }
 import ./rules/journal { Journal, Seat }
@@ -20,12 +20,6 @@ test "a link is offered only once the turn is over, and a reload gives the same 
   ann.reload()
   ann.set_clipboard("")
   expect copy_game_link(ann) == link
-}
-
-type RefusingCopier {}
-
-RefusingCopier is Copier {
-  fn write(self, _text: Str) -> Copier.write { :refused }
 }
 
 test "the link is shown if the clipboard refuses it" with test_tabs, Copier = RefusingCopier {} {

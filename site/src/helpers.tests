@@ -1,6 +1,7 @@
 // Steps that the page tests share.
 import json
 import test_tabs { BrowserTab, becomes_true, css, open_blank_tab, role }
+import ./copier { Copier }
 import ./rules/game_link { GameLink }
 import ./rules/journal { Journal, Move }
 import ./rules/lineup { Lineup, Player }
@@ -216,4 +217,10 @@ pub fn rename(tab: BrowserTab, side: Side, name: Str) {
   tab.click(scoreboard(side))
   tab.type("Name", name)
   tab.click("Save")
+}
+
+pub data RefusingCopier {}
+
+pub RefusingCopier is Copier {
+  fn write(self, _text: Str) -> Copier.write { :refused }
 }

@@ -9,7 +9,6 @@ import ./playback
 import ./recapping
 import ./renaming
 import ./rules/game { Verdict }
-import ./rules/game_link { GameLink }
 import ./rules/journal { Journal, Seat }
 import ./rules/ledger { Ledger }
 import ./rules/lineup { Lineup }
@@ -51,15 +50,6 @@ pub live shooter = @lineup.on(@game.shooter)
 
 // In a game by link, whether the shooter is the friend, who plays in another browser.
 pub live is_shooter_away = @journal.seat is some(seat) and seat.roof != @game.shooter
-
-// The link to send, once the turn that was played here is over. The last one goes to the winner.
-pub live code_to_send = if not recapping.is_playing
-    and @journal.seat is some(seat)
-    and seat.roof != (@game.winner() else @game.shooter) {
-  GameLink.of(@journal)?.code()
-} else {
-  none
-}
 
 // Who has the ball, if it's time for a shot on this screen.
 pub live holder: Hand? = if playback.flight is not none or @game.phase is :checking(_) | :over {
@@ -134,10 +124,6 @@ pub fn land() -> Verdict { @ledger.land() }
 pub fn settle(found: Shot?) {
   _ = @ledger.settle(found)
   save()
-}
-
-pub fn note_link() {
-  if @journal.game_id() is some(game_id) { memory.note_link(game_id) }
 }
 
 pub fn is_played_here(side: Side) -> Bool { @ledger.is_played_here(side) }

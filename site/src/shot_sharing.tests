@@ -1,7 +1,7 @@
 import test_tabs { BrowserTab, becomes_true, css, wait }
 import ./helpers {
-  friends, heading, is_on, lost_game, names, open_friends_game, open_page, open_saved_game, ruling,
-  take_shot, wait_for_turn, written_route,
+  RefusingCopier, friends, heading, is_on, lost_game, names, open_friends_game, open_page,
+  open_saved_game, ruling, take_shot, wait_for_turn, written_route,
 }
 import ./rules/journal { Journal }
 import ./rules/lineup { Lineup }
@@ -35,6 +35,19 @@ test "a link that's copied brings a notice, which goes by itself" {
   expect tab.is_visible(copied_notice)
   wait(15s)
   expect not tab.is_visible(copied_notice)
+}
+
+test "a link that the clipboard refuses is shown in a notice, which stays"
+    with Copier = RefusingCopier {} {
+  set_time_limit(2m)
+  tab = copy_soda_tank_link()
+  expect not tab.is_visible(copied_notice) and tab.copied() is none
+  wait(15s)
+
+  // The × is the notice's button.
+  notice = tab.texts(css(".toasts")).join("")
+  expect notice.starts_with("Send this link to a friend: http")
+  expect notice.ends_with("/?shot=bakery_row.left.44.58.5 ×")
 }
 
 // Copies the link to a challenge that was set from that roof, and has a friend open and match it.

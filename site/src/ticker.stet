@@ -1,5 +1,6 @@
 // The strip under the picture, which writes out a shot's route as it happens, and then the ruling.
 import ./clips
+import ./game_sending
 import ./latest
 import ./playback
 import ./recapping
@@ -24,7 +25,7 @@ pub view Ticker() {
       <Steps route={playback.route_so_far} ending={playback.ending} wanted={shooting.wanted}/>
     } else if latest.report is some(report) {
       <Steps route={report.route} ending={report.ending} wanted={report.wanted}/>
-    } else if session.code_to_send is not none {
+    } else if game_sending.code_to_send is not none {
       <p class="muted">"Copy the link, and send it to your friend in a chat."</p>
     } else {
       <p class="muted">

@@ -17,7 +17,7 @@ pub view Turn() {
 
   <section class="turn" aria-label="This turn">
     match game.phase {
-      :setting | :copying(_) if session.code_to_send is some(code) => {
+      :setting | :copying(_) if game_sending.code_to_send is some(code) => {
         <h2 aria-live="polite">"Waiting for {player.name}"</h2>
         if session.challenge is some(challenge) { <Target challenge={challenge}/> }
         <CopyLink key={code} code={code} friend={player.name}/>
@@ -57,11 +57,11 @@ pub view Turn() {
         winner = session.lineup.on(game.shooter.other())
         <h2>"{winner.does("win")}!"</h2>
         <p>"{player.does("spell")} {word} after {game.rounds.size} challenges."</p>
-        if session.code_to_send is some(code) {
+        if game_sending.code_to_send is some(code) {
           <p>"Waiting for {winner.name} to see how it ended."</p>
           <CopyLink key={code} code={code} friend={winner.name}/>
         }
-        <button class.primary={session.code_to_send is none} on.click={session.rematch()}>
+        <button class.primary={game_sending.code_to_send is none} on.click={session.rematch()}>
           "Swap roofs and play again"
         </button>
       }
