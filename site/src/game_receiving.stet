@@ -2,6 +2,7 @@
 import widgets/dialog
 import widgets/toasts
 import ./address
+import ./leaving
 import ./memory
 import ./rules/game_link { GameLink }
 import ./rules/hearing { Hearing }
@@ -20,7 +21,7 @@ pub action open_link(code: Str) {
   skip if running
 
   if GameLink.parse(code) is some(link) and await hear(link) is some((journal, turn)) {
-    if not would_end_game(link.game_id) or await agrees_to_end_game() {
+    if await leaving.allows_game_link(link.game_id) {
       memory.note_link(link.game_id)
       await take_in(link.game_id, journal, turn)
     }
@@ -34,10 +35,6 @@ pub action open_link(code: Str) {
   }
 
   address.clear_links()
-}
-
-fn would_end_game(game_id: Int) -> Bool {
-  not session.is_unplayed and not session.has_way_back and session.journal.game_id() != game_id
 }
 
 // What's been seen of a game by link. That's what the browser remembers, unless this tab has more,
@@ -89,16 +86,6 @@ fn cancel() {
   open_link.stop()
   @progress = none
   address.clear_links()
-}
-
-fn agrees_to_end_game() -> Bool {
-  await dialog.confirm(
-    "A friend sent you a game",
-    detail: "Opening it ends the game that’s in this tab, and clears its scorecard.",
-    accept: "Open their game",
-    decline: "Keep my game",
-    is_destructive: true,
-  )
 }
 
 pub fn prefers_link() -> Bool {

@@ -224,3 +224,13 @@ pub data RefusingCopier {}
 pub RefusingCopier is Copier {
   fn write(self, _text: Str) -> Copier.write { :refused }
 }
+
+pub const ends_game_note = "This ends the game that you’re playing."
+pub const way_back_note = "Any of this game’s links will bring it back."
+
+pub fn new_game_says(tab: BrowserTab) -> List<Text> {
+  tab.click("New game")
+  said = tab.texts(css(".setup footer small"))
+  tab.click("Cancel")
+  said
+}

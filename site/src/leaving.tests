@@ -1,20 +1,15 @@
 import test_tabs { BrowserTab, css }
 import ./helpers {
-  heading, join, lost_game, open_friends_game, open_page, open_saved_game, other_game_link,
-  saved_game, shot_link, soda_tank_link, start_by_link, take_shot, visit_link,
+  copy_game_link, dial_in, duplicate, ends_game_note, heading, join, link_to, lost_game,
+  new_game_says, open_friends_game, open_link, open_page, open_saved_game, other_game_link,
+  saved_game, shot_link, soda_tank_link, start_by_link, take_shot, visit_link, wait_for_link,
+  way_back_note,
 }
+import ./rules/game_link { GameLink }
+import ./rules/journal { Journal, Seat }
 import ./rules/samples
 
 with test_tabs
-
-const way_back_note = "Any of this game’s links will bring it back."
-
-fn new_game_says(tab: BrowserTab) -> List<Text> {
-  tab.click("New game")
-  said = tab.texts(css(".setup footer small"))
-  tab.click("Cancel")
-  said
-}
 
 // The title and the buttons of the question that a link asks, if it asks one.
 fn link_asks(tab: BrowserTab, link: Str) -> List<Text> {
@@ -54,4 +49,108 @@ test "a game by link that has no shot goes without a warning" {
   start_by_link(ann)
   expect new_game_says(ann) == []
   expect link_asks(ann, other_game_link) == [] and saved_game(ann).game_id() == 8
+}
+
+fn open_other_game(tab: BrowserTab) {
+  tab.visit(link_to(List.filled(3, samples.wild), game_id: 8))
+  wait_for_link(tab)
+}
+
+test "a game by link isn't given up without a warning until its link has been copied" {
+  set_time_limit(2m)
+  ann = open_page(browser: "Ann")
+  start_by_link(ann)
+  take_shot(ann, samples.wild)
+  expect new_game_says(ann) == [ends_game_note]
+  take_shot(ann, samples.left_soda_tank)
+  ann.reload()
+  open_other_game(ann)
+  ann.click("Keep my game")
+  expect heading(ann) == "Waiting for Zoë"
+
+  link = copy_game_link(ann)
+  ann.reload()
+  expect new_game_says(ann) == [way_back_note]
+  open_other_game(ann)
+  ann.click("Skip replay")
+  expect heading(ann) == "Zoë’s shot to set, Try 1 of 3"
+  ann.visit(link)
+  wait_for_link(ann)
+  expect heading(ann) == "Waiting for Zoë"
+  expect ann.texts(css(".target li")) == ["Soda sign", "Water tank"]
+}
+
+// Tries each way of leaving the game, in a copy of the tab. Only a game that has a link may go
+// without a question, and then that link has to bring back all of its shots.
+fn try_each_way_out(first: BrowserTab, link: Text?) {
+  expect new_game_says(first) == [if link is none { ends_game_note } else { way_back_note }]
+  tab = duplicate(first)
+  shots = saved_game(tab).shots()
+  expect new_game_says(tab) == [if link is none { ends_game_note } else { way_back_note }]
+  tab.visit("/?shot=bakery_row.left.44.58.5")
+  tab.click("Keep my game")
+  open_other_game(tab)
+  expect tab.is_visible("Keep my game") == (link is none)
+  if link is some(way_back) {
+    tab.visit(way_back)
+    wait_for_link(tab)
+  } else {
+    tab.click("Keep my game")
+  }
+
+  expect saved_game(tab).shots() == shots
+  tab.close()
+}
+
+type Start = new_game | rematch
+type WayToLink = copied | copied_in_another_tab | opened
+
+test "at each point of a game by link, every way out warns, or else a link brings it back" {
+  set_time_limit(3m)
+  (start, way) = (each(Start.all), each(WayToLink.all))
+  tab = open_saved_game(Journal {
+    ..lost_game(:bakery_row),
+    seat: Seat { game_id: 7, roof: :right },
+  })
+
+  if start == :rematch { tab.click("Swap roofs and play again") } else { start_by_link(tab) }
+  expect new_game_says(tab) == []
+
+  // The first shot counts while it's still in the air.
+  dial_in(tab, samples.wild)
+  tab.click("Shoot")
+  try_each_way_out(tab, none)
+  tab.reload()
+  for _ in 0..2 { take_shot(tab, samples.wild) }
+  try_each_way_out(tab, none)
+
+  game = GameLink.of(saved_game(tab)) else panic("it's a game by link")
+  link = "/?game={game.code()}"
+  match way {
+    :copied => tab.click("Copy link")
+    :copied_in_another_tab => duplicate(tab).click("Copy link")
+    :opened => open_link(link, "tab").close()
+  }
+
+  try_each_way_out(tab, link)
+  tab.visit("/?game={GameLink { ..game, shots: List.filled(6, samples.wild) }.code()}")
+  wait_for_link(tab)
+  tab.click("Skip replay")
+  take_shot(tab, samples.wild)
+  try_each_way_out(tab, link)
+}
+
+test "a game that was remembered before links were noted has one only if the friend has shot" {
+  set_time_limit(2m)
+  (misses, said) = each((1, ends_game_note), (3, ends_game_note), (6, way_back_note))
+  moves = List.filled(misses, `{"shoot":{"angle":110,"strength":100,"spin":0}}`).join(",")
+  game = `{"place":"bakery_row","lineup":{"left":{"name":"Ann"},"right":{"name":"Zoë"}},`
+    + `"seat":{"game_id":7,"roof":"left"},"moves":[`
+    + moves
+    + "]}"
+  tab = open_page()
+  tab.store(:tab, "game", game, is_heard: false)
+  tab.store(:unsent, "games", `{"games":[` + game + "]}", is_heard: false)
+  tab.reload()
+  expect saved_game(tab).shots().size == misses and new_game_says(tab) == [said]
 }

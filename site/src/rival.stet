@@ -18,7 +18,7 @@ pub fn take_turn() {
   skill = session.shooter.skill else return
   var rng = session.journal.luck()
   await sleep(reading_time)
-  shot = if session.is_unplayed and session.journal.opening is some(sent) {
+  shot = if session.journal.moves.is_empty() and session.journal.opening is some(sent) {
     sent
   } else if session.challenge is some(challenge) {
     copying_attempt(challenge, session.game.misses, skill, edit rng)

@@ -1,4 +1,4 @@
-// What the page knows about the game that's being played, and all that can happen to it.
+// The game that's being played in this tab. Every change to it is made here, and saved.
 import clock { random_id }
 import storage
 import ./clips
@@ -39,12 +39,6 @@ pub live game = recapping.game_so_far else @ledger.game
 pub live is_in_air = @ledger.in_air is not none
 pub live journal = @ledger.journal
 pub live lineup = @journal.lineup
-pub live is_unplayed = @journal.moves.is_empty()
-
-pub live lacks_link =
-  @journal.seat is not none and not @is_unplayed and not memory.album.has_link(@journal)
-
-pub live has_way_back = memory.has(@journal) and not @lacks_link
 pub live challenge = if @game.phase is :copying(standing) { standing } else { none }
 pub live shooter = @lineup.on(@game.shooter)
 
@@ -64,9 +58,6 @@ pub live holder: Hand? = if playback.flight is not none or @game.phase is :check
 
 pub live can_shoot = @holder == :person
 
-pub live is_under_way =
-  @game.phase != :over and (@game.phase != :setting or not @game.rounds.is_empty())
-
 pub fn start(fresh: Journal) {
   take_up(seeded(fresh))
   save()
@@ -75,6 +66,15 @@ pub fn start(fresh: Journal) {
 // Whoever starts a game by link sets first.
 pub fn start_by_link(place: Place, lineup: Lineup, roof: Side) {
   start(Journal { place, lineup, first: roof, seat: Seat { game_id: random_id(game_ids), roof } })
+}
+
+// The roofs aren't equally good, so the players trade them.
+pub fn rematch() {
+  if @journal.seat is some(seat) {
+    start_by_link(@game.place, @lineup.swapped(), seat.roof.other())
+  } else {
+    start(Journal { place: @game.place, lineup: @lineup.swapped() })
+  }
 }
 
 // Takes up a game by link, and first shows that turn of it.
@@ -98,15 +98,6 @@ fn take_up(next: Journal) {
   latest.reset()
   dials.reset()
   renaming.stop()
-}
-
-// The roofs aren't equally good, so the players trade them.
-pub fn rematch() {
-  if @journal.seat is some(seat) {
-    start_by_link(@game.place, @lineup.swapped(), seat.roof.other())
-  } else {
-    start(Journal { place: @game.place, lineup: @lineup.swapped() })
-  }
 }
 
 fn save() {

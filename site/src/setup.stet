@@ -1,5 +1,6 @@
 // The dialog that starts a new game.
 import widgets/dialog
+import ./leaving
 import ./postcard { Postcard }
 import ./rules/computer { Skill }
 import ./rules/journal { Journal }
@@ -54,11 +55,7 @@ pub view Setup(on.close) {
       if @rival == :friend_here { <Names first="Left roof" second="Right roof"/> }
       if @rival == :friend_by_link { <Names first="Your name" second="Your friend’s name"/> }
       <footer>
-        if session.has_way_back {
-          <small>"Any of this game’s links will bring it back."</small>
-        } else if session.is_under_way or session.lacks_link {
-          <small>"This ends the game that you’re playing."</small>
-        }
+        if leaving.new_game_note is some(note) { <small>{note}</small> }
         <button type="button" on.click={on.close()}>"Cancel"</button>
         <button class="primary">"Start"</button>
       </footer>

@@ -1,15 +1,15 @@
 import test_tabs { becomes_true, css, role, wait }
-import ./helpers { dial_in, heading, names, open_friends_game, ruling, take_shot, written_route }
+import ./helpers {
+  dial_in, ends_game_note, heading, names, open_friends_game, ruling, take_shot, written_route,
+}
 import ./rules/samples
 
 with test_tabs
 
-const warning = "This ends the game that you’re playing."
-
 test "a new game has the chosen skyline and names, and a blank name gets a default" {
   tab = open_friends_game()
   tab.click("New game")
-  expect not tab.is_visible(warning)
+  expect not tab.is_visible(ends_game_note)
   tab.click("Neon Heights")
   tab.type("Left roof", " Ada ")
   tab.type("Right roof", "  ")
@@ -22,7 +22,7 @@ test "canceling leaves the game as it was" {
   tab = open_friends_game()
   take_shot(tab, samples.left_bank)
   tab.click("New game")
-  expect tab.is_visible(warning)
+  expect tab.is_visible(ends_game_note)
   tab.click("Neon Heights")
   tab.press("escape")
   expect tab.is_visible(role(:img, "The rooftops of Bakery Row"))

@@ -1,8 +1,8 @@
 // Sending a link to one shot, and opening one.
-import widgets/dialog
 import widgets/toasts
 import ./address
 import ./copier { Copier }
+import ./leaving
 import ./rules/game { Basket }
 import ./rules/shot_link { ShotLink }
 import ./session
@@ -23,7 +23,7 @@ pub action open_link(code: Str) {
   skip if running
 
   if ShotLink.parse(code)?.journal() is some(journal) {
-    if session.is_unplayed or await agrees_to_end_game() {
+    if await leaving.allows_shot_link() {
       session.start(journal)
       toasts.show("A friend sent you this shot. After it, the computer plays on for them.")
     }
@@ -32,14 +32,4 @@ pub action open_link(code: Str) {
   }
 
   address.clear_links()
-}
-
-fn agrees_to_end_game() -> Bool {
-  await dialog.confirm(
-    "A friend sent you a shot",
-    detail: "Playing it ends the game that’s in this tab, and clears its scorecard.",
-    accept: "Play their shot",
-    decline: "Keep my game",
-    is_destructive: true,
-  )
 }
