@@ -1,8 +1,8 @@
 import json
 import test_tabs { BrowserTab, becomes_true, css, wait }
 import ./helpers {
-  dial_in, friends, heading, letters, lost_game, miss_every_try, names, open_friends_game,
-  open_page, open_saved_game, picture, readings, readings_for, ruling, saved_game, standing,
+  banner, dial_in, heading, letters, lost_game, miss_every_try, names, open_friends_game, open_page,
+  open_saved_game, picture, readings, readings_for, reload_into, ruling, saved_game, standing,
   take_shot, wait_for_turn,
 }
 import ./rules/journal { Journal }
@@ -48,7 +48,7 @@ test "a reload keeps each person's last shot on their dials" {
   tab.reload()
   expect readings(tab) == ["45°", "40", "none"]
 
-  take_shot(tab, Shot { angle: 30, strength: 60, spin: -3 })
+  take_shot(tab, samples.right_miss)
   tab.click("More angle")
   tab.reload()
   expect heading(tab) == "Sky’s turn to match, Try 2 of 3"
@@ -154,7 +154,7 @@ test "a newcomer's first press sets a challenge" {
   tab = open_page()
   tab.press("space")
   expect becomes_true(2m, () => heading(tab) == "Pigeon’s turn to match, Try 1 of 3")
-  expect tab.texts(css(".banner")) == ["Match that!"]
+  expect banner(tab) == ["Match that!"]
 }
 
 test "keys that are pressed over the rules don't reach the game" {
@@ -215,8 +215,8 @@ test "a page that Back returns to has the tab's latest game" {
 
 test "whatever a page was doing, it goes on from a newer save just as a reload would" {
   set_time_limit(5m)
-  old_game = Journal { place: :bakery_row, lineup: friends }
-  new_game = Journal { place: :cannery_docks, lineup: friends }
+  old_game = Journal { place: :bakery_row, lineup: samples.sunny_and_sky }
+  new_game = Journal { place: :cannery_docks, lineup: samples.sunny_and_sky }
   shot = samples.tricks_on(:cannery_docks)[1].left
   computer_first = Lineup.against(:rookie).swapped()
 
@@ -245,8 +245,7 @@ test "whatever a page was doing, it goes on from a newer save just as a reload w
     wait_for_turn(tab)
     went_on = (standing(tab), ruling(tab), tab.stored(:tab, "game"))
 
-    tab.store(:tab, "game", json.encode(latest), is_heard: false)
-    tab.reload()
+    reload_into(tab, latest)
     wait_for_turn(tab)
     expect went_on == (standing(tab), ruling(tab), tab.stored(:tab, "game"))
     tab.close()

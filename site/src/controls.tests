@@ -1,9 +1,9 @@
 import test_tabs { BrowserTab, css, open_blank_tab, role }
 import ./helpers {
-  dial_in, friends, lost_game, open_page, open_saved_game, picture, pixels_a_unit, point_at,
+  dial_in, game_with_letters, open_page, open_saved_game, picture, pixels_a_unit, point_at,
   readings, wait_for_turn,
 }
-import ./rules/journal { Journal }
+import ./rules/journal { Journal, Move }
 import ./rules/samples
 
 with test_tabs
@@ -76,7 +76,12 @@ test "dragging on the picture aims, until the pointer is let go" {
 }
 
 test "from the right roof, a drag to the left is toward the hoop" {
-  tab = open_saved_game(Journal { place: :bakery_row, lineup: friends, first: :right })
+  tab = open_saved_game(Journal {
+    place: :bakery_row,
+    lineup: samples.sunny_and_sky,
+    first: :right,
+  })
+
   dial_in(tab, level)
   point_at(tab, 400.0, 400.0)
   tab.pointer_down()
@@ -130,8 +135,10 @@ test "the arrows work the same slider after a shot as before it" {
 
 // This has a challenge on the scorecard and another to match, so it shows all of the controls.
 fn open_second_challenge() -> BrowserTab {
-  whole = lost_game(:bakery_row)
-  open_saved_game(Journal { ..whole, moves: whole.moves[..13] })
+  var game = game_with_letters(:bakery_row, 1)
+  game.moves.extend(List.filled(3, Move.shoot(samples.wild)))
+  game.moves.extend([:shoot(samples.right_swish), :accept(samples.left_swish)])
+  open_saved_game(game)
 }
 
 fn game_controls() -> List<Text> {

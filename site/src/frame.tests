@@ -1,8 +1,6 @@
 import test_tabs { BrowserTab, TestColor, becomes_true, css, wait }
 import ./art/tags { Tag, Tags }
-import ./helpers {
-  dial_in, friends, open_friends_game, open_saved_game, picture, pixels_a_unit, take_shot,
-}
+import ./helpers { dial_in, open_friends_game, open_saved_game, picture, pixels_a_unit, take_shot }
 import ./rules/journal { Journal }
 import ./rules/places { Place }
 import ./rules/recording { Recording }
@@ -61,7 +59,12 @@ test "each skyline has its own sky, and a challenge there lights its own sign" {
     (Place.cannery_docks, (31, 79, 138), (567.2, 325.0)),
   ] {
     trick = samples.tricks_on(place)[0]
-    journal = Journal { place, lineup: friends, moves: [:shoot(trick.left), :accept(trick.right)] }
+    journal = Journal {
+      place,
+      lineup: samples.sunny_and_sky,
+      moves: [:shoot(trick.left), :accept(trick.right)],
+    }
+
     tab = open_saved_game(journal)
     expect shows(tab, 500.0, 3.0, sky, layer: ".stage .postcard") and shows(tab, x, y, yellow)
     take_shot(tab, trick.right)
@@ -162,7 +165,12 @@ test "eight close bounces each show their number, which stands on its bounce or 
   set_time_limit(2m)
   shot = Shot { angle: 40, strength: 72, spin: -5 }
   (width, height) = each(windows)
-  tab = open_saved_game(Journal { place: :bakery_row, lineup: friends, first: :right })
+  tab = open_saved_game(Journal {
+    place: :bakery_row,
+    lineup: samples.sunny_and_sky,
+    first: :right,
+  })
+
   tab.resize(width, height)
   dial_in(tab, shot)
   tab.click("Shoot")

@@ -1,10 +1,9 @@
 import test_tabs { BrowserTab, becomes_true, css, wait }
 import ./helpers {
   heading, join, letters, link_to, names, open_link, open_page, readings, ruling, saved_game,
-  shots_of_a, shots_of_b, standing, take_shot, wait_for_link, wait_for_turn, watch_replay,
+  shots_of_a, shots_of_b, standing, take_shot, visit_link, wait_for_turn, watch_replay,
 }
 import ./rules/samples
-import ./rules/shot { Shot }
 
 with test_tabs
 
@@ -13,7 +12,7 @@ test "a browser that has never seen a game takes the roof that its link was sent
   zoe = join(link_to(shots_of_a), "Zoë")
   expect names(zoe) == ["Ann", "Zoë"] and heading(zoe) == "Zoë’s turn to match, Try 1 of 3"
   expect readings(zoe) == ["45°", "40", "none"]
-  take_shot(zoe, Shot { angle: 30, strength: 60, spin: -3 })
+  take_shot(zoe, samples.right_miss)
   expect zoe.texts(css(".hint")) == ["It can be done with backspin 3."]
 
   ann = join(link_to(shots_of_b), "Ann")
@@ -43,8 +42,7 @@ test "a link that's cut short, mistyped or against the rules is refused, and cha
     link_to(shots_of_b + [samples.wild]),
     link_to([samples.wild, samples.left_chimney], game_id: 8),
   ] {
-    tab.visit(link)
-    wait_for_link(tab)
+    visit_link(tab, link)
     expect tab.has_text(css(".toasts"), "Ask your friend to send it again.")
     expect (standing(tab), everything_stored(tab)) == before
   }
@@ -54,15 +52,13 @@ test "a link asks before it ends a game against the computer, which waits for th
   set_time_limit(2m)
   tab = open_page()
   tab.click("Shoot")
-  tab.visit(link_to(shots_of_a))
-  wait_for_link(tab)
+  visit_link(tab, link_to(shots_of_a))
   wait(1m)
   tab.click("Keep my game")
   expect heading(tab) == "Pigeon’s turn to match, Try 1 of 3" and tab.address() == "/"
   expect saved_game(tab).shots() == [samples.left_soda_tank]
 
-  tab.visit(link_to(shots_of_a))
-  wait_for_link(tab)
+  visit_link(tab, link_to(shots_of_a))
   tab.click("Open their game")
   wait_for_turn(tab)
   expect heading(tab) == "Zoë’s turn to match, Try 1 of 3"

@@ -4,24 +4,32 @@ import test_tabs { BrowserTab, becomes_true, css, open_blank_tab, role }
 import ./copier { Copier }
 import ./rules/game_link { GameLink }
 import ./rules/journal { Journal, Move }
-import ./rules/lineup { Lineup, Player }
 import ./rules/places { Place }
 import ./rules/samples
 import ./rules/shot { Shot, Side }
 import ./rules/words
 
 // Every frame has to be drawn, so a low rate keeps the tests quick.
-pub fn open_page(address: Str = "/", browser: Str = "tab") -> BrowserTab {
+pub fn open_empty_tab(browser: Str) -> BrowserTab {
   tab = open_blank_tab(browser: browser)
   tab.set_frame_rate(4)
+  tab
+}
+
+pub fn open_page(address: Str = "/", browser: Str = "tab") -> BrowserTab {
+  tab = open_empty_tab(browser)
   tab.visit(address)
   tab
 }
 
 // A game between two people, who are Sunny on the left and Sky on the right.
+pub fn start_friends_game(tab: BrowserTab, place: Place = :bakery_row) {
+  for button in ["New game", place.title, "A friend", "Start"] { tab.click(button) }
+}
+
 pub fn open_friends_game(place: Place = :bakery_row) -> BrowserTab {
   tab = open_page()
-  for button in ["New game", place.title, "A friend", "Start"] { tab.click(button) }
+  start_friends_game(tab, place: place)
   tab
 }
 
@@ -34,17 +42,20 @@ pub fn start_by_link(tab: BrowserTab) {
 }
 
 // Opens a game that's under way, as a reload would.
-pub fn open_saved_game(journal: Journal) -> BrowserTab {
-  tab = open_page()
+pub fn reload_into(tab: BrowserTab, journal: Journal) {
   tab.store(:tab, "game", json.encode(journal), is_heard: false)
   tab.reload()
+}
+
+pub fn open_saved_game(journal: Journal) -> BrowserTab {
+  tab = open_page()
+  reload_into(tab, journal)
   tab
 }
 
 // A tab that's duplicated starts with a copy of the first one's own storage.
 pub fn duplicate(tab: BrowserTab, browser: Str = "tab") -> BrowserTab {
-  twin = open_blank_tab(browser: browser)
-  twin.set_frame_rate(4)
+  twin = open_empty_tab(browser)
   twin.store(:tab, "game", tab.stored(:tab, "game"))
   twin.visit("/")
   twin
@@ -54,17 +65,19 @@ pub fn saved_game(tab: BrowserTab) -> Journal {
   json.try_decode<Journal>(tab.stored(:tab, "game") else "") else panic("no game is saved")
 }
 
-pub const friends = Lineup { left: Player { name: "Sunny" }, right: Player { name: "Sky" } }
-
-// The moves of a game in which the left player fails four challenges.
-pub fn lost_game(place: Place) -> Journal {
+// Sunny loses her turn, Sky sets this trick, and she fails to copy it.
+fn failed_round(trick: samples.Trick) -> List<Move> {
   misses = List.filled(3, Move.shoot(samples.wild))
-  moves = samples.tricks_on(place).flat_map(trick => {
-    misses + [Move.shoot(trick.right), Move.accept(trick.left)] + misses
-  })
-
-  Journal { place, lineup: friends, moves }
+  misses + [Move.shoot(trick.right), Move.accept(trick.left)] + misses
 }
+
+// A game in which Sunny has just failed that many challenges, and Sky none.
+pub fn game_with_letters(place: Place, earned: Int) -> Journal {
+  moves = samples.tricks_on(place)[..earned].flat_map(failed_round)
+  Journal { place, lineup: samples.sunny_and_sky, moves }
+}
+
+pub fn lost_game(place: Place) -> Journal { game_with_letters(place, 4) }
 
 pub fn is_on(tab: BrowserTab, place: Place) -> Bool {
   tab.is_visible(role(:img, "The rooftops of {place.title}"))
@@ -144,14 +157,15 @@ pub fn link_to(shots: [Shot], game_id: Int = 7) -> Text {
 // copies it instead, and then loses her turn.
 pub const shots_of_a: List<Shot> = [samples.wild, samples.left_chimney, samples.left_soda_tank]
 
-pub const shots_of_b = shots_of_a + [
-  Shot { angle: 30, strength: 60, spin: -3 },
+pub const zoes_turn_in_b: List<Shot> = [
+  samples.right_miss,
   samples.wild,
   samples.wild,
   samples.right_soda_tank,
-  Shot { angle: 21, strength: 25, spin: -8 },
+  samples.right_laundry,
 ]
 
+pub const shots_of_b = shots_of_a + zoes_turn_in_b
 pub const shots_of_c = shots_of_a + [samples.right_soda_tank] + List.filled(3, samples.wild)
 
 // The page wrote these, and they have to go on working. In the first, Ann has set Soda sign, Water
@@ -161,19 +175,15 @@ pub const laundry_link = "/?game=7.bakery_row.left.QW5u.Wm_Dqw.SjoPjGQKjGQKjGQKM
 pub const other_game_link = "/?game=8.bakery_row.left.QW5u.Wm_Dqw.jGQKjGQKjGQK.519a9d6b"
 pub const shot_link = "/?shot=neon_heights.left.57.65.7"
 
-// Waits until the link has been dealt with, or there's a question about it.
-pub fn wait_for_link(tab: BrowserTab) {
+// This returns once the link has been dealt with, or there's a question about it.
+pub fn visit_link(tab: BrowserTab, link: Str) {
+  tab.visit(link)
   expect becomes_true(2m, () => tab.address() == "/" or tab.is_visible(css("dialog .danger")))
 }
 
-pub fn visit_link(tab: BrowserTab, link: Str) {
-  tab.visit(link)
-  wait_for_link(tab)
-}
-
 pub fn open_link(link: Str, browser: Str) -> BrowserTab {
-  tab = open_page(link, browser: browser)
-  wait_for_link(tab)
+  tab = open_empty_tab(browser)
+  visit_link(tab, link)
   tab
 }
 
@@ -225,6 +235,7 @@ pub RefusingCopier is Copier {
   fn write(self, _text: Str) -> Copier.write { :refused }
 }
 
+pub const nothing_new_notice = "That link has nothing new, so here’s the game as you left it."
 pub const ends_game_note = "This ends the game that you’re playing."
 pub const way_back_note = "Any of this game’s links will bring it back."
 

@@ -1,9 +1,8 @@
 import test_tabs { BrowserTab, css }
 import ./helpers {
-  copy_game_link, dial_in, duplicate, ends_game_note, heading, join, link_to, lost_game,
-  new_game_says, open_friends_game, open_link, open_page, open_saved_game, other_game_link,
-  saved_game, shot_link, soda_tank_link, start_by_link, take_shot, visit_link, wait_for_link,
-  way_back_note,
+  dial_in, duplicate, ends_game_note, heading, join, lost_game, new_game_says, open_friends_game,
+  open_link, open_page, open_saved_game, other_game_link, saved_game, shot_link, soda_tank_link,
+  start_by_link, take_shot, visit_link, way_back_note,
 }
 import ./rules/game_link { GameLink }
 import ./rules/journal { Journal, Seat }
@@ -51,35 +50,6 @@ test "a game by link that has no shot goes without a warning" {
   expect link_asks(ann, other_game_link) == [] and saved_game(ann).game_id() == 8
 }
 
-fn open_other_game(tab: BrowserTab) {
-  tab.visit(link_to(List.filled(3, samples.wild), game_id: 8))
-  wait_for_link(tab)
-}
-
-test "a game by link isn't given up without a warning until its link has been copied" {
-  set_time_limit(2m)
-  ann = open_page(browser: "Ann")
-  start_by_link(ann)
-  take_shot(ann, samples.wild)
-  expect new_game_says(ann) == [ends_game_note]
-  take_shot(ann, samples.left_soda_tank)
-  ann.reload()
-  open_other_game(ann)
-  ann.click("Keep my game")
-  expect heading(ann) == "Waiting for Zoë"
-
-  link = copy_game_link(ann)
-  ann.reload()
-  expect new_game_says(ann) == [way_back_note]
-  open_other_game(ann)
-  ann.click("Skip replay")
-  expect heading(ann) == "Zoë’s shot to set, Try 1 of 3"
-  ann.visit(link)
-  wait_for_link(ann)
-  expect heading(ann) == "Waiting for Zoë"
-  expect ann.texts(css(".target li")) == ["Soda sign", "Water tank"]
-}
-
 // Tries each way of leaving the game, in a copy of the tab. Only a game that has a link may go
 // without a question, and then that link has to bring back all of its shots.
 fn try_each_way_out(first: BrowserTab, link: Text?) {
@@ -89,14 +59,9 @@ fn try_each_way_out(first: BrowserTab, link: Text?) {
   expect new_game_says(tab) == [if link is none { ends_game_note } else { way_back_note }]
   tab.visit("/?shot=bakery_row.left.44.58.5")
   tab.click("Keep my game")
-  open_other_game(tab)
+  visit_link(tab, other_game_link)
   expect tab.is_visible("Keep my game") == (link is none)
-  if link is some(way_back) {
-    tab.visit(way_back)
-    wait_for_link(tab)
-  } else {
-    tab.click("Keep my game")
-  }
+  if link is some(way_back) { visit_link(tab, way_back) } else { tab.click("Keep my game") }
 
   expect saved_game(tab).shots() == shots
   tab.close()
@@ -133,8 +98,7 @@ test "at each point of a game by link, every way out warns, or else a link bring
   }
 
   try_each_way_out(tab, link)
-  tab.visit("/?game={GameLink { ..game, shots: List.filled(6, samples.wild) }.code()}")
-  wait_for_link(tab)
+  visit_link(tab, "/?game={GameLink { ..game, shots: List.filled(6, samples.wild) }.code()}")
   tab.click("Skip replay")
   take_shot(tab, samples.wild)
   try_each_way_out(tab, link)

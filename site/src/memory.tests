@@ -2,17 +2,16 @@ import random
 import test_tabs { BrowserTab, css, wait }
 import ./helpers {
   copy_game_link, dial_in, heading, join, laundry_link, letters, link_to, miss_every_try, names,
-  open_link, open_page, readings, rename, ruling, saved_game, shots_of_a, shots_of_b, shots_of_c,
-  soda_tank_link, standing, start_by_link, take_shot, visit_link, wait_for_link, wait_for_turn,
-  watch_replay,
+  new_game_says, nothing_new_notice, open_link, open_page, readings, rename, ruling, saved_game,
+  shots_of_a, shots_of_b, shots_of_c, soda_tank_link, standing, start_by_link, take_shot,
+  visit_link, wait_for_turn, watch_replay, way_back_note, zoes_turn_in_b,
 }
 import ./rules/samples
 import ./rules/shot { Shot, Side }
 
 with test_tabs
 
-const nothing_new = "That link has nothing new, so here’s the game as you left it."
-const warning = "This link differs from your game"
+const differs_question = "This link differs from your game"
 
 test "a player's own link leaves them waiting, and is the link that they copy again" {
   set_time_limit(2m)
@@ -23,19 +22,19 @@ test "a player's own link leaves them waiting, and is the link that they copy ag
   ann.close()
 
   tab = open_link(a, "Ann")
-  expect heading(tab) == "Waiting for Zoë" and tab.is_visible(nothing_new)
+  expect heading(tab) == "Waiting for Zoë" and tab.is_visible(nothing_new_notice)
   expect copy_game_link(tab) == a
 }
 
 test "a shot that was in the air when the tab closed counts, and there's no replay" {
   set_time_limit(2m)
   zoe = join(link_to(shots_of_a), "Zoë")
-  dial_in(zoe, Shot { angle: 30, strength: 60, spin: -3 })
+  dial_in(zoe, samples.right_miss)
   zoe.click("Shoot")
   zoe.close()
 
   tab = open_link(link_to(shots_of_a), "Zoë")
-  expect tab.is_visible(nothing_new) and not tab.is_visible("Skip replay")
+  expect tab.is_visible(nothing_new_notice) and not tab.is_visible("Skip replay")
   expect heading(tab) == "Zoë’s turn to match, Try 2 of 3"
   expect readings(tab) == ["30°", "60", "backspin 3"]
   expect tab.texts(css(".hint")) == ["It can be done with backspin 3."]
@@ -58,16 +57,15 @@ test "an older link doesn't take a game back" {
   set_time_limit(2m)
   ann = join(link_to(shots_of_b), "Ann")
   before = standing(ann)
-  ann.visit(link_to(shots_of_a))
-  wait_for_link(ann)
-  expect standing(ann) == before and ann.is_visible(nothing_new)
+  visit_link(ann, link_to(shots_of_a))
+  expect standing(ann) == before and ann.is_visible(nothing_new_notice)
   expect standing(open_link(link_to(shots_of_a), "Ann")) == before
   expect heading(ann) == "Ann’s turn to match, Try 1 of 3" and letters(ann) == ("", "R")
 }
 
 // Ann sets Soda sign, Water tank at once. Zoë misses three times, and sets Laundry roof.
 const first_turn: List<Shot> = [samples.left_soda_tank]
-const second_turn = first_turn + List.filled(3, samples.wild) + [shots_of_b[7]]
+const second_turn = first_turn + List.filled(3, samples.wild) + [samples.right_laundry]
 
 test "once they've shot, a player's own link from another browser keeps their roof" {
   set_time_limit(2m)
@@ -90,8 +88,7 @@ test "a look at their own link doesn't lock a player out" {
   before = standing(ann)
   ann.reload()
   expect standing(ann) == before
-  ann.visit(link_to(first_turn))
-  wait_for_link(ann)
+  visit_link(ann, link_to(first_turn))
   expect standing(ann) == before
 
   for _ in 0..2 { miss_every_try(ann) }
@@ -107,7 +104,7 @@ test "a link that differs changes nothing until the player chooses a version" {
 
   for keeps_by_escape in [false, true] {
     tab = open_link(link_to(shots_of_c), "Ann")
-    expect tab.is_visible(warning) and tab.stored(:unsent, "games") == remembered
+    expect tab.is_visible(differs_question) and tab.stored(:unsent, "games") == remembered
     if keeps_by_escape { tab.press("escape") } else { tab.click("Keep my version") }
     expect standing(tab) == mine and tab.stored(:unsent, "games") == remembered
     tab.close()
@@ -117,7 +114,7 @@ test "a link that differs changes nothing until the player chooses a version" {
   tab.click("Take the link’s version")
   wait_for_turn(tab)
   expect heading(tab) == "Ann’s shot to set, Try 1 of 3" and letters(tab) == ("", "")
-  expect open_link(link_to(shots_of_b), "Ann").is_visible(warning)
+  expect open_link(link_to(shots_of_b), "Ann").is_visible(differs_question)
 }
 
 test "a version that's chosen gives the roof that it was sent to, until there's a shot here" {
@@ -134,8 +131,7 @@ test "a version that's chosen gives the roof that it was sent to, until there's 
       if has_shot { "Waiting for Ann" } else { "Ann’s shot to set, Try 1 of 3" },
     ),
   ] {
-    tab.visit(link_to(shots))
-    wait_for_link(tab)
+    visit_link(tab, link_to(shots))
     for button in ["Take the link’s version", "Skip replay"] { tab.click(button) }
     expect heading(tab) == said
     tab.reload()
@@ -178,8 +174,7 @@ test "in any order of links and shots, the roof follows the links until the firs
       sent = 3 * (misses / 3 + (if event == :link_after_next { 2 } else { 1 }))
       is_different = event is :chosen_version | :kept_version
       sent_miss = if is_different { miss.nudged(angle: -1) } else { miss }
-      tab.visit(link_to(List.filled(if event == :old_link { 3 } else { sent }, sent_miss)))
-      wait_for_link(tab)
+      visit_link(tab, link_to(List.filled(if event == :old_link { 3 } else { sent }, sent_miss)))
       if event == :kept_version {
         tab.click("Keep my version")
       } else if event != :old_link {
@@ -209,17 +204,14 @@ test "two games with the same names and shots stay apart, and neither asks befor
   set_time_limit(2m)
   ann = open_page(browser: "Ann")
   first = pass_first_turn(ann)
-  ann.click("New game")
-  expect ann.is_visible("Any of this game’s links will bring it back.")
-  ann.click("Cancel")
+  expect new_game_says(ann) == [way_back_note]
   second = pass_first_turn(ann)
   ann.close()
 
   zoe = join(first, "Zoë")
   take_shot(zoe, samples.wild)
   for (link, tries) in [(second, "Try 1 of 3"), (first, "Try 2 of 3")] {
-    zoe.visit(link)
-    wait_for_link(zoe)
+    visit_link(zoe, link)
     wait_for_turn(zoe)
     expect heading(zoe) == "Zoë’s shot to set, {tries}"
   }
@@ -229,15 +221,11 @@ test "the browser remembers 20 games" {
   set_time_limit(3m)
   misses = List.filled(3, samples.wild)
   tab = open_page()
-  for game_id in 1..=21 {
-    tab.visit(link_to(misses, game_id: game_id))
-    wait_for_link(tab)
-  }
+  for game_id in 1..=21 { visit_link(tab, link_to(misses, game_id: game_id)) }
 
   for (game_id, is_remembered) in [(2, true), (1, false)] {
-    tab.visit(link_to(misses, game_id: game_id))
-    wait_for_link(tab)
-    expect tab.is_visible(nothing_new) == is_remembered
+    visit_link(tab, link_to(misses, game_id: game_id))
+    expect tab.is_visible(nothing_new_notice) == is_remembered
   }
 }
 
@@ -245,14 +233,12 @@ test "a browser that won't store anything still plays a game by its links" {
   set_time_limit(2m)
   zoe = open_page(browser: "Zoë")
   zoe.set_storage_full(true)
-  zoe.visit(link_to(shots_of_a))
-  wait_for_link(zoe)
+  visit_link(zoe, link_to(shots_of_a))
   zoe.click("Skip replay")
-  for shot in shots_of_b[3..] { take_shot(zoe, shot) }
+  for shot in zoes_turn_in_b { take_shot(zoe, shot) }
   expect copy_game_link(zoe) == link_to(shots_of_b) and zoe.stored(:unsent, "games") is none
 
-  zoe.visit(link_to(shots_of_b + List.filled(6, samples.wild)))
-  wait_for_link(zoe)
+  visit_link(zoe, link_to(shots_of_b + List.filled(6, samples.wild)))
   wait_for_turn(zoe)
   expect heading(zoe) == "Zoë’s shot to set, Try 1 of 3" and letters(zoe) == ("R", "R")
   expect ruling(zoe) == "That’s 3 misses, so the turn passes."
@@ -262,8 +248,7 @@ test "a link asks before it ends a game by link that the browser has forgotten" 
   set_time_limit(2m)
   zoe = join(link_to(shots_of_a), "Zoë")
   zoe.store(:unsent, "games", none)
-  zoe.visit(link_to(shots_of_a, game_id: 8))
-  wait_for_link(zoe)
+  visit_link(zoe, link_to(shots_of_a, game_id: 8))
   zoe.click("Keep my game")
   expect heading(zoe) == "Zoë’s turn to match, Try 1 of 3"
 }
@@ -273,7 +258,7 @@ test "two tabs on one game keep in step, and a tab on another game isn't disturb
   other = join(link_to(shots_of_a, game_id: 8), "Zoë")
   other.hide()
   first = join(link_to(shots_of_a), "Zoë")
-  take_shot(first, shots_of_b[3])
+  take_shot(first, samples.right_miss)
   second = open_link(link_to(shots_of_a), "Zoë")
   take_shot(first, samples.wild)
   expect heading(second) == "Zoë’s turn to match, Try 3 of 3"
@@ -284,7 +269,7 @@ test "two tabs on one game keep in step, and a tab on another game isn't disturb
   expect heading(first) == "Zoë’s shot to set, Try 1 of 3"
 
   // Both tabs check this basket, and the one that shot it still gets to give the ruling.
-  take_shot(second, shots_of_b[7])
+  take_shot(second, samples.right_laundry)
   expect ruling(second).starts_with("Challenge on!")
   for tab in [first, second] {
     expect tab.texts(css(".target li")) == ["Laundry roof"]

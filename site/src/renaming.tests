@@ -1,10 +1,10 @@
 import json
 import test_tabs { BrowserTab, becomes_true, css, role }
 import ./helpers {
-  copy_game_link, dial_in, duplicate, friends, heading, join, letters, link_to, lost_game,
-  miss_every_try, names, open_friends_game, open_link, open_page, open_saved_game, pixels_a_unit,
-  point_at, readings, rename, ruling, scoreboard, shots_of_a, start_by_link, take_shot,
-  wait_for_link, wait_for_turn,
+  banner, copy_game_link, dial_in, duplicate, heading, join, letters, link_to, lost_game,
+  miss_every_try, names, nothing_new_notice, open_friends_game, open_link, open_page,
+  open_saved_game, pixels_a_unit, point_at, readings, rename, ruling, scoreboard, shots_of_a,
+  start_by_link, take_shot, visit_link, wait_for_turn,
 }
 import ./rules/album { Album }
 import ./rules/journal { Journal, Seat }
@@ -141,7 +141,7 @@ test "a new name shows at once in a replay's caption, and in the winner's banner
   tab.click("Stop replay")
   rename(tab, :right, "You")
   rename(tab, :left, "Ada")
-  expect tab.texts(css(".banner")) == ["You win!"]
+  expect banner(tab) == ["You win!"]
   expect tab.texts(css(".rounds small")) == List<Text>.filled(4, "Ada took a letter")
 }
 
@@ -198,12 +198,9 @@ test "by link, a player changes their own name while they have the ball, and the
   expect opens_dialog(zoe, :right) and not opens_dialog(zoe, :left)
 }
 
-const nothing_new = "That link has nothing new, so here’s the game as you left it."
-
 // Opens a link that moves the game on. A warning would leave no replay to skip.
 fn follow(tab: BrowserTab, link: Str) {
-  tab.visit(link)
-  wait_for_link(tab)
+  visit_link(tab, link)
   tab.click("Skip replay")
 }
 
@@ -216,7 +213,7 @@ test "new names reach a friend who knows the game with no warning, and old links
 
   // She has taken no shot since, so only the browser's memory has her new name.
   zo = open_link(first, "Zoë")
-  expect names(zo) == ["Ann", "Zo"] and zo.is_visible(nothing_new)
+  expect names(zo) == ["Ann", "Zo"] and zo.is_visible(nothing_new_notice)
   miss_every_try(zo)
   second = copy_game_link(zo)
   ann = join(second, "Ann")
@@ -230,9 +227,8 @@ test "new names reach a friend who knows the game with no warning, and old links
   miss_every_try(zo)
   follow(ann, copy_game_link(zo))
   for old_link in [first, second] {
-    ann.visit(old_link)
-    wait_for_link(ann)
-    expect names(ann) == ["Annie", "Zed"] and ann.is_visible(nothing_new)
+    visit_link(ann, old_link)
+    expect names(ann) == ["Annie", "Zed"] and ann.is_visible(nothing_new_notice)
     expect heading(ann) == "Annie’s shot to set, Try 1 of 3"
   }
 }
@@ -324,7 +320,7 @@ test "at any point of a first turn, both tabs have the latest name, and only a s
     seat = Seat { game_id, roof: :left }
     album.record(Journal {
       place: :bakery_row,
-      lineup: friends,
+      lineup: samples.sunny_and_sky,
       moves: [:shoot(samples.wild)],
       seat,
     })

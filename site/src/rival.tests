@@ -2,7 +2,8 @@ import json
 import test_tabs { BrowserTab, becomes_true, css, wait }
 import ./helpers {
   dial_in, heading, letters, lost_game, names, open_page, open_saved_game, picture, readings,
-  readings_for, rename, ruling, saved_game, scoreboard, take_shot, wait_for_turn, written_route,
+  readings_for, reload_into, rename, ruling, saved_game, scoreboard, take_shot, wait_for_turn,
+  written_route,
 }
 import ./rules/journal { Journal, Move }
 import ./rules/lineup { Lineup }
@@ -233,8 +234,7 @@ test "nothing that a player does, at any point in the computer's turn, changes i
   tab = open_saved_game(journal)
   left_alone = shot_after(tab, journal.moves.size)
   for how in Interruption.all {
-    tab.store(:tab, "game", json.encode(journal), is_heard: false)
-    tab.reload()
+    reload_into(tab, journal)
 
     // Between them, the kinds of shot try each of these early, midway and at the last moment.
     wait(aiming_time(journal) - 1s * ((Int(due) + Int(how)) % 3))

@@ -1,6 +1,6 @@
 import test_tabs { becomes_true, css, wait }
 import ./helpers {
-  dial_in, heading, is_on, letters, lost_game, miss_every_try, names, open_friends_game,
+  banner, dial_in, heading, is_on, letters, lost_game, miss_every_try, names, open_friends_game,
   open_saved_game, readings, ruling, take_shot, wait_for_turn, written_route,
 }
 import ./rules/places { Place }
@@ -137,7 +137,7 @@ test "each failed challenge earns one letter, and four lose the game" {
   expect heading(tab) == "Sunny wins!" and tab.is_visible("Sky spells ROOF after 4 challenges.")
   expect not tab.is_visible("Shoot")
 
-  expect tab.texts(css(".banner")) == ["Sunny wins!"]
+  expect banner(tab) == ["Sunny wins!"]
   tab.click("Replay challenge 2")
   expect tab.count(css(".banner")) == 0
 

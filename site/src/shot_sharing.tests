@@ -1,7 +1,7 @@
 import test_tabs { BrowserTab, becomes_true, css, wait }
 import ./helpers {
-  RefusingCopier, friends, heading, is_on, lost_game, names, open_friends_game, open_page,
-  open_saved_game, ruling, take_shot, wait_for_turn, written_route,
+  RefusingCopier, heading, is_on, lost_game, names, open_friends_game, open_page, open_saved_game,
+  ruling, take_shot, wait_for_turn, written_route,
 }
 import ./rules/journal { Journal }
 import ./rules/lineup { Lineup }
@@ -56,7 +56,7 @@ fn send_challenge(place: Place, setter: Side, code: Str, route: List<Text>) {
   (shot, match_of_it) = (trick.from(setter), trick.from(setter.other()))
   sender = open_saved_game(Journal {
     place,
-    lineup: friends,
+    lineup: samples.sunny_and_sky,
     first: setter,
     moves: [:shoot(shot), :accept(match_of_it), :shoot(match_of_it)],
   })
@@ -116,7 +116,7 @@ test "a link to a shot that nothing can match brings in no challenge" {
 test "a link doesn't wipe out the game that's being played" {
   tab = open_saved_game(Journal {
     place: :bakery_row,
-    lineup: friends,
+    lineup: samples.sunny_and_sky,
     moves: [:shoot(samples.left_bank), :accept(samples.right_bank)],
   })
 

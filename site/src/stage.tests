@@ -1,7 +1,5 @@
-import json
 import test_tabs { BrowserTab, becomes_true, css, open_blank_tab }
-import ./helpers { dial_in, lost_game, picture, take_shot }
-import ./rules/journal { Journal, Move }
+import ./helpers { dial_in, game_with_letters, picture, reload_into, take_shot }
 import ./rules/places { Place }
 import ./rules/samples
 import ./rules/shot { Shot }
@@ -114,10 +112,13 @@ const sideways = [
 // of eight bounces written out.
 fn open_longest_page() -> BrowserTab {
   tab = open_phone(375, 553).tab
-  (whole, set) = (lost_game(:cannery_docks), seven_bounces)
-  moves = whole.moves[..24] + [Move.shoot(set.left), :accept(set.right), :shoot(samples.wild)]
-  tab.store(:tab, "game", json.encode(Journal { ..whole, moves }), is_heard: false)
-  tab.reload()
+  var game = game_with_letters(:cannery_docks, 3)
+  game.moves.extend([
+    :shoot(seven_bounces.left),
+    :accept(seven_bounces.right),
+    :shoot(samples.wild),
+  ])
+  reload_into(tab, game)
   take_shot(tab, Shot { angle: 90, strength: 10, spin: 0 })
   expect tab.count(css(".route li")) == 9
   tab

@@ -1,8 +1,8 @@
 import test_tabs { BrowserTab, css, wait }
 import ./helpers {
-  copy_game_link, heading, join, letters, link_to, miss_every_try, names, open_link, open_page,
-  point_at, ruling, saved_game, shots_of_b, shots_of_c, start_by_link, take_shot, wait_for_link,
-  watch_replay,
+  banner, copy_game_link, heading, join, letters, link_to, miss_every_try, names, open_link,
+  open_page, point_at, ruling, saved_game, shots_of_b, shots_of_c, start_by_link, take_shot,
+  visit_link, watch_replay,
 }
 import ./rules/samples
 import ./rules/shot { Shot }
@@ -65,7 +65,7 @@ test "the loser's last link shows the winner how it ended, and the winner can as
   ann = open_link(last_link, "Ann")
   expect heading(ann) == "Zoë’s turn to match, Try 1 of 3" and ann.count(css(".banner")) == 0
   expect watch_replay(ann).map(shot => shot.cut_last('|').1) == [" -ROO", " -ROO", " -ROOF"]
-  expect heading(ann) == "Ann wins!" and ann.texts(css(".banner")) == ["Ann wins!"]
+  expect heading(ann) == "Ann wins!" and banner(ann) == ["Ann wins!"]
   expect not ann.is_visible("Copy link") and not ann.is_visible("Show me how")
 
   ann.click("Swap roofs and play again")
@@ -113,11 +113,9 @@ test "a game by link fits a phone, either way up" {
   expect_on_screen(tab, "Copy link", width, height)
   tab.click("Copy link")
 
-  tab.visit(link_to(shots_of_b))
-  wait_for_link(tab)
+  visit_link(tab, link_to(shots_of_b))
   expect_on_screen(tab, "Skip replay", width, height)
-  tab.visit(link_to(shots_of_c))
-  wait_for_link(tab)
+  visit_link(tab, link_to(shots_of_c))
   for button in ["Keep my version", "Take the link’s version"] {
     expect_on_screen(tab, button, width, height)
   }

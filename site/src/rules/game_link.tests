@@ -1,5 +1,4 @@
 import ./journal { Move, Seat }
-import ./lineup { Lineup, Player }
 import ./samples
 
 const sample = GameLink {
@@ -64,7 +63,7 @@ test "a link is the same whatever shot the page found, and from either roof" (
 ) {
   journal = Journal {
     place: :bakery_row,
-    lineup: Lineup { left: Player { name: "Ann" }, right: Player { name: "Zoë" } },
+    lineup: samples.ann_and_zoe,
     moves: sample.shots.map(shot => Move.shoot(shot)) + [Move.accept(found)],
     seat: Seat { game_id: 7, roof },
   }

@@ -81,7 +81,7 @@ fn play_turn(edit ledger: Ledger, edit rng: random.Rng) {
 test "after each turn, the link gives the sender's very game, from the other roof" {
   set_time_limit(3m)
   (place, first) = (each(Place.all), each(Side.all))
-  lineup = Lineup { left: Player { name: "Ann" }, right: Player { name: "Zoë" } }
+  lineup = samples.ann_and_zoe
   var ledger = Ledger(Journal { place, lineup, first, seat: Seat { game_id: 7, roof: first } })
   var rng = random.new(2 * Int(place) + Int(first))
   for _ in 0..4 {

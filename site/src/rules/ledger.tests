@@ -49,14 +49,12 @@ test "a reload at any moment gives back the game that was being played" (
   }
 }
 
-const friends = Lineup { left: Player { name: "Ann" }, right: Player { name: "Zoë" } }
-
 fn names_in(ledger: Ledger) -> List<Text> {
   Side.all.map(side => ledger.journal.lineup.on(side).name)
 }
 
 test "a new name loses the spaces round it, and a blank one or the same one changes nothing" {
-  var ledger = Ledger(Journal { place: :bakery_row, lineup: friends })
+  var ledger = Ledger(Journal { place: :bakery_row, lineup: samples.ann_and_zoe })
   ledger.rename(:right, " Mary Jo\u{a0}")
   expect names_in(ledger) == ["Ann", "Mary Jo"]
   before = copy ledger
@@ -75,7 +73,7 @@ fn can_rename_each(ledger: Ledger) -> List<Bool> { Side.all.map(side => ledger.c
 
 test "by link, only the player who is here can be renamed, and only with the ball in hand" {
   seat = Seat { game_id: 7, roof: :left }
-  var ledger = Ledger(Journal { place: :bakery_row, lineup: friends, seat })
+  var ledger = Ledger(Journal { place: :bakery_row, lineup: samples.ann_and_zoe, seat })
   for found in [none, some(samples.right_bank)] {
     expect can_rename_each(ledger) == [true, false]
     ledger.launch(samples.left_bank)

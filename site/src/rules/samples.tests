@@ -21,6 +21,9 @@ pub const right_pie = Shot { angle: 12, strength: 80, spin: -2 }
 pub const right_street = Shot { angle: 28, strength: 39, spin: -5 }
 pub const right_laundry = Shot { angle: 21, strength: 25, spin: -8 }
 
+// This bounces about the roofs, and never goes in.
+pub const right_miss = Shot { angle: 30, strength: 60, spin: -3 }
+
 // Off the chimney alone, which can't be done from the right.
 pub const left_chimney = Shot { angle: 54, strength: 7, spin: 5 }
 
@@ -74,6 +77,7 @@ pub fn tricks_on(place: Place) -> [Trick; 4] {
   }
 }
 
+pub const sunny_and_sky = Lineup { left: Player { name: "Sunny" }, right: Player { name: "Sky" } }
 pub const ann_and_zoe = Lineup { left: Player { name: "Ann" }, right: Player { name: "Zoë" } }
 
 // A game by link as Ann has it, with no rulings on its baskets.
