@@ -2,8 +2,8 @@ import json
 import test_tabs { BrowserTab, becomes_true, css, wait }
 import ./helpers {
   banner, dial_in, heading, letters, lost_game, miss_every_try, names, open_friends_game, open_page,
-  open_saved_game, picture, readings, readings_for, reload_into, ruling, saved_game, standing,
-  take_shot, wait_for_turn,
+  open_saved_game, readings, readings_for, reload_into, ruling, saved_game, standing, take_shot,
+  wait_for_turn,
 }
 import ./rules/journal { Journal }
 import ./rules/lineup { Lineup }
@@ -163,31 +163,6 @@ test "keys that are pressed over the rules don't reach the game" {
   for key in ["up", "space"] { tab.press(key) }
   tab.click("Got it")
   expect readings(tab)[0] == "44°" and tab.is_enabled("Shoot")
-}
-
-test "the picture and the Shoot button fit on a phone, either way up, and on a small laptop" {
-  tab = open_page()
-  for (width, height) in [(360, 740), (640, 360), (844, 390), (1024, 600), (820, 1180)] {
-    tab.resize(width, height)
-    expect not tab.overflows_horizontally(css("html"))
-    for box in [tab.bounding_box(css(picture)), tab.bounding_box("Shoot")] {
-      expect box.y >= 0.0 and box.y + box.height <= F64(height)
-    }
-  }
-}
-
-test "any window that's wider than it's tall shows the picture and Shoot together" {
-  set_time_limit(2m)
-  tab = open_page()
-  for height in [320, 400, 520, 720] {
-    for width in max(560, height + 40)..=1280 by 80 {
-      tab.resize(width, height)
-      expect not tab.overflows_horizontally(css("html"))
-      for box in [tab.bounding_box(css(picture)), tab.bounding_box("Shoot")] {
-        expect box.y >= 0.0 and box.y + box.height <= F64(height)
-      }
-    }
-  }
 }
 
 test "clicking about at random breaks nothing" {

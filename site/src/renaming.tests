@@ -157,21 +157,6 @@ test "a drag that starts on the picture aims over a scoreboard too, and can end 
   expect readings(tab) == ["53°", "37", "none"] and not is_asking(tab)
 }
 
-test "the dialog and the widest names fit a phone, either way up" {
-  (width, height) = each((320, 568), (640, 360))
-  tab = open_friends_game()
-  tab.resize(width, height)
-  for side in Side.all { rename(tab, side, "W".repeat(12)) }
-  [left, right] = tab.bounding_boxes(css(".score")) else panic("there are two scoreboards")
-  expect left.x + left.width < right.x and not tab.overflows_horizontally(css("html"))
-
-  tab.click(scoreboard(:left))
-  box = tab.bounding_box(css("dialog"))
-  expect box.x >= 0.0 and box.x + box.width <= F64(width)
-  expect box.y >= 0.0 and box.y + box.height <= F64(height)
-  expect not tab.overflows_horizontally(css("dialog"))
-}
-
 test "How to play says how to change a name" {
   tab = open_page()
   tab.click("How to play")

@@ -1,8 +1,7 @@
-import test_tabs { BrowserTab, css, wait }
+import test_tabs { css, wait }
 import ./helpers {
   banner, copy_game_link, heading, join, letters, link_to, miss_every_try, names, open_link,
-  open_page, point_at, ruling, saved_game, shots_of_b, shots_of_c, start_by_link, take_shot,
-  visit_link, watch_replay,
+  open_page, point_at, ruling, saved_game, start_by_link, take_shot, watch_replay,
 }
 import ./rules/samples
 import ./rules/shot { Shot }
@@ -91,32 +90,4 @@ test "How to play explains a game by link" {
   tab = open_page()
   tab.click("How to play")
   expect tab.has_text(css(".help"), "When your turn ends, copy the link and send it to them")
-}
-
-fn expect_on_screen(tab: BrowserTab, button: Str, width: Int, height: Int) {
-  box = tab.bounding_box(button)
-  expect box.x >= 0.0 and box.x + box.width <= F64(width)
-  expect box.y >= 0.0 and box.y + box.height <= F64(height)
-  expect not tab.overflows_horizontally(css("html"))
-}
-
-test "a game by link fits a phone, either way up" {
-  set_time_limit(3m)
-  (width, height) = each((360, 740), (640, 360))
-  tab = open_page()
-  tab.resize(width, height)
-  for button in ["New game", "A friend, by link"] { tab.click(button) }
-  expect not tab.overflows_horizontally(css("dialog"))
-  tab.type("Your friend’s name", "W".repeat(12))
-  tab.click("Start")
-  miss_every_try(tab)
-  expect_on_screen(tab, "Copy link", width, height)
-  tab.click("Copy link")
-
-  visit_link(tab, link_to(shots_of_b))
-  expect_on_screen(tab, "Skip replay", width, height)
-  visit_link(tab, link_to(shots_of_c))
-  for button in ["Keep my version", "Take the link’s version"] {
-    expect_on_screen(tab, button, width, height)
-  }
 }

@@ -1,28 +1,32 @@
-import test_tabs { BrowserTab, becomes_true, css, open_blank_tab }
-import ./helpers { dial_in, game_with_letters, picture, reload_into, take_shot }
-import ./rules/places { Place }
+// That the page fits its screen, whatever the size.
+import test_tabs { BrowserTab, becomes_true, css }
+import ./helpers {
+  dial_in, game_with_letters, link_to, miss_every_try, open_empty_tab, open_friends_game, open_page,
+  picture, reload_into, rename, scoreboard, shots_of_b, shots_of_c, start_friends_game, take_shot,
+  visit_link,
+}
 import ./rules/samples
-import ./rules/shot { Shot }
+import ./rules/shot { Shot, Side }
 
 with test_tabs
 
-// A tab on a touch screen of that size.
-data Phone { tab: BrowserTab, width: Int, height: Int }
+// A tab whose window is that size.
+data Screen { tab: BrowserTab, width: Int, height: Int }
 
-fn open_phone(width: Int, height: Int) -> Phone {
-  tab = open_blank_tab()
-  tab.set_frame_rate(4)
-  tab.add_touch_screen()
+fn resized(tab: BrowserTab, width: Int, height: Int) -> Screen {
   tab.resize(width, height)
-  tab.visit("/")
-  Phone { tab, width, height }
+  Screen { tab, width, height }
 }
 
-fn Phone.start_friends_game(self, place: Place) {
-  for button in ["New game", place.title, "A friend", "Start"] { @tab.click(button) }
+// A touch screen has to be added before the page is opened.
+fn open_phone(width: Int, height: Int) -> Screen {
+  phone = resized(open_empty_tab("phone"), width, height)
+  phone.tab.add_touch_screen()
+  phone.tab.visit("/")
+  phone
 }
 
-fn Phone.shows_all_of(self, target: Str, slack: F64 = 0.0) -> Bool {
+fn Screen.shows_all_of(self, target: Str, slack: F64 = 0.0) -> Bool {
   box = @tab.bounding_box(target)
   box.x >= 0.0
     and box.y >= -slack
@@ -30,19 +34,24 @@ fn Phone.shows_all_of(self, target: Str, slack: F64 = 0.0) -> Bool {
     and box.y + box.height <= F64(@height) + slack
 }
 
+// Whether that's on the screen, with nothing that makes the page scroll sideways.
+fn Screen.fits(self, target: Str) -> Bool {
+  @shows_all_of(target) and not @tab.overflows_horizontally(css("html"))
+}
+
 // A browser scrolls to the nearest whole pixel.
-fn Phone.shows_beside_picture(self, target: Str) -> Bool {
+fn Screen.shows_beside_picture(self, target: Str) -> Bool {
   @shows_all_of(target, slack: 0.5)
     and not @tab.bounding_box(target).overlaps(@tab.bounding_box(css(picture)))
 }
 
 // Scrolls to something, which then has to be on the screen, and clear of the picture.
-fn Phone.reach(self, target: Str) {
+fn Screen.reach(self, target: Str) {
   @tab.hover(target)
   expect @shows_beside_picture(target)
 }
 
-fn Phone.dial_in_view(self, shot: Shot) {
+fn Screen.dial_in_view(self, shot: Shot) {
   for dial in ["Angle", "Strength", "Spin"] {
     @reach(css("[aria-label={dial}]"))
     expect @shows_all_of(css(picture))
@@ -54,7 +63,7 @@ fn Phone.dial_in_view(self, shot: Shot) {
 }
 
 // Presses a button that starts a flight, and watches each frame until there's a shot to take.
-fn Phone.watch(self, button: Str) {
+fn Screen.watch(self, button: Str) {
   @tab.tap(button)
   expect @tab.is_disabled("Shoot")
   expect becomes_true(2m, () => {
@@ -63,10 +72,60 @@ fn Phone.watch(self, button: Str) {
   })
 }
 
+test "the picture and the Shoot button fit on a phone, either way up, and on a small laptop" {
+  tab = open_page()
+  for (width, height) in [(360, 740), (640, 360), (844, 390), (1024, 600), (820, 1180)] {
+    screen = resized(tab, width, height)
+    expect screen.fits(css(picture)) and screen.fits("Shoot")
+  }
+}
+
+test "any window that's wider than it's tall shows the picture and Shoot together" {
+  set_time_limit(2m)
+  tab = open_page()
+  for height in [320, 400, 520, 720] {
+    for width in max(560, height + 40)..=1280 by 80 {
+      screen = resized(tab, width, height)
+      expect screen.fits(css(picture)) and screen.fits("Shoot")
+    }
+  }
+}
+
+test "a game by link fits a phone, either way up" {
+  set_time_limit(3m)
+  (width, height) = each((360, 740), (640, 360))
+  tab = open_page()
+  screen = resized(tab, width, height)
+  for button in ["New game", "A friend, by link"] { tab.click(button) }
+  expect not tab.overflows_horizontally(css("dialog"))
+  tab.type("Your friend’s name", "W".repeat(12))
+  tab.click("Start")
+  miss_every_try(tab)
+  expect screen.fits("Copy link")
+  tab.click("Copy link")
+
+  visit_link(tab, link_to(shots_of_b))
+  expect screen.fits("Skip replay")
+  visit_link(tab, link_to(shots_of_c))
+  expect screen.fits("Keep my version") and screen.fits("Take the link’s version")
+}
+
+test "the name's dialog and the widest names fit a phone, either way up" {
+  (width, height) = each((320, 568), (640, 360))
+  tab = open_friends_game()
+  screen = resized(tab, width, height)
+  for side in Side.all { rename(tab, side, "W".repeat(12)) }
+  [left, right] = tab.bounding_boxes(css(".score")) else panic("there are two scoreboards")
+  expect left.x + left.width < right.x and not tab.overflows_horizontally(css("html"))
+
+  tab.click(scoreboard(:left))
+  expect screen.shows_all_of(css("dialog")) and not tab.overflows_horizontally(css("dialog"))
+}
+
 test "a short phone shows the whole picture while a copy is dialed, shot and replayed" {
   set_time_limit(2m)
   phone = open_phone(375, 553)
-  phone.start_friends_game(:bakery_row)
+  start_friends_game(phone.tab)
   for shot in [samples.left_soda_tank, samples.wild] { take_shot(phone.tab, shot) }
   phone.reach(css(".hint", text: "It can be done with backspin 3."))
   phone.dial_in_view(samples.right_soda_tank)
@@ -85,7 +144,7 @@ test "a challenge of seven bounces leaves the whole picture in view" {
   set_time_limit(3m)
   (width, height) = each((375, 553), (390, 664), (320, 454), (844, 340))
   phone = open_phone(width, height)
-  phone.start_friends_game(:cannery_docks)
+  start_friends_game(phone.tab, place: :cannery_docks)
   take_shot(phone.tab, seven_bounces.left)
   dial_in(phone.tab, samples.wild)
   phone.watch("Shoot")
@@ -122,11 +181,6 @@ fn open_longest_page() -> BrowserTab {
   take_shot(tab, Shot { angle: 90, strength: 10, spin: 0 })
   expect tab.count(css(".route li")) == 9
   tab
-}
-
-fn resized(tab: BrowserTab, width: Int, height: Int) -> Phone {
-  tab.resize(width, height)
-  Phone { tab, width, height }
 }
 
 // So it doesn't matter what starts a flight, or what the player does during it.
