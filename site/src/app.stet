@@ -4,6 +4,7 @@ import widgets/dialog
 import widgets/toasts
 import widgets/tooltips
 import ./address
+import ./computer_turn
 import ./controls { Controls }
 import ./copier { ClipboardCopier, Copier }
 import ./game_receiving { Opening }
@@ -11,7 +12,6 @@ import ./help { Help }
 import ./keys
 import ./memory
 import ./renaming { Renaming }
-import ./rival
 import ./scorecard { Scorecard }
 import ./session
 import ./setup { Setup }
@@ -50,11 +50,11 @@ task play_computer {
   run while session.holder == :computer and not @has_dialog and not @is_opening_link
   restart on session.journal
 
-  await rival.take_turn()
+  await computer_turn.take_turn()
 }
 
 view Page() {
-  side = session.game.winner() else session.game.shooter
+  side = session.game.who_is_up()
 
   <main
     class="side-{side.name}"

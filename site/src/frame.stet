@@ -22,23 +22,23 @@ live set_shot =
 // `picture_pixels` is how wide the picture is on the screen. When `is_calm`, nothing moves but a
 // shot.
 pub fn draw_frame(pen: Pen, picture_pixels: F64, clock: F64, is_calm: Bool) {
-  town = session.game.place.skyline()
+  skyline = session.game.place.skyline()
   seconds = if is_calm { 0.0 } else { clock }
   var tags = Tags(session.game.place, picture_pixels)
   pen.clear()
   if not clips.is_playing and @set_shot is some(set_shot) {
-    draw_challenge(pen, town, set_shot)
+    draw_challenge(pen, skyline, set_shot)
     tags.add_challenge(set_shot)
   }
 
-  for side in Side.all { draw_player(pen, town, side, stance_of(side), seconds) }
+  for side in Side.all { draw_player(pen, skyline, side, stance_of(side), seconds) }
   if playback.flight is some(flight) {
     tags.add_flight(flight, playback.tick, shooting.wanted)
-    draw_shot(pen, town, flight, tags, is_calm)
+    draw_shot(pen, skyline, flight, tags, is_calm)
   } else {
-    draw_hoop(pen, town.hoop, 0.0)
+    draw_hoop(pen, skyline.hoop, 0.0)
     if session.holder is not none {
-      draw_aim(pen, town, seconds)
+      draw_aim(pen, skyline, seconds)
       tags.add_guide(dials.guide, shooting.wanted)
     }
 
@@ -46,9 +46,9 @@ pub fn draw_frame(pen: Pen, picture_pixels: F64, clock: F64, is_calm: Bool) {
   }
 }
 
-fn draw_shot(pen: Pen, town: Skyline, flight: Recording, tags: Tags, is_calm: Bool) {
-  if not is_calm { draw_sparks(pen, town, flight, playback.tick) }
-  draw_flight(pen, town, flight, playback.tick)
+fn draw_shot(pen: Pen, skyline: Skyline, flight: Recording, tags: Tags, is_calm: Bool) {
+  if not is_calm { draw_sparks(pen, skyline, flight, playback.tick) }
+  draw_flight(pen, skyline, flight, playback.tick)
   draw_tags(pen, tags)
 
   // Only the ball passes in front of a number, and only while it's flying.
@@ -56,13 +56,13 @@ fn draw_shot(pen: Pen, town: Skyline, flight: Recording, tags: Tags, is_calm: Bo
     draw_ball(pen, flight.path[playback.tick], flight.turns[playback.tick])
   }
 
-  draw_hoop(pen, town.hoop, net_stretch(flight, playback.tick))
+  draw_hoop(pen, skyline.hoop, net_stretch(flight, playback.tick))
 }
 
-fn draw_aim(pen: Pen, town: Skyline, seconds: F64) {
+fn draw_aim(pen: Pen, skyline: Skyline, seconds: F64) {
   if shooting.last_miss is some(miss) { draw_ghost(pen, miss) }
-  draw_guide(pen, town, dials.guide)
-  draw_held_ball(pen, town, session.game.shooter, dials.aim, seconds)
+  draw_guide(pen, skyline, dials.guide)
+  draw_held_ball(pen, skyline, session.game.shooter, dials.aim, seconds)
 }
 
 fn stance_of(side: Side) -> Stance {

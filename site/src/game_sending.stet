@@ -12,7 +12,7 @@ import ./session
 // The link to send, once the turn that was played here is over. The last one goes to the winner.
 pub live code_to_send = if not recapping.is_playing
     and session.journal.seat is some(seat)
-    and seat.roof != (session.game.winner() else session.game.shooter) {
+    and seat.roof != session.game.who_is_up() {
   GameLink.of(session.journal)?.code()
 } else {
   none

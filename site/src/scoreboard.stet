@@ -8,7 +8,7 @@ import ./session
 // A person's own is a button. It's never really disabled, so that it keeps the focus during a shot.
 pub view Scoreboard(side: Side) {
   name = session.lineup.on(side).name
-  is_up = side == (session.game.winner() else session.game.shooter)
+  is_up = side == session.game.who_is_up()
   can_rename = session.can_rename(side)
 
   if session.is_played_here(side) {

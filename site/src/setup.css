@@ -53,16 +53,16 @@
 }
 
 /* The two friends share a row, above the three computer players. */
-.rivals {
+.opponents {
   grid-auto-flow: row;
   grid-template-columns: repeat(6, 1fr);
 }
 
-.rivals label {
+.opponents label {
   grid-column: span 2;
 }
 
-.rivals .friend {
+.opponents .friend {
   grid-column: span 3;
 }
 

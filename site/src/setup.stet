@@ -11,12 +11,12 @@ import ./session
 type Opponent = friend_here | friend_by_link | computer(Skill)
 
 // These outlast the dialog, so nobody has to type their name twice.
-var rival = Opponent.computer(:rookie)
+var opponent = Opponent.computer(:rookie)
 var first_name = ""
 var second_name = ""
 
 fn chosen_lineup() -> Lineup {
-  if @rival is :computer(skill) { return Lineup.against(skill) }
+  if @opponent is :computer(skill) { return Lineup.against(skill) }
   Lineup { left: Player.named(@first_name, "Sunny"), right: Player.named(@second_name, "Sky") }
 }
 
@@ -24,7 +24,7 @@ pub view Setup(on.close) {
   var place = session.game.place
 
   fn start() {
-    if @rival == :friend_by_link {
+    if @opponent == :friend_by_link {
       session.start_by_link(@place, chosen_lineup(), :left)
     } else {
       session.start(Journal { place: @place, lineup: chosen_lineup() })
@@ -51,9 +51,9 @@ pub view Setup(on.close) {
           </label>
         }
       </fieldset>
-      <Rivals/>
-      if @rival == :friend_here { <Names first="Left roof" second="Right roof"/> }
-      if @rival == :friend_by_link { <Names first="Your name" second="Your friend’s name"/> }
+      <Opponents/>
+      if @opponent == :friend_here { <Names first="Left roof" second="Right roof"/> }
+      if @opponent == :friend_by_link { <Names first="Your name" second="Your friend’s name"/> }
       <footer>
         if leaving.new_game_note is some(note) { <small>{note}</small> }
         <button type="button" on.click={on.close()}>"Cancel"</button>
@@ -63,13 +63,17 @@ pub view Setup(on.close) {
   </dialog.Dialog>
 }
 
-view Rivals() {
-  <fieldset class="choices rivals">
+view Opponents() {
+  <fieldset class="choices opponents">
     <legend>"Rival"</legend>
-    <Rival choice={:friend_here} name="A friend" note="Take turns on this screen"/>
-    <Rival choice={:friend_by_link} name="A friend, by link" note="Send each turn in a chat"/>
+    <OpponentCard choice={:friend_here} name="A friend" note="Take turns on this screen"/>
+    <OpponentCard
+      choice={:friend_by_link}
+      name="A friend, by link"
+      note="Send each turn in a chat"
+    />
     for skill in Skill.all {
-      <Rival choice={:computer(skill)} name={skill.player_name} note={reputation(skill)}/>
+      <OpponentCard choice={:computer(skill)} name={skill.player_name} note={reputation(skill)}/>
     }
   </fieldset>
 }
@@ -80,14 +84,14 @@ table reputation(skill: Skill) -> Str {
   :legend  => "Computer, ruthless"
 }
 
-view Rival(choice: Opponent, name: Str, note: Str) {
+view OpponentCard(choice: Opponent, name: Str, note: Str) {
   <label class.friend={choice is not :computer(_)}>
     <input
       type="radio"
-      name="rival"
+      name="opponent"
       aria-label={name}
-      checked={@rival == choice}
-      on.change={@rival = choice}
+      checked={@opponent == choice}
+      on.change={@opponent = choice}
     />
     <strong>{name}</strong>
     <small>{note}</small>

@@ -7,9 +7,9 @@ import ./figures { jersey }
 import ./pen { Pen, chalk, ink }
 import ./tags { Look, Tag, Tags, disc_radius, text_size }
 
-pub fn light_up(pen: Pen, town: Skyline, touch: Touch, color: Str) {
+pub fn light_up(pen: Pen, skyline: Skyline, touch: Touch, color: Str) {
   :surface(id) = touch else return
-  for edge in town.surfaces[id].edges {
+  for edge in skyline.surfaces[id].edges {
     pen.faded(0.25, () => pen.line([edge.from, edge.to], color, 12.0))
     pen.line([edge.from, edge.to], color, 4.0)
   }
@@ -20,10 +20,10 @@ pub fn draw_ghost(pen: Pen, recording: Recording) {
 }
 
 // The shot to copy, with its surfaces lit.
-pub fn draw_challenge(pen: Pen, town: Skyline, set_shot: Recording) {
+pub fn draw_challenge(pen: Pen, skyline: Skyline, set_shot: Recording) {
   draw_ghost(pen, set_shot)
   for step in set_shot.steps_by(set_shot.last_tick()) {
-    light_up(pen, town, step.touch, jersey(set_shot.side))
+    light_up(pen, skyline, step.touch, jersey(set_shot.side))
   }
 }
 

@@ -11,21 +11,23 @@ import ./pen { Pen, chalk }
 const flash_seconds = 0.5
 const confetti_colors = ["#ffd23f", "#4fd8ff", "#ff7ab8", "#7df0a5", "#fff4e0"]
 
-pub fn draw_sparks(pen: Pen, town: Skyline, recording: Recording, tick: Int) {
+pub fn draw_sparks(pen: Pen, skyline: Skyline, recording: Recording, tick: Int) {
   for bounce in recording.bounces {
     age = F64(tick - bounce.tick) * tick_seconds / flash_seconds
     if 0.0 <= age < 1.0 {
-      pen.faded(1.0 - age, () => draw_flash(pen, town, bounce, age))
+      pen.faded(1.0 - age, () => draw_flash(pen, skyline, bounce, age))
     }
   }
 
   seconds = F64(tick - recording.last_tick()) * tick_seconds
-  if recording.ending == :basket and seconds > 0.0 { draw_confetti(pen, town.hoop.center, seconds) }
+  if recording.ending == :basket and seconds > 0.0 {
+    draw_confetti(pen, skyline.hoop.center, seconds)
+  }
 }
 
 // The sparks fly against the kick, like gravel from a tire, and there are more for a harder one.
-fn draw_flash(pen: Pen, town: Skyline, bounce: Bounce, age: F64) {
-  light_up(pen, town, bounce.touch, chalk)
+fn draw_flash(pen: Pen, skyline: Skyline, bounce: Bounce, age: F64) {
+  light_up(pen, skyline, bounce.touch, chalk)
   spread = age.sqrt()
   pen.ring(bounce.point, 6.0 + spread * bounce.impact * 0.05, chalk, 2.0)
 

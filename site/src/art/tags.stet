@@ -47,11 +47,11 @@ pub type Tags {
 
 // `picture_pixels` is how wide the picture is on the screen.
 pub fn Tags.new(place: Place, picture_pixels: F64) -> Tags {
-  town = place.skyline()
+  skyline = place.skyline()
   units_a_pixel = width / picture_pixels
   top = max(scoreboard_pixels * units_a_pixel, banner_bottom)
-  hoop = Area { center: town.hoop.center + at(0.0, 20.0), half: at(hoop_radius, 25.0) }
-  hands = Side.all.map(side => Area { center: town.hands(side), half: at(20.0, 20.0) })
+  hoop = Area { center: skyline.hoop.center + at(0.0, 20.0), half: at(hoop_radius, 25.0) }
+  hands = Side.all.map(side => Area { center: skyline.hands(side), half: at(20.0, 20.0) })
   Tags {
     place,
     zoom: (least_text_pixels * units_a_pixel / text_size).clamp(1.0, most_zoom),

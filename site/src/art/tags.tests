@@ -52,9 +52,9 @@ fn expect_readable(tags: Tags, bounces: [[Bounce]], picture_width: PictureWidth)
   expect clear_numbers(tags).size == tags.all.size
   text_pixels = text_size * tags.zoom * F64(picture_width) / 1000.0
   expect text_pixels >= if picture_width >= 242 { 10.99 } else { 8.4 }
-  town = tags.place.skyline()
+  skyline = tags.place.skyline()
   for tag in tags.all {
-    for point in [town.hoop.center, town.hands(:left), town.hands(:right)] {
+    for point in [skyline.hoop.center, skyline.hands(:left), skyline.hands(:right)] {
       expect are_apart(tag.area, Area { center: point, half: at(radius, 4.0) })
     }
 

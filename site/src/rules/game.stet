@@ -98,6 +98,9 @@ pub fn Game.winner(self) -> Side? {
   if @phase == :over { @shooter.other() } else { none }
 }
 
+// The player who's in the spotlight: the shooter, or once the game is over, the winner.
+pub fn Game.who_is_up(self) -> Side { @winner() else @shooter }
+
 pub fn Game.has_set(self, route: [Int]) -> Bool {
   @rounds.any(round => round.challenge.basket.route == route)
 }

@@ -100,8 +100,7 @@ pub fn Hearing.journal(self) -> Journal? {
   // Whoever opens it has the ball, or has won, and has taken no shot yet.
   claim if result is some(journal) { journal.is_onlooker }
   claim if result is some(journal) {
-    journal.game().phase is not :checking(_)
-      and journal.seat?.roof == (journal.game().winner() else journal.game().shooter)
+    journal.game().phase is not :checking(_) and journal.seat?.roof == journal.game().who_is_up()
   }
 
   game = @ledger.game

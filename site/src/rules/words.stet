@@ -37,28 +37,28 @@ pub proof fn says_why_dead(place: Place, side: Side, shot: Shot) {
   claim if said == "Out of time" { whole_flight(place.skyline(), side, shot).tick == most_ticks }
 }
 
-pub fn route(town: Skyline, surfaces: [Int]) -> Text {
-  if surfaces.is_empty() { "Straight in" } else { town.names(surfaces).join(" → ") }
+pub fn route(skyline: Skyline, surfaces: [Int]) -> Text {
+  if surfaces.is_empty() { "Straight in" } else { skyline.names(surfaces).join(" → ") }
 }
 
 // What the aiming guide shows, in words.
-pub fn forecast(town: Skyline, guide: Recording) -> Text {
-  seen = guide.route_by(guide.guide_ticks(town.hoop.center))
-  if seen.is_empty() { "No bounce in sight" } else { "{route(town, seen)} → …" }
+pub fn forecast(skyline: Skyline, guide: Recording) -> Text {
+  seen = guide.route_by(guide.guide_ticks(skyline.hoop.center))
+  if seen.is_empty() { "No bounce in sight" } else { "{route(skyline, seen)} → …" }
 }
 
 // `game` is the game just after the shot.
 pub fn sentence(report: Report, game: Game, lineup: Lineup) -> Text {
-  (town, player) = (game.place.skyline(), lineup.on(report.shooter))
+  (skyline, player) = (game.place.skyline(), lineup.on(report.shooter))
   shots = "the {all_shots.with_commas()} shots from the other roof"
   match report.ruling {
     :verdict(:missed) => "No basket."
     :verdict(:turn_lost) => "That’s {tries_a_turn} misses, so the turn passes."
     :verdict(:already_set) => "That route has been set already. It doesn’t cost a try."
     :verdict(:made) => "Looking for a way to do that from the other roof…"
-    :verdict(:not_a_copy) => fault(report, town)
+    :verdict(:not_a_copy) => fault(report, skyline)
     :verdict(:earned_letter) => {
-      "{fault(report, town)} {player.does("earn")} the letter {letter(report, game)}."
+      "{fault(report, skyline)} {player.does("earn")} the letter {letter(report, game)}."
     }
     :verdict(:copied) => "A perfect copy, so no letter."
     :accepted(matches) => "Challenge on! {matches.with_commas()} of {shots} can match it."
@@ -84,8 +84,8 @@ fn letter(report: Report, game: Game) -> Text {
 }
 
 // The first way in which a shot wasn't a copy.
-fn fault(report: Report, town: Skyline) -> Text {
-  (taken, wanted) = (town.names(report.route), town.names(report.wanted else []))
+fn fault(report: Report, skyline: Skyline) -> Text {
+  (taken, wanted) = (skyline.names(report.route), skyline.names(report.wanted else []))
   step = matching_steps(report.route, report.wanted else [])
   match (taken.get(step), wanted.get(step)) {
     (some(hit), some(needed)) => "Bounce {step + 1} was {hit}, not {needed}."
