@@ -41,14 +41,16 @@ html.dark {
 
 /* The picture is as large as the window allows, with the panel beside it. */
 html {
+  /* Its height over its width, which are 720 and 1000 in rules/skyline.stet. */
+  --picture-shape: 0.72;
   --ticker-height: 4.2rem;
   --panel-width: 22rem;
   --margin: 1rem;
   --stage-width: min(
     100vw - var(--panel-width) - 3 * var(--margin),
-    (100dvh - var(--ticker-height) - 2 * var(--margin)) / 0.72
+    (100dvh - var(--ticker-height) - 2 * var(--margin)) / var(--picture-shape)
   );
-  --stage-height: calc(0.72 * var(--stage-width));
+  --stage-height: calc(var(--picture-shape) * var(--stage-width));
 
   /* Whatever gets the focus comes out from under the picture. */
   scroll-padding-top: calc(var(--stage-height) + 0.2rem);
@@ -116,7 +118,7 @@ h1 em {
   html {
     --ticker-height: 5.2rem;
     --page-width: min(100vw, max(26rem, 80dvh));
-    --stage-width: min(var(--page-width) - 0.8rem, 60dvh / 0.72);
+    --stage-width: min(var(--page-width) - 0.8rem, 60dvh / var(--picture-shape));
   }
 
   main {
@@ -147,9 +149,15 @@ h1 em {
 
   /* The title gives way on a narrow phone, or the page would scroll sideways, picture and all. */
   h1 {
+    /* The margins and the three buttons, which are widest on a touch screen, take this much. */
+    --beside-title: 13.2rem;
+
+    /* "Rooftop Shot" is about this many times as wide as the h1's font size. */
+    --title-ems: 11.3;
+
     min-width: 0;
     overflow-x: clip;
-    font-size: min(0.85rem, (100vw - 13.2rem) / 11.3);
+    font-size: min(0.85rem, (100vw - var(--beside-title)) / var(--title-ems));
   }
 
   h1 em {

@@ -7,7 +7,7 @@
   top: 0;
   z-index: 1;
   container-type: inline-size;
-  aspect-ratio: 1000 / 720;
+  aspect-ratio: 1 / var(--picture-shape);
   overflow: hidden;
   border-radius: var(--rounding) var(--rounding) 0 0;
   user-select: none;
