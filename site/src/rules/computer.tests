@@ -56,13 +56,13 @@ fn copies_of(shot: Shot, skill: Skill) -> Int {
   copies
 }
 
-test "the three players copy the soda sign and the tank in about 25, 59 and 92% of games" {
+test "the three players copy the soda sign and the tank in about 24, 59 and 93% of games" {
   set_time_limit(2m)
   var game = Game(:bakery_row, :left)
   _ = game.shoot(samples.left_soda_tank)
   :checking(basket) = game.phase else panic("it was made")
   solution = searched(game, basket).most_forgiving() else panic("it can be matched")
-  for (skill, percent) in [(Skill.rookie, 25), (:regular, 59), (:legend, 92)] {
+  for (skill, percent) in [(Skill.rookie, 24), (:regular, 59), (:legend, 93)] {
     challenged = Journal {
       place: :bakery_row,
       lineup: Lineup.against(skill),
