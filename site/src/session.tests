@@ -9,6 +9,7 @@ import ./rules/shot { Side }
 
 with test_tabs
 
+// This is the round that README.md has a newcomer play.
 test "a basket is written out, checked, and then copied from the other roof" {
   tab = open_friends_game()
   expect heading(tab) == "Sunny’s shot to set, Try 1 of 3"
