@@ -1,8 +1,8 @@
 import test_tabs { BrowserTab, css }
 import ./helpers {
-  dial_in, duplicate, ends_game_note, heading, join, lost_game, new_game_says, open_friends_game,
-  open_link, open_page, open_saved_game, other_game_link, saved_game, shot_link, soda_tank_link,
-  start_by_link, take_shot, visit_link, way_back_note,
+  copy_game_link, dial_in, duplicate, ends_game_note, heading, join, lost_game, new_game_says,
+  open_friends_game, open_link, open_page, open_saved_game, other_game_link, saved_game, shot_link,
+  soda_tank_link, start_by_link, take_shot, visit_link, way_back_note,
 }
 import ./rules/game_link { GameLink }
 import ./rules/journal { Journal, Seat }
@@ -48,6 +48,29 @@ test "a game by link that has no shot goes without a warning" {
   start_by_link(ann)
   expect new_game_says(ann) == []
   expect link_asks(ann, other_game_link) == [] and saved_game(ann).game_id() == 8
+}
+
+test "a game by link isn't given up without a warning until its link has been copied" {
+  set_time_limit(2m)
+  ann = open_page(browser: "Ann")
+  start_by_link(ann)
+  take_shot(ann, samples.wild)
+  expect new_game_says(ann) == [ends_game_note]
+  take_shot(ann, samples.left_soda_tank)
+  ann.reload()
+  visit_link(ann, other_game_link)
+  ann.click("Keep my game")
+  expect heading(ann) == "Waiting for Zoë"
+
+  link = copy_game_link(ann)
+  ann.reload()
+  expect new_game_says(ann) == [way_back_note]
+  visit_link(ann, other_game_link)
+  ann.click("Skip replay")
+  expect heading(ann) == "Zoë’s shot to set, Try 1 of 3"
+  visit_link(ann, link)
+  expect heading(ann) == "Waiting for Zoë"
+  expect ann.texts(css(".target li")) == ["Soda sign", "Water tank"]
 }
 
 // Tries each way of leaving the game, in a copy of the tab. Only a game that has a link may go
