@@ -117,7 +117,7 @@ A game by link has a link once Copy link has been pressed in it, or one of its l
 ## What's proved, and what's only tested
 
     stet prove
-    stet test --scripts    # The page's tests need Chromium, and take about ten minutes.
+    stet test --scripts    # The page's tests need Chromium, and take ten to fifteen minutes.
 
 ### Proved
 
